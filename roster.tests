@@ -18,3 +18,66 @@ test "a tolerance follows proposals upward only, and stops at the hard limit" {
     expect roster.waiting["ann"].tolerance == tolerance
   }
 }
+
+// Admits parties with these positions and tolerances, and returns the numbers of those it pairs.
+fn pairs_among(parties: [(Int, Int)]) -> List<(Int, Int)> {
+  var roster = Roster<Int>.new(100)
+  for number, (position, _) in parties { _ = roster.admit(number, position, start) }
+  roster.widen(party => parties[party.number].1)
+  roster.pair_up(start).map(pair => (pair.first.id, pair.second.id))
+}
+
+test "a gap has to suit both parties, and may equal their tolerances" {
+  expect pairs_among([(0, 10), (10, 10)]) == [(0, 1)]
+  expect pairs_among([(0, 100), (10, 9)]) == []
+  expect pairs_among([(0, 9), (10, 100)]) == []
+  expect pairs_among([(7, 0), (7, 0)]) == [(0, 1)]
+}
+
+test "a choosy party doesn't stand between two who suit each other" {
+  expect pairs_among([(0, 20), (10, 1), (20, 20)]) == [(0, 2)]
+}
+
+test "the earliest arrival chooses first, and takes the nearest and then the earliest" {
+  expect pairs_among([(0, 50), (41, 50), (40, 50)]) == [(0, 2)]
+  expect pairs_among([(0, 50), (-9, 50), (9, 50), (-9, 50)]) == [(0, 1), (2, 3)]
+}
+
+test "the two ends of the widest scale can be paired" {
+  var roster = Roster<Text>.new(2 * farthest)
+  expect roster.admit("low", -farthest, start) and roster.admit("high", farthest, start + 1s)
+  roster.widen(_ => Int.max_value())
+  expect roster.pair_up(start + 3s) == [
+    Pair {
+      first: Member { id: "low", position: -farthest, tolerance: 2 * farthest, waited: 3s },
+      second: Member { id: "high", position: farthest, tolerance: 2 * farthest, waited: 2s },
+      gap: 2 * farthest,
+    },
+  ]
+}
+
+// Tries every possible partner for each party in turn.
+fn plain_pairs_among(parties: [(Int, Int)]) -> List<(Int, Int)> {
+  var pairs = List<(Int, Int)>(), taken = Set<Int>()
+  for a, (position, tolerance) in parties {
+    if taken.has(a) { continue }
+    var options = List<(Int, Int)>()
+    for b, (other_position, other_tolerance) in parties {
+      gap = (position - other_position).abs()
+      if b != a and not taken.has(b) and gap <= tolerance and gap <= other_tolerance {
+        options.push((gap, b))
+      }
+    }
+
+    (_, partner) = options.min() else continue
+    pairs.push((a, partner))
+    taken.extend([a, partner])
+  }
+
+  pairs
+}
+
+test "pairing agrees with a plain search" (drawn: List<(u8, u8)>) {
+  parties = drawn.map(((position, tolerance)) => (Int(position) % 16 - 8, Int(tolerance) % 7))
+  expect pairs_among(parties) == plain_pairs_among(parties)
+}
