@@ -1,0 +1,30 @@
+// Cuts a wait into the stages that schedules, patience and forecasts all use.
+//
+// Stages start short and grow, since a busy pool decides everything in its first moments and a thin
+// one doesn't need the detail.
+
+// The stage that begins at the long wait. The last one begins at four times that, and never ends.
+pub const long_stage = 25
+pub const last_stage = 2 * long_stage
+
+pub type Stages { starts: List<Duration> } where starts.size == last_stage + 1
+
+pub fn Stages.new(long_wait: Duration) -> Stages {
+  require long_wait >= 1ms
+
+  whole = i128(long_wait.micros())
+  Stages {
+    starts: List.filled_by(last_stage + 1, stage => {
+      Int(whole * stage * stage / (long_stage * long_stage)) * 1us
+    }),
+  }
+}
+
+pub fn Stages.start(self, stage: Int) -> Duration { @starts[stage] }
+
+// Returns the stage of a party that has waited this long.
+pub fn Stages.after(self, waited: Duration) -> Size {
+  claim result <= last_stage
+
+  @starts[1..].partition_point(start => start <= waited)
+}
