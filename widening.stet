@@ -7,6 +7,7 @@
 
 pub module
 
+import ./arrivals { Arrivals }
 import ./roster { Party, Roster }
 import ./scale { Scale }
 import ./schedule
@@ -48,6 +49,7 @@ pub type Pool<Id: Key + Copy + Owned> {
   scale: Scale,
   stages: Stages,
   roster: Roster<Id>,
+  arrivals: Arrivals,
   now: MonotonicTime,
 }
 
@@ -64,14 +66,23 @@ pub fn Pool.new(settings: Settings, now: MonotonicTime) -> Pool<Id> fails BadSet
     schedule: schedule.from_stages(stages, even),
   })
 
-  Pool { settings, regions, scale, stages, roster: Roster.new(settings.hard_limit), now }
+  Pool {
+    settings,
+    regions,
+    scale,
+    stages,
+    roster: Roster.new(settings.hard_limit),
+    arrivals: Arrivals.new(scale.region_count(), settings.long_wait, now),
+    now,
+  }
 }
 
 // Adds a party, which the next `advance` tries to pair. Its id is free again once it has left.
 pub fn Pool.arrive(edit self, id: Id, position: Int, now: MonotonicTime) fails BadArrival {
-  if not @settings.lowest <= position <= @settings.highest { fail :off_scale }
+  if not @is_on_scale(position) { fail :off_scale }
   if not @roster.admit(id, position, max(@now, now)) { fail :already_waiting }
   @now = max(@now, now)
+  @arrivals.record(@scale.region_of(position), @now)
 }
 
 // Reports that a party got tired of waiting. Returns false, and changes nothing, if it isn't
@@ -86,6 +97,7 @@ pub fn Pool.give_up(edit self, id: Id, now: MonotonicTime) -> Bool {
 // arrival too if parties should be paired at once.
 pub fn Pool.advance(edit self, now: MonotonicTime) -> Round<Id> {
   @now = max(@now, now)
+  if @arrivals.is_revision_due(@now) { @arrivals.revise(@now) }
   @roster.widen(party => scheduled_tolerance(@scale, @regions, party, @now))
   Round { pairs: @roster.pair_up(@now) }
 }
@@ -108,4 +120,13 @@ pub fn Pool.counts(self) -> Counts {
     matched: @roster.matched,
     departed: @roster.departed,
   }
+}
+
+// Returns how many parties a second are arriving in the region that holds a position.
+pub fn Pool.arrival_rate(self, position: Int) -> F64 {
+  if @is_on_scale(position) { @arrivals.rates[@scale.region_of(position)] } else { 0.0 }
+}
+
+fn Pool.is_on_scale(self, position: Int) -> Bool {
+  @settings.lowest <= position <= @settings.highest
 }

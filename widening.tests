@@ -49,6 +49,18 @@ test "a time that's out of order counts as the latest one" {
   expect pool.advance(start).pairs.map(pair => pair.second.waited) == [0s]
 }
 
+test "arrival rates are learned along the scale" {
+  var pool = Pool<Int>.new(ratings, start)
+  for second in 1..=300 {
+    now = start + 1s * second
+    pool.arrive(second, if second % 5 == 0 { 3000 } else { 1500 }, now)
+    _ = pool.advance(now)
+  }
+
+  expect 0.75 < pool.arrival_rate(1649) < 0.85 and 0.18 < pool.arrival_rate(2850) < 0.22
+  expect pool.arrival_rate(1499) == 0.0 and pool.arrival_rate(3001) == 0.0
+}
+
 type Name = ann | bo | cy | di | ed | flo
 type Call = arrive(Name, u8) | give_up(Name) | pass(u8) | advance
 

@@ -1,0 +1,51 @@
+const start = MonotonicTime.distant_past()
+
+// Records an arrival in region 0 at each interval, and revises whenever that's due.
+fn Arrivals.watch(edit self, edit now: MonotonicTime, interval: Duration, span: Duration) {
+  for _ in 0..span / interval {
+    now += interval
+    @record(0, now)
+    if @is_revision_due(now) { @revise(now) }
+  }
+}
+
+test "a steady rate is learned, in its own region only" {
+  var arrivals = Arrivals.new(2, 1m, start), now = start
+  interval = each(50ms, 1s, 1m)
+  arrivals.watch(edit now, interval, 30m)
+  expect 0.95 < arrivals.rates[0] * interval.float_seconds() < 1.05
+  expect arrivals.rates[1] == 0.0
+}
+
+test "a crowd that grows a hundredfold is learned within a minute" {
+  var arrivals = Arrivals.new(1, 1m, start), now = start
+  arrivals.watch(edit now, 20s, 1h)
+  arrivals.watch(edit now, 200ms, 1m)
+  expect 4.5 < arrivals.rates[0] < 5.5
+}
+
+test "a crowd that thins a hundredfold is mostly forgotten in minutes" {
+  var arrivals = Arrivals.new(1, 1m, start), now = start
+  arrivals.watch(edit now, 200ms, 10m)
+  arrivals.watch(edit now, 20s, 2m)
+  expect arrivals.rates[0] < 0.25
+  arrivals.watch(edit now, 20s, 18m)
+  expect 0.045 < arrivals.rates[0] < 0.055
+}
+
+test "a year without calls counts for no more than a long quiet spell" {
+  var arrivals = Arrivals.new(1, 1m, start), now = start + 24h * 365
+  arrivals.watch(edit now, 200ms, 1m)
+  expect 4.5 < arrivals.rates[0] < 5.5
+}
+
+test "a surge brings a revision forward" {
+  var arrivals = Arrivals.new(1, 1m, start), now = start
+  arrivals.watch(edit now, 1s, 10m)
+  arrivals.revise(now)
+  expect not arrivals.is_revision_due(now + 2s) and arrivals.is_revision_due(now + 3s)
+  for _ in 0..5 { arrivals.record(0, now) }
+  expect not arrivals.is_revision_due(now)
+  for _ in 0..5 { arrivals.record(0, now) }
+  expect arrivals.is_revision_due(now)
+}
