@@ -28,3 +28,11 @@ pub fn Stages.after(self, waited: Duration) -> Size {
 
   @starts[1..].partition_point(start => start <= waited)
 }
+
+pub fn Stages.seconds_in(self, stage: Int) -> F64 {
+  require 0 <= stage < last_stage
+
+  (@starts[stage + 1] - @starts[stage]).float_seconds()
+}
+
+pub fn Stages.long_seconds(self) -> F64 { @starts[long_stage].float_seconds() }

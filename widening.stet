@@ -8,6 +8,7 @@
 pub module
 
 import ./arrivals { Arrivals }
+import ./patience { Patience }
 import ./roster { Party, Roster }
 import ./scale { Scale }
 import ./schedule
@@ -50,6 +51,7 @@ pub type Pool<Id: Key + Copy + Owned> {
   stages: Stages,
   roster: Roster<Id>,
   arrivals: Arrivals,
+  patience: Patience,
   now: MonotonicTime,
 }
 
@@ -73,6 +75,7 @@ pub fn Pool.new(settings: Settings, now: MonotonicTime) -> Pool<Id> fails BadSet
     stages,
     roster: Roster.new(settings.hard_limit),
     arrivals: Arrivals.new(scale.region_count(), settings.long_wait, now),
+    patience: Patience.new(stages, now),
     now,
   }
 }
@@ -88,18 +91,42 @@ pub fn Pool.arrive(edit self, id: Id, position: Int, now: MonotonicTime) fails B
 // Reports that a party got tired of waiting. Returns false, and changes nothing, if it isn't
 // waiting, as when it has just been paired.
 pub fn Pool.give_up(edit self, id: Id, now: MonotonicTime) -> Bool {
-  if @roster.depart(id) is none { return false }
-  @now = max(@now, now)
+  waited = @depart(id, now) else return false
+  @patience.record_walkout(waited)
   true
+}
+
+// Like `give_up`, for a party that leaves for some other reason, such as a lost connection. It's
+// counted as departed, but not as a sign of impatience.
+pub fn Pool.withdraw(edit self, id: Id, now: MonotonicTime) -> Bool { @depart(id, now) is not none }
+
+// Returns how long the party had waited, or none if it wasn't waiting.
+fn Pool.depart(edit self, id: Id, now: MonotonicTime) -> Duration? {
+  party = try @roster.depart(id)
+  @now = max(@now, now)
+  @patience.record_wait(@now - party.arrived_at, @now)
+  @now - party.arrived_at
 }
 
 // Widens tolerances, and makes every pair that they allow. Call it on a timer, or after each
 // arrival too if parties should be paired at once.
 pub fn Pool.advance(edit self, now: MonotonicTime) -> Round<Id> {
   @now = max(@now, now)
-  if @arrivals.is_revision_due(@now) { @arrivals.revise(@now) }
+  if @arrivals.is_revision_due(@now) { @revise() }
   @roster.widen(party => scheduled_tolerance(@scale, @regions, party, @now))
-  Round { pairs: @roster.pair_up(@now) }
+  pairs = @roster.pair_up(@now)
+  for pair in pairs {
+    @patience.record_wait(pair.first.waited, @now)
+    @patience.record_wait(pair.second.waited, @now)
+  }
+
+  Round { pairs }
+}
+
+fn Pool.revise(edit self) {
+  for _, party in @roster.waiting { @patience.record_wait(@now - party.arrived_at, @now) }
+  @patience.revise(@now)
+  @arrivals.revise(@now)
 }
 
 fn scheduled_tolerance(scale: Scale, regions: [Region], party: Party, now: MonotonicTime) -> Int {
@@ -126,6 +153,9 @@ pub fn Pool.counts(self) -> Counts {
 pub fn Pool.arrival_rate(self, position: Int) -> F64 {
   if @is_on_scale(position) { @arrivals.rates[@scale.region_of(position)] } else { 0.0 }
 }
+
+// Returns the share of parties, from 0 to 1, that would wait at least this long for a match.
+pub fn Pool.share_lasting(self, span: Duration) -> F64 { @patience.share_lasting(span) }
 
 fn Pool.is_on_scale(self, position: Int) -> Bool {
   @settings.lowest <= position <= @settings.highest

@@ -61,8 +61,34 @@ test "arrival rates are learned along the scale" {
   expect pool.arrival_rate(1499) == 0.0 and pool.arrival_rate(3001) == 0.0
 }
 
+type Ending = gives_up | withdraws | is_matched | stays
+
+test "only a walkout teaches impatience, and any other wait teaches patience" {
+  ending = each(Ending.all)
+  var pool = Pool<Int>.new(Settings { ..ratings, hard_limit: 0 }, start)
+  for id in 0..100 { pool.arrive(id, id, start) }
+  _ = pool.advance(start + 9s)
+  for id in 0..100 {
+    match ending {
+      :gives_up => expect pool.give_up(id, start + 10s)
+      :withdraws => expect pool.withdraw(id, start + 10s)
+      :is_matched => pool.arrive(100 + id, id, start + 10s)
+      :stays => {}
+    }
+  }
+
+  _ = pool.advance(start + 10s)
+  _ = pool.advance(start + 15s)
+  expect pool.share_lasting(9s) > 0.99
+  expect if ending == :gives_up {
+    pool.share_lasting(11s) < 0.1
+  } else {
+    pool.share_lasting(11s) > 0.99
+  }
+}
+
 type Name = ann | bo | cy | di | ed | flo
-type Call = arrive(Name, u8) | give_up(Name) | pass(u8) | advance
+type Call = arrive(Name, u8) | give_up(Name) | withdraw(Name) | pass(u8) | advance
 
 // The model is the caller's own record of who is waiting, where, and at what tolerance.
 test "the rules hold through any series of calls" (calls: List<Call>) {
@@ -80,6 +106,10 @@ test "the rules hold through any series of calls" (calls: List<Call>) {
       }
       :give_up(name) => {
         expect pool.give_up(name, now) == waiting.has(name)
+        if waiting.swap_remove(name) is not none { departed += 1 }
+      }
+      :withdraw(name) => {
+        expect pool.withdraw(name, now) == waiting.has(name)
         if waiting.swap_remove(name) is not none { departed += 1 }
       }
       :pass(tenths) => now += 100ms * tenths

@@ -1,0 +1,48 @@
+import random
+
+const start = MonotonicTime.distant_past()
+
+// Learns from 3,000 parties, each of which is matched after a random wait unless it leaves first.
+fn learned_from(draw_patience: fn(edit random.Rng) -> F64) -> Patience {
+  var patience = Patience.new(Stages.new(1m), start), rng = random.new(1)
+  for _ in 0..3000 {
+    (lasts, matched_after) = (draw_patience(edit rng), 60.0 * rng.float())
+    waited = Duration.from_float_seconds(min(lasts, matched_after)) else panic("it's under 1m")
+    patience.record_wait(waited, start + 1m)
+    if lasts < matched_after { patience.record_walkout(waited) }
+  }
+
+  patience.revise(start + 1m)
+  patience
+}
+
+test "parties who are matched first don't make the rest look impatient" {
+  patience = learned_from((edit rng) => -40.0 * (1.0 - rng.float()).ln())
+  seconds = each(5, 20, 40)
+  expect (patience.share_lasting(1s * seconds) - (-F64(seconds) / 40.0).exp()).abs() < 0.03
+}
+
+test "a point where everyone gives up is found" {
+  patience = learned_from((edit _) => 30.0)
+  expect patience.share_lasting(27s) > 0.99 and patience.share_lasting(40s) < 0.01
+}
+
+test "with nothing to go on, parties are taken to last one long wait on average" {
+  patience = Patience.new(Stages.new(1m), start)
+  expect patience.share_lasting(each(-1s, 0s)) == 1.0
+  expect (patience.share_lasting(5m) - (-5.0).exp()).abs() < 1e-9
+}
+
+test "a wait that spans revisions is counted once" {
+  var patience = Patience.new(Stages.new(625s), start)
+  patience.record_wait(2s, start + 2s)
+  patience.revise(start + 2s)
+  patience.record_wait(5s, start + 5s)
+  expect patience.tallies[..4].map(tally => tally.seconds.round_to(3)) == [1.0, 3.0, 1.0, 0.0]
+}
+
+test "old lessons fade" {
+  var patience = learned_from((edit _) => 30.0)
+  patience.revise(start + 48h)
+  expect (patience.share_lasting(1m) - (-1.0).exp()).abs() < 0.001
+}
