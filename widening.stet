@@ -8,12 +8,14 @@
 pub module
 
 import ./arrivals { Arrivals }
+import ./ladder { Ladder }
 import ./patience { Patience }
+import ./planner { Conditions }
 import ./roster { Party, Roster }
 import ./scale { Scale }
 import ./schedule
 import ./settings as setup
-import ./stages { Stages, long_stage }
+import ./stages { Stages }
 
 pub type Settings = setup.Settings
 pub type BadSetting = setup.BadSetting
@@ -25,8 +27,8 @@ pub type Step = schedule.Step
 // A part of the scale, including both ends, and the schedule for the parties in it.
 pub data Region { lowest: Int, highest: Int, schedule: Schedule }
 
-// What one call of `advance` did.
-pub data Round<Id> { pairs: List<Pair<Id>> }
+// What one call of `advance` did: the pairs that it made, and the regions whose schedules changed.
+pub data Round<Id> { pairs: List<Pair<Id>>, revised: List<Region> }
 
 // These count parties, so each pair adds two to `matched`.
 pub data Counts { arrived: Int, waiting: Int, matched: Int, departed: Int }
@@ -49,6 +51,7 @@ pub type Pool<Id: Key + Copy + Owned> {
   pub readonly regions: List<Region>,  // From the lowest to the highest.
   scale: Scale,
   stages: Stages,
+  ladder: Ladder,
   roster: Roster<Id>,
   arrivals: Arrivals,
   patience: Patience,
@@ -59,25 +62,24 @@ pub fn Pool.new(settings: Settings, now: MonotonicTime) -> Pool<Id> fails BadSet
   if settings.problem() is some(problem) { fail problem }
   scale = Scale.new(settings.lowest, settings.highest, settings.regions)
   stages = Stages.new(settings.long_wait)
-  even =
-    List.filled_by(long_stage + 1, stage => { Int(i128(settings.hard_limit) * stage / long_stage) })
-
-  regions = List.filled_by(scale.region_count(), region => Region {
-    lowest: scale.lowest_in(region),
-    highest: scale.highest_in(region),
-    schedule: schedule.from_stages(stages, even),
-  })
-
-  Pool {
+  var pool = Pool<Id> {
     settings,
-    regions,
+    regions: List.filled_by(scale.region_count(), region => Region {
+      lowest: scale.lowest_in(region),
+      highest: scale.highest_in(region),
+      schedule: Schedule { steps: [] },
+    }),
     scale,
     stages,
+    ladder: Ladder.new(settings.hard_limit, scale),
     roster: Roster.new(settings.hard_limit),
     arrivals: Arrivals.new(scale.region_count(), settings.long_wait, now),
     patience: Patience.new(stages, now),
     now,
   }
+
+  _ = pool.revise()
+  pool
 }
 
 // Adds a party, which the next `advance` tries to pair. Its id is free again once it has left.
@@ -108,11 +110,11 @@ fn Pool.depart(edit self, id: Id, now: MonotonicTime) -> Duration? {
   @now - party.arrived_at
 }
 
-// Widens tolerances, and makes every pair that they allow. Call it on a timer, or after each
-// arrival too if parties should be paired at once.
+// Revises the schedules if that's due, widens tolerances, and makes every pair that they allow.
+// Call it on a timer, and after each arrival too if parties should be paired at once.
 pub fn Pool.advance(edit self, now: MonotonicTime) -> Round<Id> {
   @now = max(@now, now)
-  if @arrivals.is_revision_due(@now) { @revise() }
+  revised: List<Region> = if @arrivals.is_revision_due(@now) { @revise() } else { [] }
   @roster.widen(party => scheduled_tolerance(@scale, @regions, party, @now))
   pairs = @roster.pair_up(@now)
   for pair in pairs {
@@ -120,13 +122,34 @@ pub fn Pool.advance(edit self, now: MonotonicTime) -> Round<Id> {
     @patience.record_wait(pair.second.waited, @now)
   }
 
-  Round { pairs }
+  Round { pairs, revised }
 }
 
-fn Pool.revise(edit self) {
+// Plans again from all that has been seen, and returns the regions whose schedules changed.
+fn Pool.revise(edit self) -> List<Region> {
   for _, party in @roster.waiting { @patience.record_wait(@now - party.arrived_at, @now) }
   @patience.revise(@now)
   @arrivals.revise(@now)
+
+  var revised = List<Region>()
+  for at, plan in planner.plan(@conditions()) {
+    next = schedule.from_stages(@stages, plan.rungs.map(rung => @ladder.tolerances[rung]))
+    if next == @regions[at].schedule { continue }
+    @regions[at].schedule = next
+    revised.push(@regions[at])
+  }
+
+  revised
+}
+
+fn Pool.conditions(self) -> Conditions {
+  Conditions {
+    ladder: @ladder,
+    stages: @stages,
+    arrival_rates: @arrivals.rates,
+    walkout_rates: @patience.walkout_rates,
+    walkout_cost: @settings.walkout_cost,
+  }
 }
 
 fn scheduled_tolerance(scale: Scale, regions: [Region], party: Party, now: MonotonicTime) -> Int {

@@ -87,6 +87,27 @@ test "only a walkout teaches impatience, and any other wait teaches patience" {
   }
 }
 
+test "schedules follow the crowd, and a tightened one leaves waiting parties as they were" {
+  var pool = Pool<Int>.new(Settings { ..ratings, hard_limit: 100 }, start), now = start + 10m
+  pool.arrive(0, 0, now)
+  _ = pool.advance(now)
+  expect pool.tolerance(0) == 100
+
+  // This crowd is in the first party's region, but out of its reach.
+  var reported = copy pool.regions
+  for id in 1..=100 {
+    now += 300ms
+    pool.arrive(id, 149, now)
+    for region in pool.advance(now).revised { reported[region.lowest / 150] = region }
+  }
+
+  expect reported == pool.regions and pool.advance(now).revised == []
+  expect pool.regions[0].schedule.tolerance_after(30s) < 50 and pool.tolerance(0) == 100
+
+  expect pool.advance(now + 3h).revised.any(region => region.lowest == 0)
+  expect pool.regions[0].schedule.tolerance_after(0s) == 100
+}
+
 type Name = ann | bo | cy | di | ed | flo
 type Call = arrive(Name, u8) | give_up(Name) | withdraw(Name) | pass(u8) | advance
 

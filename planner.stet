@@ -1,0 +1,161 @@
+// Chooses each region's schedule, from the arrival rates and the walkout rates.
+//
+// A party should accept a gap when that's no worse than what it can expect from holding out. So
+// costs are measured in gaps, and the best tolerance at each stage is the expected cost of waiting
+// on, which is worked out backward from the last stage.
+//
+// What a party can expect depends on its neighbors' schedules too, since they have to accept it and
+// still be there when they do. So the regions answer each other's schedules for several passes.
+
+import ./ladder { Ladder }
+import ./stages { Stages, last_stage, long_stage }
+
+// Each pass moves halfway to its answer, because whole moves overshoot and swing back.
+const passes = 10
+
+pub data Conditions {
+  ladder: read Ladder,
+  stages: read Stages,
+  arrival_rates: [F64],  // By region.
+  walkout_rates: [F64],  // By stage.
+  walkout_cost: F64,     // In matches at the hard limit.
+}
+
+// The willing partners that a party finds within some tolerance.
+pub data Offers {
+  rate: F64 = 0.0,      // How many come along each second.
+  gap_rate: F64 = 0.0,  // The same, with each weighted by its gap.
+  waiting: F64 = 0.0,   // How many are already there, on average.
+}
+
+pub data Plan {
+  rungs: List<Size>,     // By stage. They never fall, and they reach the top by the long wait.
+  offers: List<Offers>,  // By rung, including the rungs below.
+}
+
+// What one arrival offers, on average, to a partner whose gap is in some rung's band.
+data Supply {
+  chance: F64,   // That it stays until it accepts that gap, and then takes that partner.
+  seconds: F64,  // How long it goes on waiting once it accepts that gap.
+}
+
+// Returns a plan for each region.
+pub fn plan(conditions: Conditions) -> List<Plan> {
+  eager = List.filled(conditions.ladder.top() + 1, Supply { chance: 1.0, seconds: 0.0 })
+  var supplies = List.filled(conditions.arrival_rates.size, eager)
+  for _ in 0..passes {
+    for region, draft in best_replies(conditions, supplies) {
+      for rung, supply in supply_from(conditions, draft) {
+        edit kept = supplies[region][rung]
+        kept.chance = (kept.chance + supply.chance) / 2.0
+        kept.seconds = (kept.seconds + supply.seconds) / 2.0
+      }
+    }
+  }
+
+  best_replies(conditions, supplies)
+}
+
+fn best_replies(conditions: Conditions, supplies: [List<Supply>]) -> List<Plan> {
+  List.filled_by(supplies.size, region => {
+    offers = offers_to(region, conditions, supplies)
+    Plan { rungs: best_rungs(conditions, offers), offers }
+  })
+}
+
+fn offers_to(region: Int, conditions: Conditions, supplies: [List<Supply>]) -> List<Offers> {
+  var offers = List.filled(conditions.ladder.top() + 1, Offers {})
+  for overlap in conditions.ladder.overlaps[region] {
+    arriving = conditions.arrival_rates[overlap.region] * overlap.share
+    supply = supplies[overlap.region][overlap.rung]
+    offers[overlap.rung].rate += arriving * supply.chance
+    offers[overlap.rung].waiting += arriving * supply.seconds
+  }
+
+  var total = Offers {}
+  for rung, edit band in offers {
+    total.rate += band.rate
+    total.gap_rate += band.rate * conditions.ladder.mean_gaps[rung]
+    total.waiting += band.waiting
+    band = total
+  }
+
+  offers
+}
+
+// Partners who are already waiting don't affect the choice. One comes into reach just as its gap
+// equals the cost of holding out, so taking it gains nothing.
+fn best_rungs(conditions: Conditions, offers: [Offers]) -> List<Size> {
+  ladder = conditions.ladder
+  walkout = conditions.walkout_cost * F64(ladder.tolerances[ladder.top()])
+  var rungs = List.filled(last_stage + 1, ladder.top()), later_cost = walkout
+  for stage in reverse 0..last_stage {
+    seconds = conditions.stages.seconds_in(stage)
+    walkouts = conditions.walkout_rates[stage] * seconds
+    unmatched = later_cost + delay_cost(conditions, stage) + walkouts * walkout
+    outlook = Outlook { seconds, cost: unmatched, weight: 1.0 + walkouts }
+
+    if stage < long_stage {
+      var rung = 0
+      while rung < ladder.top() and ladder.mean_gaps[rung + 1] < outlook.cost_with(offers[rung]) {
+        rung += 1
+      }
+
+      rungs[stage] = rung
+    }
+
+    later_cost = outlook.cost_with(offers[rungs[stage]])
+  }
+
+  // The outlook can improve, as after a stage in which many leave, but a tolerance can't shrink.
+  for stage in 1..long_stage { rungs[stage] = max(rungs[stage], rungs[stage - 1]) }
+  rungs
+}
+
+// A stage ends in the next stage, a walkout or a match. Its expected cost is the mean of theirs,
+// weighted by how many of each would happen in it. This holds the sums for the first two.
+data Outlook { seconds: F64, cost: F64, weight: F64 }
+
+fn Outlook.cost_with(self, offers: Offers) -> F64 {
+  (@cost + offers.gap_rate * @seconds) / (@weight + offers.rate * @seconds)
+}
+
+// A wait costs the hard limit times the square of its length in long waits.
+fn delay_cost(conditions: Conditions, stage: Int) -> F64 {
+  stages = conditions.stages
+  from = stages.start(stage).float_seconds() / stages.long_seconds()
+  to = stages.start(stage + 1).float_seconds() / stages.long_seconds()
+  F64(conditions.ladder.tolerances[conditions.ladder.top()]) * (to * to - from * from)
+}
+
+// Follows the arrivals in one region through their plan, and returns what they supply at each rung.
+fn supply_from(conditions: Conditions, followed: Plan) -> List<Supply> {
+  var supplies = List<Supply>(), remaining = 1.0, seen = 0.0, seconds = 0.0
+  for stage, rung in followed.rungs {
+    offers = followed.offers[rung]
+    if rung >= supplies.size {
+      // A party that finds several partners takes only one of them.
+      found = offers.waiting - seen
+      taken = chance_of_any(found)
+      chance = if found > 0.0 { remaining * taken / found } else { remaining }
+      supplies.grow_to(rung + 1, Supply { chance, seconds: -seconds })
+      remaining *= 1.0 - taken
+      seen = offers.waiting
+    }
+
+    leaving = offers.rate + conditions.walkout_rates[stage]
+    span = if stage == last_stage { F64.infinity() } else { conditions.stages.seconds_in(stage) }
+    gone = -remaining * (-leaving * span).expm1()
+    seconds += gone / leaving
+    remaining -= gone
+  }
+
+  // Each supply began with the time before its rung taken off, so this leaves the time after.
+  for edit supply in supplies { supply.seconds += seconds }
+  supplies
+}
+
+// The chance that a stretch of the scale has anyone waiting in it, given the average number there.
+// Waiting parties are more evenly spread than random ones, since close neighbors pair off. This
+// curve lies between the random case, 1 - e^-x, and the perfectly even one, min(x, 1).
+pub fn chance_of_any(average: F64) -> F64 { average.tanh() }
