@@ -3,6 +3,7 @@
 // A rate is a count over the time that it took, and both are forgotten together. A quiet region
 // needs a long memory to say anything, but in a busy one that would only hide a change in the
 // crowd. So memory fades with time, and is also cut back to what's enough for a steady estimate.
+// It's dropped altogether when the last few moments show that a crowd has come.
 
 const enough_arrivals = 20.0
 
@@ -16,7 +17,8 @@ type Tally { count: F64 = 0.0, seconds: F64 = 0.0, as_of: MonotonicTime }
 pub type Arrivals {
   pub readonly rates: List<F64>,  // Arrivals a second in each region, as of the last revision.
   tallies: List<Tally>,
-  long_wait: F64,  // In seconds.
+  recent: List<Tally>,  // These fade in the shortest memory.
+  long_wait: F64,       // In seconds.
   revised_at: MonotonicTime,
   since_revision: Int = 0,
 }
@@ -25,15 +27,16 @@ pub fn Arrivals.new(regions: Size, long_wait: Duration, now: MonotonicTime) -> A
   Arrivals {
     rates: List.filled(regions, 0.0),
     tallies: List.filled(regions, Tally { as_of: now }),
+    recent: List.filled(regions, Tally { as_of: now }),
     long_wait: long_wait.float_seconds(),
     revised_at: now,
   }
 }
 
 pub fn Arrivals.record(edit self, region: Int, now: MonotonicTime) {
-  edit tally = @tallies[region]
-  tally.fade(now, fading_time * @long_wait)
-  tally.count += 1.0
+  @fade(region, now)
+  @tallies[region].count += 1.0
+  @recent[region].count += 1.0
   @since_revision += 1
 }
 
@@ -46,8 +49,10 @@ pub fn Arrivals.is_revision_due(self, now: MonotonicTime) -> Bool {
 }
 
 pub fn Arrivals.revise(edit self, now: MonotonicTime) {
-  for region, edit tally in @tallies {
-    tally.fade(now, fading_time * @long_wait)
+  for region in 0..@rates.size {
+    @fade(region, now)
+    edit tally = @tallies[region]
+    if @recent[region].is_far_above(tally) { tally = @recent[region] }
 
     // A new pool has been watching for almost no time, which would make any count a huge rate.
     @rates[region] = tally.count / max(tally.seconds, revision_period * @long_wait)
@@ -56,6 +61,16 @@ pub fn Arrivals.revise(edit self, now: MonotonicTime) {
 
   @revised_at = now
   @since_revision = 0
+}
+
+fn Arrivals.fade(edit self, region: Int, now: MonotonicTime) {
+  @tallies[region].fade(now, fading_time * @long_wait)
+  @recent[region].fade(now, shortest_memory * @long_wait)
+}
+
+// Whether the count is five more than twice the usual rate would give, which is seldom chance.
+fn Tally.is_far_above(self, usual: Tally) -> Bool {
+  (@count - 5.0) * usual.seconds > 2.0 * usual.count * @seconds
 }
 
 // Brings the tally up to date. Whatever is `fading_seconds` old counts for 1/e of what's new.

@@ -17,10 +17,12 @@ test "a steady rate is learned, in its own region only" {
   expect arrivals.rates[1] == 0.0
 }
 
-test "a crowd that grows a hundredfold is learned within a minute" {
+test "a crowd that grows a hundredfold is noticed in seconds, and learned within a minute" {
   var arrivals = Arrivals.new(1, 1m, start), now = start
   arrivals.watch(edit now, 20s, 1h)
-  arrivals.watch(edit now, 200ms, 1m)
+  arrivals.watch(edit now, 200ms, 5s)
+  expect arrivals.rates[0] > 0.5
+  arrivals.watch(edit now, 200ms, 55s)
   expect 4.5 < arrivals.rates[0] < 5.5
 }
 
