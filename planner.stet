@@ -1,7 +1,7 @@
 // Chooses each region's schedule, from the arrival rates and the walkout rates.
 //
 // A party should accept a gap when that's no worse than what it can expect from holding out. So
-// costs are measured in gaps, and the best tolerance at each stage is the expected cost of waiting
+// costs are measured in gaps, and the tolerance at each stage follows the expected cost of waiting
 // on, which is worked out backward from the last stage.
 //
 // What a party can expect depends on its neighbors' schedules too, since they have to accept it and
@@ -11,7 +11,11 @@ import ./ladder { Ladder }
 import ./stages { Stages, last_stage, long_stage }
 
 // Each pass moves halfway to its answer, because whole moves overshoot and swing back.
-const passes = 10
+const passes = 6
+
+// A party that waits on is also a partner for someone else, so the pool as a whole gains if each is
+// a little choosier than it would be for its own sake. This share did best in trial/.
+const accepted_share = 0.8
 
 pub data Conditions {
   ladder: read Ladder,
@@ -84,7 +88,7 @@ fn offers_to(region: Int, conditions: Conditions, supplies: [List<Supply>]) -> L
 }
 
 // Partners who are already waiting don't affect the choice. One comes into reach just as its gap
-// equals the cost of holding out, so taking it gains nothing.
+// nears the cost of holding out, so taking it gains little.
 fn best_rungs(conditions: Conditions, offers: [Offers]) -> List<Size> {
   ladder = conditions.ladder
   walkout = conditions.walkout_cost * F64(ladder.tolerances[ladder.top()])
@@ -97,7 +101,8 @@ fn best_rungs(conditions: Conditions, offers: [Offers]) -> List<Size> {
 
     if stage < long_stage {
       var rung = 0
-      while rung < ladder.top() and ladder.mean_gaps[rung + 1] < outlook.cost_with(offers[rung]) {
+      while rung < ladder.top() {
+        if ladder.mean_gaps[rung + 1] >= accepted_share * outlook.cost_with(offers[rung]) { break }
         rung += 1
       }
 
