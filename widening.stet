@@ -8,9 +8,10 @@
 pub module
 
 import ./arrivals { Arrivals }
+import ./forecast
 import ./ladder { Ladder }
 import ./patience { Patience }
-import ./planner { Conditions }
+import ./planner { Conditions, Plan }
 import ./roster { Party, Roster }
 import ./scale { Scale }
 import ./schedule
@@ -21,6 +22,7 @@ pub type Settings = setup.Settings
 pub type BadSetting = setup.BadSetting
 pub type Pair<Id> = roster.Pair<Id>
 pub type Member<Id> = roster.Member<Id>
+pub type Forecast = forecast.Forecast
 pub type Schedule = schedule.Schedule
 pub type Step = schedule.Step
 
@@ -55,6 +57,8 @@ pub type Pool<Id: Key + Copy + Owned> {
   roster: Roster<Id>,
   arrivals: Arrivals,
   patience: Patience,
+  plans: List<Plan> = [],  // By region.
+  considered: Int = 0,     // How many parties had arrived by the last `advance`.
   now: MonotonicTime,
 }
 
@@ -117,6 +121,7 @@ pub fn Pool.advance(edit self, now: MonotonicTime) -> Round<Id> {
   revised: List<Region> = if @arrivals.is_revision_due(@now) { @revise() } else { [] }
   @roster.widen(party => scheduled_tolerance(@scale, @regions, party, @now))
   pairs = @roster.pair_up(@now)
+  @considered = @roster.arrived
   for pair in pairs {
     @patience.record_wait(pair.first.waited, @now)
     @patience.record_wait(pair.second.waited, @now)
@@ -130,9 +135,10 @@ fn Pool.revise(edit self) -> List<Region> {
   for _, party in @roster.waiting { @patience.record_wait(@now - party.arrived_at, @now) }
   @patience.revise(@now)
   @arrivals.revise(@now)
+  @plans = planner.plan(@conditions())
 
   var revised = List<Region>()
-  for at, plan in planner.plan(@conditions()) {
+  for at, plan in @plans {
     next = schedule.from_stages(@stages, plan.rungs.map(rung => @ladder.tolerances[rung]))
     if next == @regions[at].schedule { continue }
     @regions[at].schedule = next
@@ -162,6 +168,20 @@ pub fn Pool.tolerance(self, id: Id) -> Int? { @roster.waiting.get(id)?.tolerance
 
 // Returns a party's position, or none if it isn't waiting.
 pub fn Pool.position(self, id: Id) -> Int? { @roster.waiting.get(id)?.position }
+
+// Predicts the rest of a party's wait, or returns none if it isn't waiting.
+pub fn Pool.forecast(self, id: Id) -> Forecast? {
+  party = try @roster.waiting.get(id)
+  tried: Int? = if party.number < @considered { party.tolerance } else { none }
+  plan = @plans[@scale.region_of(party.position)]
+  forecast.predict(@conditions(), plan, @now - party.arrived_at, tried)
+}
+
+// Predicts the wait of a party that arrived now, or returns none if the position is off the scale.
+pub fn Pool.forecast_at(self, position: Int) -> Forecast? {
+  if not @is_on_scale(position) { return none }
+  forecast.predict(@conditions(), @plans[@scale.region_of(position)], 0s, none)
+}
 
 pub fn Pool.counts(self) -> Counts {
   Counts {

@@ -108,6 +108,25 @@ test "schedules follow the crowd, and a tightened one leaves waiting parties as 
   expect pool.regions[0].schedule.tolerance_after(0s) == 100
 }
 
+test "a party's forecast is a newcomer's until it has looked and found nobody" {
+  var pool = Pool<Int>.new(ratings, start), now = start
+  for id in 0..100 {
+    now += 1s
+    pool.arrive(id, 1500, now)
+    _ = pool.advance(now)
+  }
+
+  pool.arrive(100, 1500, now)
+  expect pool.forecast(100) == pool.forecast_at(1500)
+  _ = pool.advance(now)
+  expect pool.forecast(100)?.mean_wait is some(alone)
+    and pool.forecast_at(1500)?.mean_wait is some(fresh)
+    and 0s < fresh < alone
+
+  expect pool.forecast_at(0) == Forecast { mean_wait: none, nine_in_ten: none, match_chance: 0.0 }
+  expect pool.forecast(0) is none and pool.forecast_at(3001) is none
+}
+
 type Name = ann | bo | cy | di | ed | flo
 type Call = arrive(Name, u8) | give_up(Name) | withdraw(Name) | pass(u8) | advance
 

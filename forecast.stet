@@ -1,0 +1,81 @@
+// Predicts a party's wait, by following it through its region's plan.
+
+import ./planner { Conditions, Plan, chance_of_any }
+import ./stages { last_stage }
+
+// Both waits are from now, for a party that doesn't give up. They're none if the pool knows of
+// nobody who could end them.
+pub data Forecast {
+  mean_wait: Duration?,
+  nine_in_ten: Duration?,  // Nine in ten such parties are matched within this time.
+  match_chance: F64,  // From 0 to 1, that a party of ordinary patience is matched before it leaves.
+}
+
+// `tried` is the widest tolerance with which the party has already found nobody, if there is one.
+pub fn predict(conditions: Conditions, plan: Plan, waited: Duration, tried: Int?) -> Forecast {
+  stages = conditions.stages
+
+  // The party may be ahead of the plan, if that has tightened since it arrived.
+  held = conditions.ladder.tolerances.partition_point(tolerance => tolerance < (tried else 0))
+  var seen = if tried is none { 0.0 } else { plan.offers[held].waiting }
+  var course = Course {}
+  for stage in stages.after(waited)..=last_stage {
+    offers = plan.offers[max(plan.rungs[stage], held)]
+    course.look_around(chance_of_any(offers.waiting - seen))
+    seen = offers.waiting
+
+    seconds = if stage == last_stage {
+      F64.infinity()
+    } else {
+      (stages.start(stage + 1) - max(stages.start(stage), waited)).float_seconds()
+    }
+
+    course.wait(seconds, offers.rate, conditions.walkout_rates[stage])
+  }
+
+  Forecast {
+    mean_wait: Duration.from_float_seconds(course.mean_seconds),
+    nine_in_ten: course.nine_in_ten(),
+    match_chance: min(course.matched, 1.0),  // Rounding can take the sum just past 1.
+  }
+}
+
+// Follows two imagined crowds: one that never gives up, and one of ordinary patience.
+type Course {
+  seconds: F64 = 0.0,
+  steadfast: F64 = 1.0,  // The share of the first crowd that's still waiting.
+  mean_seconds: F64 = 0.0,
+  tenth_left_at: F64? = none,
+  ordinary: F64 = 1.0,  // The share of the second crowd that's still waiting.
+  matched: F64 = 0.0,
+}
+
+// Widens the tolerance, which has this chance of finding someone who's already there.
+fn Course.look_around(edit self, chance: F64) {
+  @steadfast *= 1.0 - chance
+  if @tenth_left_at is none and @steadfast <= 0.1 { @tenth_left_at = @seconds }
+
+  @matched += @ordinary * chance
+  @ordinary *= 1.0 - chance
+}
+
+fn Course.wait(edit self, seconds: F64, match_rate: F64, walkout_rate: F64) {
+  if @steadfast > 0.0 and match_rate > 0.0 {
+    to_tenth = (@steadfast / 0.1).ln() / match_rate
+    if @tenth_left_at is none and to_tenth <= seconds { @tenth_left_at = @seconds + to_tenth }
+
+    gone = -@steadfast * (-match_rate * seconds).expm1()
+    @mean_seconds += gone / match_rate
+    @steadfast -= gone
+  } else if @steadfast > 0.0 {
+    @mean_seconds += @steadfast * seconds
+  }
+
+  leaving = match_rate + walkout_rate
+  left = -@ordinary * (-leaving * seconds).expm1()
+  @matched += left * match_rate / leaving
+  @ordinary -= left
+  @seconds += seconds
+}
+
+fn Course.nine_in_ten(self) -> Duration? { Duration.from_float_seconds(try @tenth_left_at) }
