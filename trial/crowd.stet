@@ -1,7 +1,7 @@
 // Makes up crowds of visitors, plays them through a lobby, and scores how they fared.
 
 import random
-import widening { Member, Pair, Pool, Settings }
+import widening { Forecast, Member, Pair, Pool, Settings }
 
 pub const settings = Settings { lowest: 0, highest: 3000, hard_limit: 300, long_wait: 1m }
 
@@ -43,13 +43,15 @@ trait Lobby {
   pair(edit self, now: MonotonicTime) -> List<Pair<Int>>
 }
 
-pub type Learning { pool: Pool<Int> }
+// It keeps the forecast that each visitor got on arrival.
+pub type Learning { pool: Pool<Int>, pub readonly forecasts: List<Forecast> = [] }
 
 pub fn Learning.new() -> Learning { Learning { pool: Pool.new(settings, start) } }
 
 pub Learning is Lobby {
   fn enter(edit self, id: Int, position: Int, now: MonotonicTime) {
     @pool.arrive(id, position, now) catch e { panic("a visitor was refused: {e}") }
+    @forecasts.push(@pool.forecast(id) else panic("it has just arrived"))
   }
 
   fn leave(edit self, id: Int, now: MonotonicTime) -> Bool { @pool.give_up(id, now) }

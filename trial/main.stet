@@ -1,6 +1,7 @@
-// Compares the pool with fixed schedules, on simulated crowds.
+// Compares the pool with fixed schedules, and its forecasts with events, on simulated crowds.
 
 import ./crowd { Crowd, Learning }
+import ./forecasts
 
 // Returns the lowest cost of 40 fixed schedules, chosen with hindsight for these very visitors.
 fn best_fixed_cost(visitors: [crowd.Visitor]) -> F64 {
@@ -12,7 +13,7 @@ fn best_fixed_cost(visitors: [crowd.Visitor]) -> F64 {
   best
 }
 
-fn main() {
+fn print_costs() {
   trials = [
     ("very thin", Crowd { rates: [0.03], phase: 48h, patience: 1m }),
     ("thin", Crowd { rates: [0.2], phase: 10h, patience: 1m }),
@@ -31,4 +32,32 @@ fn main() {
     costs = [learned, best_fixed_cost(visitors), crowd.fixed_cost(25, 1m, visitors)]
     Console.print(name.pad_end(9) + costs.map(cost => cost.to_fixed(1).pad_start(10)).join(""))
   }
+}
+
+fn print_forecasts() {
+  Console.print("  arrivals/s  positions | wait told  actual  in 9/10 | matches told  actual")
+  for (rate, phase) in [(0.05, 48h), (0.3, 10h), (2.0, 2h), (30.0, 15m)] {
+    steadfast = Crowd { rates: [rate], phase, patience: 1000h }.visitors(2)
+    hurried = Crowd { rates: [rate], phase, patience: 20s }.visitors(2)
+    for (lowest, highest) in [(1200, 1799), (2100, 2549)] {
+      waits = forecasts.accuracy(steadfast, lowest, highest)
+      matches = forecasts.accuracy(hurried, lowest, highest)
+      figures = [
+        (waits.predicted_wait, 12),
+        (waits.actual_wait, 8),
+        (waits.within_nine_in_ten, 9),
+        (matches.predicted_matches, 15),
+        (matches.actual_matches, 8),
+      ]
+
+      columns = figures.map(((figure, width)) => figure.to_fixed(2).pad_start(width))
+      Console.print("{rate.to_fixed(2).pad_start(12)}  {lowest}-{highest}{columns.join("")}")
+    }
+  }
+}
+
+fn main() {
+  print_costs()
+  Console.print("")
+  print_forecasts()
 }
