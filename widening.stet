@@ -61,8 +61,18 @@ pub type Pool<Id: Key + Copy + Owned> {
   considered: Int = 0,     // How many parties had arrived by the last `advance`.
   now: MonotonicTime,
 }
+  claim @roster.hard_limit == @settings.hard_limit
+  claim every pub method {
+    identical(@settings, old @settings) and @has_only_widened(old self)
+  }
 
 pub fn Pool.new(settings: Settings, now: MonotonicTime) -> Pool<Id> fails BadSetting {
+  claim fails == (settings.problem() is not none)
+  claim if succeeds {
+    identical(result.settings, settings)
+      and result.counts() == Counts { arrived: 0, waiting: 0, matched: 0, departed: 0 }
+  }
+
   if settings.problem() is some(problem) { fail problem }
   scale = Scale.new(settings.lowest, settings.highest, settings.regions)
   stages = Stages.new(settings.long_wait)
@@ -88,6 +98,14 @@ pub fn Pool.new(settings: Settings, now: MonotonicTime) -> Pool<Id> fails BadSet
 
 // Adds a party, which the next `advance` tries to pair. Its id is free again once it has left.
 pub fn Pool.arrive(edit self, id: Id, position: Int, now: MonotonicTime) fails BadArrival {
+  spec before = old self
+
+  claim succeeds
+    == (@settings.lowest <= position <= @settings.highest and not before.is_waiting(id))
+  claim if fails { identical(self, before) }
+  claim if succeeds { @position(id) == position and @has_counted(before, 1, 0, 0) }
+  claim every other: Id { other == id or @tolerance(other) == before.tolerance(other) }
+
   if not @is_on_scale(position) { fail :off_scale }
   if not @roster.admit(id, position, max(@now, now)) { fail :already_waiting }
   @now = max(@now, now)
@@ -97,6 +115,8 @@ pub fn Pool.arrive(edit self, id: Id, position: Int, now: MonotonicTime) fails B
 // Reports that a party got tired of waiting. Returns false, and changes nothing, if it isn't
 // waiting, as when it has just been paired.
 pub fn Pool.give_up(edit self, id: Id, now: MonotonicTime) -> Bool {
+  claim @is_after_leaving(old self, id, result)
+
   waited = @depart(id, now) else return false
   @patience.record_walkout(waited)
   true
@@ -104,7 +124,11 @@ pub fn Pool.give_up(edit self, id: Id, now: MonotonicTime) -> Bool {
 
 // Like `give_up`, for a party that leaves for some other reason, such as a lost connection. It's
 // counted as departed, but not as a sign of impatience.
-pub fn Pool.withdraw(edit self, id: Id, now: MonotonicTime) -> Bool { @depart(id, now) is not none }
+pub fn Pool.withdraw(edit self, id: Id, now: MonotonicTime) -> Bool {
+  claim @is_after_leaving(old self, id, result)
+
+  @depart(id, now) is not none
+}
 
 // Returns how long the party had waited, or none if it wasn't waiting.
 fn Pool.depart(edit self, id: Id, now: MonotonicTime) -> Duration? {
@@ -117,6 +141,31 @@ fn Pool.depart(edit self, id: Id, now: MonotonicTime) -> Duration? {
 // Revises the schedules if that's due, widens tolerances, and makes every pair that they allow.
 // Call it on a timer, and after each arrival too if parties should be paired at once.
 pub fn Pool.advance(edit self, now: MonotonicTime) -> Round<Id> {
+  spec before = old self
+
+  claim every pair in result.pairs {
+    pair.first.id != pair.second.id
+      and pair.gap == (pair.first.position - pair.second.position).abs()
+      and before.position(pair.first.id) == pair.first.position
+      and before.position(pair.second.id) == pair.second.position
+      and pair.gap <= pair.first.tolerance == @present_tolerance(before, pair.first.id)
+      and pair.gap <= pair.second.tolerance == @present_tolerance(before, pair.second.id)
+  }
+
+  // However wrong the schedules may be, nobody gets a match that's beyond the hard limit.
+  claim every pair in result.pairs { pair.gap <= @settings.hard_limit }
+
+  // Each party that was waiting either still is, or is in exactly one pair.
+  claim every id: Id {
+    Int(@is_waiting(id)) + roster.places(id, result.pairs) == Int(before.is_waiting(id))
+  }
+
+  claim every id: Id {
+    if @is_waiting(id) { @tolerance(id) == @present_tolerance(before, id) }
+  }
+
+  claim @has_counted(before, 0, 2 * result.pairs.size, 0)
+
   @now = max(@now, now)
   revised: List<Region> = if @arrivals.is_revision_due(@now) { @revise() } else { [] }
   @roster.widen(party => scheduled_tolerance(@scale, @regions, party, @now))
@@ -132,6 +181,8 @@ pub fn Pool.advance(edit self, now: MonotonicTime) -> Round<Id> {
 
 // Plans again from all that has been seen, and returns the regions whose schedules changed.
 fn Pool.revise(edit self) -> List<Region> {
+  claim identical(@roster, old @roster) and identical(@settings, old @settings)
+
   for _, party in @roster.waiting { @patience.record_wait(@now - party.arrived_at, @now) }
   @patience.revise(@now)
   @arrivals.revise(@now)
@@ -164,7 +215,11 @@ fn scheduled_tolerance(scale: Scale, regions: [Region], party: Party, now: Monot
 
 // Returns the widest gap that a party accepts, or none if it isn't waiting. That's 0 until the
 // first `advance` after it arrives, and only `advance` changes it.
-pub fn Pool.tolerance(self, id: Id) -> Int? { @roster.waiting.get(id)?.tolerance }
+pub fn Pool.tolerance(self, id: Id) -> Int? {
+  claim if result is some(tolerance) { 0 <= tolerance <= @settings.hard_limit }
+
+  @roster.waiting.get(id)?.tolerance
+}
 
 // Returns a party's position, or none if it isn't waiting.
 pub fn Pool.position(self, id: Id) -> Int? { @roster.waiting.get(id)?.position }
@@ -184,6 +239,8 @@ pub fn Pool.forecast_at(self, position: Int) -> Forecast? {
 }
 
 pub fn Pool.counts(self) -> Counts {
+  claim result.arrived == result.waiting + result.matched + result.departed
+
   Counts {
     arrived: @roster.arrived,
     waiting: @roster.waiting.size,
@@ -202,4 +259,44 @@ pub fn Pool.share_lasting(self, span: Duration) -> F64 { @patience.share_lasting
 
 fn Pool.is_on_scale(self, position: Int) -> Bool {
   @settings.lowest <= position <= @settings.highest
+}
+
+// The claims above are written in these terms.
+
+pub spec fn Pool.is_waiting(self, id: Id) -> Bool { @tolerance(id) is not none }
+
+// Whether each party that's still waiting has its old position, and at least its old tolerance.
+spec fn Pool.has_only_widened(self, before: Pool<Id>) -> Bool {
+  every id: Id {
+    if before.tolerance(id) is some(earlier) and @tolerance(id) is some(later) {
+      later >= earlier and @position(id) == before.position(id)
+    }
+  }
+}
+
+// Whether the counts have grown by just this much.
+pub spec fn Pool.has_counted(
+  self,
+  before: Pool<Id>,
+  arrived: Int,
+  matched: Int,
+  departed: Int,
+) -> Bool {
+  @counts().arrived == before.counts().arrived + arrived
+    and @counts().matched == before.counts().matched + matched
+    and @counts().departed == before.counts().departed + departed
+}
+
+pub spec fn Pool.is_after_leaving(self, before: Pool<Id>, id: Id, has_left: Bool) -> Bool {
+  has_left == before.is_waiting(id)
+    and not @is_waiting(id)
+    and (if has_left { @has_counted(before, 0, 0, 1) } else { identical(self, before) })
+    and every other: Id { other == id or @tolerance(other) == before.tolerance(other) }
+}
+
+// What a party's schedule now gives it, but no less than it had and no more than the hard limit.
+pub spec fn Pool.present_tolerance(self, before: Pool<Id>, id: Id) -> Int {
+  party = before.roster.waiting.get(id) else return 0
+  scheduled = scheduled_tolerance(@scale, @regions, party, @now)
+  max(party.tolerance, min(scheduled, @settings.hard_limit))
 }
