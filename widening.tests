@@ -182,3 +182,48 @@ test "the rules hold through any series of calls" (calls: List<Call>) {
     expect pool.counts() == Counts { arrived, waiting: waiting.size, matched, departed }
   }
 }
+
+test "a waiting party follows its own region's published schedule" {
+  var pool = Pool<Int>.new(Settings { ..ratings, hard_limit: 100 }, start), now = start
+  var widest = 0, steps_taken = 0
+  for id in 1..=400 {
+    now += 250ms
+    pool.arrive(id, 1649, now)
+    if id == 100 { pool.arrive(0, 1500, now) }
+    _ = pool.advance(now)
+    if id < 100 { continue }
+
+    scheduled = pool.regions[10].schedule.tolerance_after(250ms * (id - 100))
+    if scheduled > widest { (widest, steps_taken) = (scheduled, steps_taken + 1) }
+    expect pool.tolerance(0) == widest
+  }
+
+  expect widest == 100 and steps_taken > 5
+}
+
+test "extreme settings and times still give sound schedules and forecasts" {
+  far = 1_000_000_000_000_000_000
+  (lowest, highest) = each((5, 5), (-far, far))
+  settings = Settings {
+    lowest,
+    highest,
+    hard_limit: each(0, 2 * far),
+    long_wait: each(1ms, 24h * 365_250),
+    walkout_cost: each(0.0, 1e18),
+    regions: 3,
+  }
+
+  var pool = Pool<Int>.new(settings, start)
+  for round, now in [start, start + 1us, start + 24h, MonotonicTime.distant_future()] {
+    for at, position in [lowest, highest, highest, 5] { pool.arrive(4 * round + at, position, now) }
+    expect pool.give_up(4 * round + 3, now)
+    _ = pool.advance(now)
+    for region in pool.regions {
+      expect region.schedule.steps[0].after == 0s
+      expect region.schedule.tolerance_after(settings.long_wait) == settings.hard_limit
+      expect pool.forecast_at(region.lowest) is some(told) and 0.0 <= told.match_chance <= 1.0
+    }
+
+    expect pool.arrival_rate(5).is_finite() and 0.0 <= pool.share_lasting(now - start) <= 1.0
+  }
+}
