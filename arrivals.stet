@@ -3,7 +3,7 @@
 // A rate is a count over the time that it took, and both are forgotten together. A quiet region
 // needs a long memory to say anything, but in a busy one that would only hide a change in the
 // crowd. So memory fades with time, and is also cut back to what's enough for a steady estimate.
-// It's dropped altogether when the last few moments show that a crowd has come.
+// It's dropped altogether when a rush or a silence shows that the crowd has changed.
 
 const enough_arrivals = 20.0
 
@@ -12,13 +12,20 @@ const fading_time = 15.0
 const shortest_memory = 0.25
 const revision_period = 0.05
 
-type Tally { count: F64 = 0.0, seconds: F64 = 0.0, as_of: MonotonicTime }
+type Tally { count: F64 = 0.0, seconds: F64 = 0.0 }
+
+// What's remembered of one region.
+type Memory {
+  usual: Tally = Tally {},
+  recent: Tally = Tally {},   // This fades in the shortest memory.
+  silence: Tally = Tally {},  // The time since the last arrival, which fades as `usual` does.
+  as_of: MonotonicTime,
+}
 
 pub type Arrivals {
   pub readonly rates: List<F64>,  // Arrivals a second in each region, as of the last revision.
-  tallies: List<Tally>,
-  recent: List<Tally>,  // These fade in the shortest memory.
-  long_wait: F64,       // In seconds.
+  memories: List<Memory>,
+  long_wait: F64,  // In seconds.
   revised_at: MonotonicTime,
   since_revision: Int = 0,
 }
@@ -26,17 +33,18 @@ pub type Arrivals {
 pub fn Arrivals.new(regions: Size, long_wait: Duration, now: MonotonicTime) -> Arrivals {
   Arrivals {
     rates: List.filled(regions, 0.0),
-    tallies: List.filled(regions, Tally { as_of: now }),
-    recent: List.filled(regions, Tally { as_of: now }),
+    memories: List.filled(regions, Memory { as_of: now }),
     long_wait: long_wait.float_seconds(),
     revised_at: now,
   }
 }
 
 pub fn Arrivals.record(edit self, region: Int, now: MonotonicTime) {
-  @fade(region, now)
-  @tallies[region].count += 1.0
-  @recent[region].count += 1.0
+  edit memory = @memories[region]
+  memory.fade(now, @long_wait)
+  memory.usual.count += 1.0
+  memory.recent.count += 1.0
+  memory.silence = Tally {}
   @since_revision += 1
 }
 
@@ -49,36 +57,48 @@ pub fn Arrivals.is_revision_due(self, now: MonotonicTime) -> Bool {
 }
 
 pub fn Arrivals.revise(edit self, now: MonotonicTime) {
-  for region in 0..@rates.size {
-    @fade(region, now)
-    edit tally = @tallies[region]
-    if @recent[region].is_far_above(tally) { tally = @recent[region] }
+  shortest_seconds = shortest_memory * @long_wait
+  for region, edit memory in @memories {
+    memory.fade(now, @long_wait)
+    if memory.silence.seconds >= shortest_seconds and memory.is_oddly_silent() {
+      memory.usual = Tally { count: min(memory.usual.count, 1.0), seconds: memory.silence.seconds }
+    } else if memory.is_oddly_busy() {
+      memory.usual = memory.recent
+    }
 
     // A new pool has been watching for almost no time, which would make any count a huge rate.
-    @rates[region] = tally.count / max(tally.seconds, revision_period * @long_wait)
-    tally.cut_back(shortest_memory * @long_wait)
+    @rates[region] = memory.usual.count / max(memory.usual.seconds, revision_period * @long_wait)
+    memory.usual.cut_back(shortest_seconds)
   }
 
   @revised_at = now
   @since_revision = 0
 }
 
-fn Arrivals.fade(edit self, region: Int, now: MonotonicTime) {
-  @tallies[region].fade(now, fading_time * @long_wait)
-  @recent[region].fade(now, shortest_memory * @long_wait)
+fn Memory.fade(edit self, now: MonotonicTime, long_wait: F64) {
+  elapsed = (now - @as_of).float_seconds()
+  @usual.fade(elapsed, fading_time * long_wait)
+  @silence.fade(elapsed, fading_time * long_wait)
+  @recent.fade(elapsed, shortest_memory * long_wait)
+  @as_of = now
 }
 
-// Whether the count is five more than twice the usual rate would give, which is seldom chance.
-fn Tally.is_far_above(self, usual: Tally) -> Bool {
-  (@count - 5.0) * usual.seconds > 2.0 * usual.count * @seconds
+// Whether the recent count is five more than twice what the usual rate would give.
+fn Memory.is_oddly_busy(self) -> Bool {
+  (@recent.count - 5.0) * @usual.seconds > 2.0 * @usual.count * @recent.seconds
 }
 
-// Brings the tally up to date. Whatever is `fading_seconds` old counts for 1/e of what's new.
-fn Tally.fade(edit self, now: MonotonicTime, fading_seconds: F64) {
-  lost = -(-(now - @as_of).float_seconds() / fading_seconds).expm1()
+// Whether a steady crowd would have put all its arrivals before the silence less than once in
+// 1,000.
+fn Memory.is_oddly_silent(self) -> Bool {
+  max(1.0 - @silence.seconds / @usual.seconds, 0.0).pow(@usual.count) < 0.001
+}
+
+// Adds a stretch of time. Whatever is `fading_seconds` old counts for 1/e of what's new.
+fn Tally.fade(edit self, elapsed: F64, fading_seconds: F64) {
+  lost = -(-elapsed / fading_seconds).expm1()
   @count -= @count * lost
   @seconds += (fading_seconds - @seconds) * lost
-  @as_of = now
 }
 
 fn Tally.cut_back(edit self, shortest_seconds: F64) {

@@ -35,6 +35,15 @@ test "a crowd that thins a hundredfold is mostly forgotten in minutes" {
   expect 0.045 < arrivals.rates[0] < 0.055
 }
 
+test "a silence shows that a crowd has gone, but an ordinary pause doesn't" {
+  var arrivals = Arrivals.new(1, 1m, start), now = start
+  arrivals.watch(edit now, 2s, 10m)
+  arrivals.revise(now + 6s)
+  expect arrivals.rates[0] > 0.4
+  arrivals.revise(now + 30s)
+  expect 0.0 < arrivals.rates[0] < 0.05
+}
+
 test "a year without calls counts for no more than a long quiet spell" {
   var arrivals = Arrivals.new(1, 1m, start), now = start + 24h * 365
   arrivals.watch(edit now, 200ms, 1m)
