@@ -13,3 +13,15 @@ SPEC.md is a short brief, so these were decided here.
 4. Every arrival is counted exactly once, as waiting, matched or departed. Nobody is lost, paired twice, paired with themselves or paired after leaving.
 5. Two parties who accept each other aren't both left waiting.
 6. A call that's refused changes nothing.
+
+## Other rules that a user would notice
+- The party that arrived first chooses first. It takes the nearest partner who accepts it, and of equally near ones, the one that arrived first.
+- A gap that equals a tolerance is within it.
+- A party's tolerance is 0 until the first `advance` after it arrives. If its schedule then tightens, it keeps what it has.
+- An id can be used again once its party has been matched or has left, and that's a new arrival.
+- The pool never drops a party by itself, however long it waits.
+- A time that's earlier than one the pool has seen counts as that latest time.
+- Schedules are revised 20 times in a long wait, and sooner in a surge. A new pool expects nobody, so its schedules start at the hard limit, and the first arrivals revise them.
+- Arrivals are forgotten over about 15 long waits, or sooner in a busy region or after a sudden change. Patience is forgotten over about 120. With nothing to go on, parties are taken to last one long wait on average.
+- A scale with fewer positions than `regions` gets one region for each position.
+- Positions are within 10^18 of 0, and `long_wait` is from a millisecond to 1,000 years. Settings outside what the arithmetic can hold are refused.
