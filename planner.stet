@@ -14,7 +14,7 @@ import ./stages { Stages, last_stage, long_stage }
 const passes = 6
 
 // A party that waits on is also a partner for someone else, so the pool as a whole gains if each is
-// a little choosier than it would be for its own sake. This share did best in trial/.
+// a little choosier than it would be for its own sake. This share was tuned with trial/.
 const accepted_share = 0.8
 
 pub data Conditions {
