@@ -227,3 +227,66 @@ test "extreme settings and times still give sound schedules and forecasts" {
     expect pool.arrival_rate(5).is_finite() and 0.0 <= pool.share_lasting(now - start) <= 1.0
   }
 }
+
+test "leaving with an earlier time doesn't turn the pool's time back" {
+  var pool = Pool<Text>.new(ratings, start)
+  for id in ["ann", "bo"] { pool.arrive(id, 10, start) }
+  pool.arrive("cy", 3000, start + 9s)
+  expect if each(true, false) { pool.give_up("cy", start) } else { pool.withdraw("cy", start) }
+  expect pool.advance(start).pairs.map(pair => (pair.first.waited, pair.second.waited))
+    == [(9s, 9s)]
+}
+
+// A pool that has seen one arrival in the middle of the scale every 5 s, for 10 minutes.
+fn seasoned(settings: Settings) -> Pool<Int> {
+  var pool = Pool<Int>.new(settings, start)
+  for id in 1..=120 {
+    pool.arrive(id, 1500, start + 5s * id)
+    _ = pool.advance(start + 5s * id)
+  }
+
+  pool
+}
+
+test "the more that a walkout costs, the wider the schedule and the shorter the forecast" {
+  pools = [0.0, 2.0, 20.0].map(walkout_cost => seasoned(Settings { ..ratings, walkout_cost }))
+  for at in 1..pools.size {
+    (cheap, costly) = (pools[at - 1], pools[at])
+    expect cheap.regions[10].schedule.tolerance_after(0s)
+      < costly.regions[10].schedule.tolerance_after(0s)
+    expect cheap.forecast_at(1500)?.mean_wait is some(slow)
+      and costly.forecast_at(1500)?.mean_wait is some(quick)
+      and quick <= slow
+  }
+}
+
+test "a party's forecast shortens as its wait goes on" {
+  var pool = seasoned(ratings)
+  pool.arrive(0, 1500, start + 10m)
+  _ = pool.advance(start + 10m)
+  early = pool.forecast(0)?.mean_wait
+
+  // This moves the time on, and leaves the plans and the party's tolerance as they were.
+  pool.arrive(-1, 3000, start + 10m + 30s)
+  expect early is some(longer) and pool.forecast(0)?.mean_wait is some(shorter) and shorter < longer
+}
+
+test "both waits of a pair teach as much patience as two withdrawals do" {
+  var paired = seasoned(ratings)
+  now = start + 10m
+  paired.arrive(-1, 10, now)
+  _ = paired.advance(now + 3s)
+  paired.arrive(-2, 10, now + 4s)
+  var withdrawn = copy paired
+
+  // This is between revisions, which would count the waits anyway.
+  expect not paired.arrivals.is_revision_due(now + 5s)
+  expect paired.advance(now + 5s).pairs.size == 1
+  expect withdrawn.withdraw(-1, now + 5s) and withdrawn.withdraw(-2, now + 5s)
+
+  _ = paired.advance(now + 20s)
+  _ = withdrawn.advance(now + 20s)
+  for span in [1s, 5s] {
+    expect paired.share_lasting(span) == withdrawn.share_lasting(span)
+  }
+}
