@@ -98,7 +98,7 @@ type Lineup<Id> = SortedMap<(Int, Int), Id>
 // Makes every pair that the present tolerances allow. Parties choose in order of arrival, so that
 // a newcomer can't take the partner that someone else has been waiting for.
 pub fn Roster.pair_up(edit self, now: MonotonicTime) -> List<Pair<Id>> {
-  claim every pair in result { is_allowed(pair, old @waiting) }
+  claim every pair in result { is_allowed(pair, old @waiting, now) }
 
   // Each party either goes on waiting as it was, or is in exactly one pair.
   claim every id: Id {
@@ -179,19 +179,28 @@ fn Party.as_member<Id: Copy + Owned>(self, id: Id, now: MonotonicTime) -> Member
 }
 
 // Whether a pair is of two different waiting parties, reports them truly, and suits them both.
-pub spec fn is_allowed<Id: Key + Copy + Owned>(pair: Pair<Id>, waiting: Map<Id, Party>) -> Bool {
+pub spec fn is_allowed<Id: Key + Copy + Owned>(
+  pair: Pair<Id>,
+  waiting: Map<Id, Party>,
+  now: MonotonicTime,
+) -> Bool {
   pair.first.id != pair.second.id
-    and describes(pair.first, waiting)
-    and describes(pair.second, waiting)
+    and describes(pair.first, waiting, now)
+    and describes(pair.second, waiting, now)
     and pair.gap == (pair.first.position - pair.second.position).abs()
     and pair.gap <= pair.first.tolerance
     and pair.gap <= pair.second.tolerance
 }
 
-spec fn describes<Id: Key + Copy + Owned>(member: Member<Id>, waiting: Map<Id, Party>) -> Bool {
+spec fn describes<Id: Key + Copy + Owned>(
+  member: Member<Id>,
+  waiting: Map<Id, Party>,
+  now: MonotonicTime,
+) -> Bool {
   waiting.get(member.id) is some(party)
     and member.position == party.position
     and member.tolerance == party.tolerance
+    and member.waited == now - party.arrived_at
 }
 
 // How many times an id appears in these pairs.

@@ -62,14 +62,16 @@ pub type Pool<Id: Key + Copy + Owned> {
   now: MonotonicTime,
 }
   claim @roster.hard_limit == @settings.hard_limit
+  claim every _, party in @roster.waiting { party.arrived_at <= @now }
   claim every pub method {
-    identical(@settings, old @settings) and @has_only_widened(old self)
+    identical(@settings, old @settings) and @now >= old @now and @has_only_widened(old self)
   }
 
 pub fn Pool.new(settings: Settings, now: MonotonicTime) -> Pool<Id> fails BadSetting {
   claim fails == (settings.problem() is not none)
   claim if succeeds {
     identical(result.settings, settings)
+      and result.time() == now
       and result.counts() == Counts { arrived: 0, waiting: 0, matched: 0, departed: 0 }
   }
 
@@ -103,8 +105,16 @@ pub fn Pool.arrive(edit self, id: Id, position: Int, now: MonotonicTime) fails B
   claim succeeds
     == (@settings.lowest <= position <= @settings.highest and not before.is_waiting(id))
   claim if fails { identical(self, before) }
-  claim if succeeds { @position(id) == position and @has_counted(before, 1, 0, 0) }
-  claim every other: Id { other == id or @tolerance(other) == before.tolerance(other) }
+  claim if succeeds {
+    @has_counted(before, 1, 0, 0) and @time() == max(before.time(), now)
+  }
+
+  claim if succeeds {
+    @party(id)
+      == Party { number: before.counts().arrived, position, arrived_at: @time(), tolerance: 0 }
+  }
+
+  claim every other: Id { other == id or @party(other) == before.party(other) }
 
   if not @is_on_scale(position) { fail :off_scale }
   if not @roster.admit(id, position, max(@now, now)) { fail :already_waiting }
@@ -115,7 +125,7 @@ pub fn Pool.arrive(edit self, id: Id, position: Int, now: MonotonicTime) fails B
 // Reports that a party got tired of waiting. Returns false, and changes nothing, if it isn't
 // waiting, as when it has just been paired.
 pub fn Pool.give_up(edit self, id: Id, now: MonotonicTime) -> Bool {
-  claim @is_after_leaving(old self, id, result)
+  claim @is_after_leaving(old self, id, now, result)
 
   waited = @depart(id, now) else return false
   @patience.record_walkout(waited)
@@ -125,7 +135,7 @@ pub fn Pool.give_up(edit self, id: Id, now: MonotonicTime) -> Bool {
 // Like `give_up`, for a party that leaves for some other reason, such as a lost connection. It's
 // counted as departed, but not as a sign of impatience.
 pub fn Pool.withdraw(edit self, id: Id, now: MonotonicTime) -> Bool {
-  claim @is_after_leaving(old self, id, result)
+  claim @is_after_leaving(old self, id, now, result)
 
   @depart(id, now) is not none
 }
@@ -143,13 +153,14 @@ fn Pool.depart(edit self, id: Id, now: MonotonicTime) -> Duration? {
 pub fn Pool.advance(edit self, now: MonotonicTime) -> Round<Id> {
   spec before = old self
 
+  claim @time() == max(before.time(), now)
   claim every pair in result.pairs {
     pair.first.id != pair.second.id
+      and @is_true_report(before, pair.first)
+      and @is_true_report(before, pair.second)
       and pair.gap == (pair.first.position - pair.second.position).abs()
-      and before.position(pair.first.id) == pair.first.position
-      and before.position(pair.second.id) == pair.second.position
-      and pair.gap <= pair.first.tolerance == @present_tolerance(before, pair.first.id)
-      and pair.gap <= pair.second.tolerance == @present_tolerance(before, pair.second.id)
+      and pair.gap <= pair.first.tolerance
+      and pair.gap <= pair.second.tolerance
   }
 
   // However wrong the schedules may be, nobody gets a match that's beyond the hard limit.
@@ -181,7 +192,7 @@ pub fn Pool.advance(edit self, now: MonotonicTime) -> Round<Id> {
 
 // Plans again from all that has been seen, and returns the regions whose schedules changed.
 fn Pool.revise(edit self) -> List<Region> {
-  claim identical(@roster, old @roster) and identical(@settings, old @settings)
+  claim identical(@roster, old @roster) and identical(@settings, old @settings) and @now == old @now
 
   for _, party in @roster.waiting { @patience.record_wait(@now - party.arrived_at, @now) }
   @patience.revise(@now)
@@ -216,13 +227,18 @@ fn scheduled_tolerance(scale: Scale, regions: [Region], party: Party, now: Monot
 // Returns the widest gap that a party accepts, or none if it isn't waiting. That's 0 until the
 // first `advance` after it arrives, and only `advance` changes it.
 pub fn Pool.tolerance(self, id: Id) -> Int? {
+  claim result == @party(id)?.tolerance
   claim if result is some(tolerance) { 0 <= tolerance <= @settings.hard_limit }
 
   @roster.waiting.get(id)?.tolerance
 }
 
 // Returns a party's position, or none if it isn't waiting.
-pub fn Pool.position(self, id: Id) -> Int? { @roster.waiting.get(id)?.position }
+pub fn Pool.position(self, id: Id) -> Int? {
+  claim result == @party(id)?.position
+
+  @roster.waiting.get(id)?.position
+}
 
 // Predicts the rest of a party's wait, or returns none if it isn't waiting.
 pub fn Pool.forecast(self, id: Id) -> Forecast? {
@@ -263,13 +279,20 @@ fn Pool.is_on_scale(self, position: Int) -> Bool {
 
 // The claims above are written in these terms.
 
-pub spec fn Pool.is_waiting(self, id: Id) -> Bool { @tolerance(id) is not none }
+// The latest time that the pool has been given by a call that it didn't refuse.
+pub spec fn Pool.time(self) -> MonotonicTime { @now }
 
-// Whether each party that's still waiting has its old position, and at least its old tolerance.
+// All that the pool knows of a waiting party.
+spec fn Pool.party(self, id: Id) -> Party? { @roster.waiting.get(id) }
+
+pub spec fn Pool.is_waiting(self, id: Id) -> Bool { @party(id) is not none }
+
+// Whether each party that's still waiting is as it was, but for a tolerance that may have grown.
 spec fn Pool.has_only_widened(self, before: Pool<Id>) -> Bool {
   every id: Id {
-    if before.tolerance(id) is some(earlier) and @tolerance(id) is some(later) {
-      later >= earlier and @position(id) == before.position(id)
+    if before.party(id) is some(earlier) and @party(id) is some(later) {
+      later.tolerance >= earlier.tolerance
+        and later == Party { ..earlier, tolerance: later.tolerance }
     }
   }
 }
@@ -287,16 +310,32 @@ pub spec fn Pool.has_counted(
     and @counts().departed == before.counts().departed + departed
 }
 
-pub spec fn Pool.is_after_leaving(self, before: Pool<Id>, id: Id, has_left: Bool) -> Bool {
+pub spec fn Pool.is_after_leaving(
+  self,
+  before: Pool<Id>,
+  id: Id,
+  now: MonotonicTime,
+  has_left: Bool,
+) -> Bool {
   has_left == before.is_waiting(id)
     and not @is_waiting(id)
     and (if has_left { @has_counted(before, 0, 0, 1) } else { identical(self, before) })
-    and every other: Id { other == id or @tolerance(other) == before.tolerance(other) }
+    and (if has_left { @time() == max(before.time(), now) })
+    and every other: Id { other == id or @party(other) == before.party(other) }
+}
+
+// Whether a member of a pair was waiting, and has its true position, tolerance and wait.
+pub spec fn Pool.is_true_report(self, before: Pool<Id>, member: Member<Id>) -> Bool {
+  before.party(member.id) is some(party)
+    and member.position == party.position
+    and member.tolerance == @present_tolerance(before, member.id)
+    and member.waited == @time() - party.arrived_at
+    and member.waited >= 0s
 }
 
 // What a party's schedule now gives it, but no less than it had and no more than the hard limit.
 pub spec fn Pool.present_tolerance(self, before: Pool<Id>, id: Id) -> Int {
-  party = before.roster.waiting.get(id) else return 0
+  party = before.party(id) else return 0
   scheduled = scheduled_tolerance(@scale, @regions, party, @now)
   max(party.tolerance, min(scheduled, @settings.hard_limit))
 }
