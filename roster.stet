@@ -3,7 +3,9 @@
 // The package's promises are kept here, apart from the code that learns, so that no estimate can
 // break them.
 
-import sorted { SortedMap }
+part proofs/roster
+
+import sorted { Entry, Iter, SortedMap }
 
 // The bounds only keep sums and differences of positions from overflowing.
 pub const farthest = 1_000_000_000_000_000_000
@@ -30,8 +32,13 @@ pub type Roster<Id: Key + Copy + Owned> {
   pub readonly matched: Int = 0,
   pub readonly departed: Int = 0,
 }
-  claim @arrived == @waiting.size + @matched + @departed
-  claim every _, party in @waiting { party.tolerance <= @hard_limit }
+  claim @arrived == @waiting.size + @matched + @departed and @matched >= 0 and @departed >= 0
+  claim every _, party in @waiting {
+    party.tolerance <= @hard_limit and 0 <= party.number < @arrived
+  }
+  claim every a, one in @waiting {
+    every b, other in @waiting { a == b or one.number != other.number }
+  }
 
 pub fn Roster.new(hard_limit: Gap) -> Roster<Id> {
   claim result.hard_limit == hard_limit and result.waiting.is_empty()
@@ -106,66 +113,206 @@ pub fn Roster.pair_up(edit self, now: MonotonicTime) -> List<Pair<Id>> {
   }
 
   claim every id, party in @waiting { (old @waiting).get(id) == party }
+
+  // No two parties who accept each other are left.
+  claim every a, one in @waiting {
+    every b, other in @waiting { a == b or not suit(one, other) }
+  }
+
   claim @matched == old @matched + 2 * result.size
   claim @arrived == old @arrived and @departed == old @departed
 
-  var lineup = Lineup<Id>.new(), turns = List<(Int, Id)>(), pairs = List<Pair<Id>>()
-  for id, party in @waiting {
-    _ = lineup.put((party.position, party.number), id)
-    turns.push((party.number, id))
-  }
+  var lineup = @lineup(), pairs = List<Pair<Id>>()
+  turns = @turns()
+  for at, (_, id) in turns {
+    invariant every other, party in @waiting { (old @waiting).get(other) == party }
+    invariant @is_lineup(lineup)
+    invariant every entry in lineup.entries() {
+      any later in at..turns.size { turns[later].1 == entry.value }
+    }
 
-  turns.sort_by_int(turn => turn.0)
-  for (_, id) in turns {
-    party = @waiting.get(id) else continue
+    invariant every pair in pairs { is_allowed(pair, old @waiting, now) }
+    invariant every other: Id {
+      Int(@waiting.has(other)) + places(other, pairs) == Int((old @waiting).has(other))
+    }
 
-    // Acceptance is mutual, so if this party finds nobody then nobody later would find it.
-    _ = lineup.remove((party.position, party.number))
-    partner_id = @nearest_partner(id, lineup) else continue
-    partner = @waiting[partner_id]
-    _ = lineup.remove((partner.position, partner.number))
+    invariant @matched == old @matched + 2 * pairs.size
 
-    pairs.push(Pair {
-      first: party.as_member(id, now),
-      second: partner.as_member(partner_id, now),
-      gap: party.gap_to(partner),
-    })
-
-    @waiting.swap_remove(id)
-    @waiting.swap_remove(partner_id)
-    @matched += 2
+    if @take_turn(id, edit lineup, now) is some(pair) { pairs.push(pair) }
   }
 
   pairs
 }
 
-// Returns the nearest party that accepts this one and is accepted by it. Of several that are
-// equally near, it's the one that arrived first.
-fn Roster.nearest_partner(self, id: Id, lineup: Lineup<Id>) -> Id? {
-  require @waiting.has(id)
-
-  claim if result is some(found) {
-    found != id and @waiting.get(found) is some(other) and @waiting[id].can_pair_with(other)
+// Returns each waiting party's number and id, in order of arrival.
+fn Roster.turns(self) -> List<(Int, Id)> {
+  claim every id, _ in @waiting {
+    any turn in result { turn.1 == id }
   }
 
-  party = @waiting[id]
-  here = (party.position, 0)
-  var best: Id? = none, best_rank = (Int(party.tolerance), Int.max_value())
-  for side in [lineup.iter().at_least(here), lineup.iter().less_than(here).descending()] {
-    for entry in side {
-      other = @waiting[entry.value]
-      rank = (Int(party.gap_to(other)), other.number)
-      if rank.0 > best_rank.0 { break }
-      if entry.value != id and party.can_pair_with(other) and rank < best_rank {
-        (best, best_rank) = (entry.value, rank)
+  claim every turn in result { @waiting.get(turn.1)?.number == turn.0 }
+  claim every j in 0..result.size {
+    every i in 0..j { result[i].0 <= result[j].0 }
+  }
 
-        // The rest of a crowd at this same position arrived later.
-        if rank.0 == 0 { return best }
-      }
+  var turns = @waiting.map((id, party) => (party.number, id))
+  turns.sort_by_int(turn => turn.0)
+  turns
+}
+
+fn Roster.lineup(self) -> Lineup<Id> {
+  claim result.is_valid() and are_waiting(result.entries(), @waiting)
+  claim every _, party in @waiting { result.has((party.position, party.number)) }
+
+  var lineup = Lineup<Id>.new()
+  for id, party in @waiting {
+    invariant lineup.is_valid() and are_waiting(lineup.entries(), @waiting)
+    invariant every other, seen in @waiting {
+      _rest.has(other) or lineup.has((seen.position, seen.number))
+    }
+
+    _ = lineup.put((party.position, party.number), id)
+  }
+
+  lineup
+}
+
+// Takes a party out of the lineup, and pairs it if it's still waiting and anyone suits it.
+fn Roster.take_turn(edit self, id: Id, edit lineup: Lineup<Id>, now: MonotonicTime) -> Pair<Id>? {
+  proved require @is_lineup(lineup)
+
+  claim @is_lineup(lineup)
+  claim every entry in lineup.entries() {
+    entry.value != id and any earlier in (old lineup).entries() { earlier.value == entry.value }
+  }
+
+  claim if result is none { identical(self, old self) }
+  claim if result is some(pair) { pair.first.id == id and is_allowed(pair, old @waiting, now) }
+  claim if result is some(pair) {
+    every other: Id {
+      @waiting.get(other)
+        == if other == id or other == pair.second.id { none } else { (old @waiting).get(other) }
     }
   }
 
-  best
+  claim if result is not none { @matched == old @matched + 2 }
+  claim @arrived == old @arrived and @departed == old @departed and @hard_limit == old @hard_limit
+
+  party = try @waiting.get(id)
+
+  // Acceptance is mutual, so if this party finds nobody then nobody later would find it.
+  _ = lineup.remove((party.position, party.number))
+  prove are_waiting(lineup.entries(), @waiting)
+  prove every entry in lineup.entries() { entry.value != id }
+  prove every b, other in @waiting {
+    b == id or not suit(party, other) or lineup.has((other.position, other.number))
+  }
+
+  prove every b, other in @waiting {
+    b == id or not suit(party, other) or any entry in lineup.entries() { entry.value == b }
+  }
+
+  partner_id = try @nearest_partner(party, lineup)
+  partner = @waiting[partner_id]
+  _ = lineup.remove((partner.position, partner.number))
+  prove every entry in lineup.entries() { entry.value != id and entry.value != partner_id }
+
+  pair = Pair {
+    first: party.as_member(id, now),
+    second: partner.as_member(partner_id, now),
+    gap: party.gap_to(partner),
+  }
+
+  @waiting.swap_remove(id)
+  @waiting.swap_remove(partner_id)
+  @matched += 2
+  pair
+}
+
+// Returns the nearest party that accepts this one and is accepted by it. Of several that are
+// equally near, it's the one that arrived first.
+fn Roster.nearest_partner(self, party: Party, lineup: Lineup<Id>) -> Id? {
+  proved require lineup.is_valid() and are_waiting(lineup.entries(), @waiting)
+
+  claim if result is some(found) {
+    any entry in lineup.entries() { entry.value == found }
+  }
+
+  claim if result is some(found) { @waiting.get(found) is some(other) and suit(party, other) }
+  claim every entry in lineup.entries() {
+    if suit(party, @waiting[entry.value]) {
+      result is some(found) and likes_as_well(party, @waiting[found], @waiting[entry.value])
+    }
+  }
+
+  here = (party.position, 0)
+  var best = Choice<Id> { id: none, gap: party.tolerance, number: Int.max_value() }
+  above = lineup.iter().at_least(here)
+  below = lineup.iter().less_than(here).descending()
+  proof above.is_ascending_when_valid()
+  proof below.is_ascending_when_valid()
+  prove identical(above.remaining(), above.entries())
+  prove every entry in above.entries() { entry.key.0 >= party.position }
+  prove every j in 0..above.entries().size {
+    every i in 0..j { above.entries()[i].key < above.entries()[j].key }
+  }
+
+  prove leads_away(above.remaining(), party.position)
+  prove are_waiting(below.entries(), @waiting)
+  prove every entry in below.entries() { entry.key.0 < party.position }
+  prove every j in 0..below.entries().size {
+    every i in 0..j { below.entries()[i].key.0 <= below.entries()[j].key.0 }
+  }
+
+  prove below.remaining().size == below.entries().size
+  prove every i in 0..below.entries().size {
+    identical(below.remaining()[i], below.entries()[below.entries().size - 1 - i])
+  }
+
+  prove leads_away(below.remaining(), party.position)
+  @search(party, above, edit best)
+  @search(party, below, edit best)
+  best.id
+}
+
+// The best partner so far. Until there is one, it ranks behind every gap that would do.
+type Choice<Id> { id: Id?, gap: Gap, number: Int }
+
+// Improves a choice from one side of the lineup, which leads away from the party.
+fn Roster.search(self, party: Party, side: Iter<(Int, Int), Id>, edit best: Choice<Id>) {
+  spec entries = side.remaining()
+  proved require side.is_valid()
+    and are_waiting(entries, @waiting)
+    and leads_away(entries, party.position)
+
+  claim (best.gap, best.number) <= (old best.gap, old best.number)
+  claim identical(best, old best)
+    or any entry in entries { best.is_of(entry.value, party, @waiting) }
+  claim every entry in entries { best.is_as_good_as(party, @waiting[entry.value]) }
+
+  spec var done = 0
+  for entry in side {
+    invariant 0 <= done <= entries.size
+      and _rest.is_valid()
+      and identical(_rest.remaining(), entries[done..])
+    invariant (best.gap, best.number) <= (old best.gap, old best.number)
+    invariant identical(best, old best)
+      or any seen in entries { best.is_of(seen.value, party, @waiting) }
+    invariant every at in 0..done { best.is_as_good_as(party, @waiting[entries[at].value]) }
+
+    prove identical(entry, entries[done])
+    other = @waiting[entry.value]
+    gap = party.gap_to(other)
+    if gap > best.gap { return }
+    if party.can_pair_with(other) and (gap, other.number) < (best.gap, best.number) {
+      best = Choice { id: entry.value, gap, number: other.number }
+
+      // The rest of a crowd at this same position arrived later.
+      if gap == 0 { return }
+    }
+
+    spec done += 1
+  }
 }
 
 fn Party.gap_to(self, other: Party) -> Gap { (@position - other.position).abs() }
@@ -176,6 +323,21 @@ fn Party.can_pair_with(self, other: Party) -> Bool {
 
 fn Party.as_member<Id: Copy + Owned>(self, id: Id, now: MonotonicTime) -> Member<Id> {
   Member { id, position: @position, tolerance: @tolerance, waited: now - @arrived_at }
+}
+
+// The claims above are written in these terms, which share no code with the search.
+
+pub spec fn gap_between(a: Party, b: Party) -> Int { (a.position - b.position).abs() }
+
+// Whether two parties accept each other.
+pub spec fn suit(a: Party, b: Party) -> Bool {
+  gap_between(a, b) <= a.tolerance and gap_between(a, b) <= b.tolerance
+}
+
+// Whether `one` is nearer to a party than `other` is, or is as near and arrived no later.
+pub spec fn likes_as_well(party: Party, one: Party, other: Party) -> Bool {
+  gap_between(party, one) < gap_between(party, other)
+    or (gap_between(party, one) == gap_between(party, other) and one.number <= other.number)
 }
 
 // Whether a pair is of two different waiting parties, reports them truly, and suits them both.

@@ -166,6 +166,11 @@ pub fn Pool.advance(edit self, now: MonotonicTime) -> Round<Id> {
   // However wrong the schedules may be, nobody gets a match that's beyond the hard limit.
   claim every pair in result.pairs { pair.gap <= @settings.hard_limit }
 
+  // No two parties who accept each other are left waiting.
+  claim every a: Id {
+    every b: Id { a == b or not (@accepts(a, b) and @accepts(b, a)) }
+  }
+
   // Each party that was waiting either still is, or is in exactly one pair.
   claim every id: Id {
     Int(@is_waiting(id)) + roster.places(id, result.pairs) == Int(before.is_waiting(id))
@@ -286,6 +291,14 @@ pub spec fn Pool.time(self) -> MonotonicTime { @now }
 spec fn Pool.party(self, id: Id) -> Party? { @roster.waiting.get(id) }
 
 pub spec fn Pool.is_waiting(self, id: Id) -> Bool { @party(id) is not none }
+
+// Whether both are waiting, and their gap is within the first one's tolerance.
+pub spec fn Pool.accepts(self, id: Id, other: Id) -> Bool {
+  @position(id) is some(here)
+    and @position(other) is some(there)
+    and @tolerance(id) is some(tolerance)
+    and (here - there).abs() <= tolerance
+}
 
 // Whether each party that's still waiting is as it was, but for a tolerance that may have grown.
 spec fn Pool.has_only_widened(self, before: Pool<Id>) -> Bool {
