@@ -114,6 +114,8 @@ pub fn Roster.pair_up(edit self, now: MonotonicTime) -> List<Pair<Id>> {
 
   claim every id, party in @waiting { (old @waiting).get(id) == party }
 
+  claim every at, pair in result { is_next(pair, result[..at], old @waiting) }
+
   // No two parties who accept each other are left.
   claim every a, one in @waiting {
     every b, other in @waiting { a == b or not suit(one, other) }
@@ -136,9 +138,26 @@ pub fn Roster.pair_up(edit self, now: MonotonicTime) -> List<Pair<Id>> {
       Int(@waiting.has(other)) + places(other, pairs) == Int((old @waiting).has(other))
     }
 
+    invariant every made, pair in pairs { is_next(pair, pairs[..made], old @waiting) }
     invariant @matched == old @matched + 2 * pairs.size
 
-    if @take_turn(id, edit lineup, now) is some(pair) { pairs.push(pair) }
+    prove every entry in lineup.entries() { (old @waiting)[id].number <= entry.key.1 }
+    spec free = @waiting
+    prove every a, one in free {
+      every b, other in free {
+        a == b or not suit(one, other) or (old @waiting)[id].number <= one.number
+      }
+    }
+
+    pair = @take_turn(id, edit lineup, now) else continue
+    prove every other, party in old @waiting {
+      places(other, pairs) > 0 or free.get(other) == party
+    }
+
+    prove is_next(pair, pairs, old @waiting)
+    spec earlier = pairs
+    pairs.push(pair)
+    prove every made in 0..=earlier.size { identical(pairs[..made], earlier[..made]) }
   }
 
   pairs
@@ -192,6 +211,14 @@ fn Roster.take_turn(edit self, id: Id, edit lineup: Lineup<Id>, now: MonotonicTi
     every other: Id {
       @waiting.get(other)
         == if other == id or other == pair.second.id { none } else { (old @waiting).get(other) }
+    }
+  }
+
+  claim if result is some(pair) {
+    every other, party in old @waiting {
+      other == id
+        or not suit((old @waiting)[id], party)
+        or likes_as_well((old @waiting)[id], (old @waiting)[pair.second.id], party)
     }
   }
 
@@ -352,6 +379,25 @@ pub spec fn is_allowed<Id: Key + Copy + Owned>(
     and pair.gap == (pair.first.position - pair.second.position).abs()
     and pair.gap <= pair.first.tolerance
     and pair.gap <= pair.second.tolerance
+}
+
+// Whether a pair is the one to make after the `earlier` ones. Of the parties that those leave, its
+// first is the earliest who suits anyone, and its second is the one which that party likes best.
+pub spec fn is_next<Id: Key + Copy + Owned>(
+  pair: Pair<Id>,
+  earlier: [Pair<Id>],
+  waiting: Map<Id, Party>,
+) -> Bool {
+  waiting.get(pair.first.id) is some(first)
+    and waiting.get(pair.second.id) is some(second)
+    and first.number < second.number
+    and every a, one in waiting {
+      every b, other in waiting {
+        if a != b and places(a, earlier) == 0 and places(b, earlier) == 0 and suit(one, other) {
+          first.number <= one.number and (a != pair.first.id or likes_as_well(first, second, other))
+        }
+      }
+    }
 }
 
 spec fn describes<Id: Key + Copy + Owned>(

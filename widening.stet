@@ -63,6 +63,11 @@ pub type Pool<Id: Key + Copy + Owned> {
 }
   claim @roster.hard_limit == @settings.hard_limit
   claim every _, party in @roster.waiting { party.arrived_at <= @now }
+  claim every _, one in @roster.waiting {
+    every _, other in @roster.waiting {
+      one.number >= other.number or one.arrived_at <= other.arrived_at
+    }
+  }
   claim every pub method {
     identical(@settings, old @settings) and @now >= old @now and @has_only_widened(old self)
   }
@@ -165,6 +170,10 @@ pub fn Pool.advance(edit self, now: MonotonicTime) -> Round<Id> {
 
   // However wrong the schedules may be, nobody gets a match that's beyond the hard limit.
   claim every pair in result.pairs { pair.gap <= @settings.hard_limit }
+
+  // A pair's first party arrived first, and nobody was passed over to make it.
+  claim every pair in result.pairs { pair.first.waited >= pair.second.waited }
+  claim every at, pair in result.pairs { @is_next_pair(before, pair, result.pairs[..at]) }
 
   // No two parties who accept each other are left waiting.
   claim every a: Id {
@@ -344,6 +353,26 @@ pub spec fn Pool.is_true_report(self, before: Pool<Id>, member: Member<Id>) -> B
     and member.tolerance == @present_tolerance(before, member.id)
     and member.waited == @time() - party.arrived_at
     and member.waited >= 0s
+}
+
+// Whether a pair is the one to make after the `earlier` ones. Of the parties that those leave, its
+// first is the earliest who suits anyone, and its second is the one which that party likes best.
+spec fn Pool.is_next_pair(self, before: Pool<Id>, pair: Pair<Id>, earlier: [Pair<Id>]) -> Bool {
+  before.party(pair.first.id) is some(first)
+    and before.party(pair.second.id) is some(second)
+    and first.number < second.number
+    and every a, one in before.roster.waiting {
+      every b, other in before.roster.waiting {
+        if a != b
+            and roster.places(a, earlier) == 0
+            and roster.places(b, earlier) == 0
+            and roster.gap_between(one, other)
+              <= min(@present_tolerance(before, a), @present_tolerance(before, b)) {
+          first.number <= one.number
+            and (a != pair.first.id or roster.likes_as_well(first, second, other))
+        }
+      }
+    }
 }
 
 // What a party's schedule now gives it, but no less than it had and no more than the hard limit.
