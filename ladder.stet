@@ -1,5 +1,7 @@
 // The tolerances that a schedule can choose from, and whom each of them brings into reach.
 
+must only panic explicitly
+
 import ./roster { Gap }
 import ./scale { Scale }
 
@@ -11,12 +13,23 @@ pub type Ladder {
   pub readonly tolerances: List<Int>,          // By rung, from 0 up to the hard limit.
   pub readonly mean_gaps: List<F64>,           // By rung, the middle of its band.
   pub readonly overlaps: List<List<Overlap>>,  // By the region that they're seen from.
-}
+} where tolerances.size >= 1 and mean_gaps.size == tolerances.size
+  claim every seen in @overlaps {
+    every overlap in seen {
+      overlap.rung < @tolerances.size and overlap.region < @overlaps.size
+    }
+  }
+  claim every tolerance in @tolerances { 0 <= tolerance <= @tolerances[@tolerances.size - 1] }
 
 // Each rung is about a tenth wider than the last, which is as well as the rates are known.
 pub fn Ladder.new(hard_limit: Gap, scale: Scale) -> Ladder {
-  var bands: List<(Int, Int)> = [(0, 0)], top = 0
+  claim result.overlaps.size == scale.region_count()
+  claim result.tolerances[result.top()] == hard_limit
+
+  var bands: List<(Gap, Gap)> = [(0, 0)], top = 0
   while top < hard_limit {
+    invariant 0 <= top <= hard_limit and bands.size >= 1 and bands[bands.size - 1].1 == top
+    invariant every band in bands { band.1 <= top }
     decreases hard_limit - top
 
     next = min(top + max(top / 10, 1), hard_limit)
@@ -31,7 +44,13 @@ pub fn Ladder.new(hard_limit: Gap, scale: Scale) -> Ladder {
   }
 }
 
-fn overlaps_from(home: Int, scale: Scale, bands: [(Int, Int)]) -> List<Overlap> {
+fn overlaps_from(home: Int, scale: Scale, bands: [(Gap, Gap)]) -> List<Overlap> {
+  require 0 <= home < scale.region_count()
+
+  claim every overlap in result {
+    overlap.rung < bands.size and overlap.region < scale.region_count()
+  }
+
   middle = (scale.lowest_in(home) + scale.highest_in(home)) / 2
   var overlaps = List<Overlap>()
   for rung, (narrowest, widest) in bands {

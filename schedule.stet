@@ -1,6 +1,8 @@
 // How one region's acceptable gap widens with waiting.
 
-import ./stages { Stages }
+must only panic explicitly
+
+import ./stages { Stages, last_stage }
 
 // Once a party has waited for `after`, it accepts a gap of up to `tolerance`.
 pub data Step { after: Duration, tolerance: Int }
@@ -10,6 +12,8 @@ pub data Schedule { steps: List<Step> }
 
 // Makes a schedule from a tolerance for each stage, with a step wherever that grows.
 pub fn from_stages(stages: Stages, tolerances: [Int]) -> Schedule {
+  require tolerances.size <= last_stage + 1
+
   var steps = List<Step>()
   for stage, tolerance in tolerances {
     if steps.last() is some(last) and last.tolerance >= tolerance { continue }

@@ -1,6 +1,7 @@
 // What the user chooses. Everything else is learned.
 
 import ./roster { farthest }
+import ./stages { longest_wait }
 
 pub data Settings {
   // The scale of positions, including both ends.
@@ -33,7 +34,7 @@ BadSetting is Shown {
 pub fn Settings.problem(self) -> BadSetting? {
   if not -farthest <= @lowest <= @highest <= farthest { return :scale }
   if not 0 <= @hard_limit <= 2 * farthest { return :hard_limit }
-  if not 1ms <= @long_wait <= 24h * 365_250 { return :long_wait }
+  if not 1ms <= @long_wait <= longest_wait { return :long_wait }
   if not 0.0 <= @walkout_cost <= 1e18 { return :walkout_cost }
   if @regions < 1 { return :regions }
   none
