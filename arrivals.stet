@@ -5,6 +5,8 @@
 // crowd. So memory fades with time, and is also cut back to what's enough for a steady estimate.
 // It's dropped altogether when a rush or a silence shows that the crowd has changed.
 
+must only panic explicitly
+
 const enough_arrivals = 20.0
 
 // These are in long waits. The shortest memory keeps a burst from looking like a lasting crowd.
@@ -27,10 +29,13 @@ pub type Arrivals {
   memories: List<Memory>,
   long_wait: F64,  // In seconds.
   revised_at: MonotonicTime,
-  since_revision: Int = 0,
-}
+  since_revision: F64 = 0.0,  // Arrivals since then.
+} where memories.size == rates.size
+  claim every pub method { @rates.size == old @rates.size }
 
 pub fn Arrivals.new(regions: Size, long_wait: Duration, now: MonotonicTime) -> Arrivals {
+  claim result.rates.size == regions
+
   Arrivals {
     rates: List.filled(regions, 0.0),
     memories: List.filled(regions, Memory { as_of: now }),
@@ -40,19 +45,21 @@ pub fn Arrivals.new(regions: Size, long_wait: Duration, now: MonotonicTime) -> A
 }
 
 pub fn Arrivals.record(edit self, region: Int, now: MonotonicTime) {
+  require 0 <= region < @rates.size
+
   edit memory = @memories[region]
   memory.fade(now, @long_wait)
   memory.usual.count += 1.0
   memory.recent.count += 1.0
   memory.silence = Tally {}
-  @since_revision += 1
+  @since_revision += 1.0
 }
 
 // A revision is due once a period, and sooner in a surge. That matters because a party can't take
 // back a tolerance that was meant for an empty pool.
 pub fn Arrivals.is_revision_due(self, now: MonotonicTime) -> Bool {
   period = revision_period * @long_wait
-  is_surge = F64(@since_revision) > 2.0 * period * @rates.sum()
+  is_surge = @since_revision > 2.0 * period * @rates.sum()
   is_surge or (now - @revised_at).float_seconds() >= period
 }
 
@@ -72,7 +79,7 @@ pub fn Arrivals.revise(edit self, now: MonotonicTime) {
   }
 
   @revised_at = now
-  @since_revision = 0
+  @since_revision = 0.0
 }
 
 fn Memory.fade(edit self, now: MonotonicTime, long_wait: F64) {

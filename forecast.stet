@@ -1,5 +1,7 @@
 // Predicts a party's wait, by following it through its region's plan.
 
+must only panic explicitly
+
 import ./planner { Conditions, Plan, chance_of_any }
 import ./stages { last_stage }
 
@@ -13,6 +15,9 @@ pub data Forecast {
 
 // `tried` is the widest tolerance with which the party has already found nobody, if there is one.
 pub fn predict(conditions: Conditions, plan: Plan, waited: Duration, tried: Int?) -> Forecast {
+  require plan.offers.size == conditions.ladder.tolerances.size
+  require (tried else 0) <= conditions.ladder.tolerances[conditions.ladder.top()]
+
   stages = conditions.stages
 
   // The party may be ahead of the plan, if that has tightened since it arrived.

@@ -4,6 +4,8 @@
 // who were matched or are still waiting, since the walkouts alone would make everyone look
 // impatient.
 
+must only panic explicitly
+
 import ./stages { Stages, last_stage }
 
 // In long waits. Patience changes more slowly than the crowd does, and there's less to go on.
@@ -19,7 +21,7 @@ pub type Patience {
   tallies: List<Tally>,
   stages: Stages,
   revised_at: MonotonicTime,
-}
+} where walkout_rates.size == last_stage + 1 and tallies.size == last_stage + 1
 
 pub fn Patience.new(stages: Stages, now: MonotonicTime) -> Patience {
   tallies = List.filled(last_stage + 1, Tally {})
@@ -55,6 +57,10 @@ pub fn Patience.revise(edit self, now: MonotonicTime) {
 // Where little has been seen, the guess is that parties leave as readily as in the stage before,
 // and that they last no more than one long wait on average. Guessing low would cost walkouts.
 fn estimate(tallies: [Tally], stages: Stages) -> List<F64> {
+  require tallies.size == last_stage + 1
+
+  claim result.size == tallies.size
+
   var rates = List<F64>(), previous = 0.0
   for stage, tally in tallies {
     guess = max(previous, 1.0 / stages.long_seconds())

@@ -7,6 +7,8 @@
 // What a party can expect depends on its neighbors' schedules too, since they have to accept it and
 // still be there when they do. So the regions answer each other's schedules for several passes.
 
+must only panic explicitly
+
 import ./ladder { Ladder }
 import ./stages { Stages, last_stage, long_stage }
 
@@ -23,7 +25,7 @@ pub data Conditions {
   arrival_rates: [F64],  // By region.
   walkout_rates: [F64],  // By stage.
   walkout_cost: F64,     // In matches at the hard limit.
-}
+} where arrival_rates.size == ladder.overlaps.size and walkout_rates.size == last_stage + 1
 
 // The willing partners that a party finds within some tolerance.
 pub data Offers {
@@ -35,7 +37,7 @@ pub data Offers {
 pub data Plan {
   rungs: List<Size>,     // By stage. They never fall, and they reach the top by the long wait.
   offers: List<Offers>,  // By rung, including the rungs below.
-}
+} where rungs.size == last_stage + 1 and rungs.all(rung => rung < offers.size)
 
 // What one arrival offers, on average, to a partner whose gap is in some rung's band.
 data Supply {
@@ -45,11 +47,20 @@ data Supply {
 
 // Returns a plan for each region.
 pub fn plan(conditions: Conditions) -> List<Plan> {
+  claim result.size == conditions.arrival_rates.size
+  claim every made in result { made.fits(conditions.ladder) }
+
   eager = List.filled(conditions.ladder.top() + 1, Supply { chance: 1.0, seconds: 0.0 })
   var supplies = List.filled(conditions.arrival_rates.size, eager)
   for _ in 0..passes {
+    invariant covers(supplies, conditions)
+
     for region, draft in best_replies(conditions, supplies) {
+      invariant covers(supplies, conditions)
+
       for rung, supply in supply_from(conditions, draft) {
+        invariant covers(supplies, conditions)
+
         edit kept = supplies[region][rung]
         kept.chance = (kept.chance + supply.chance) / 2.0
         kept.seconds = (kept.seconds + supply.seconds) / 2.0
@@ -61,6 +72,11 @@ pub fn plan(conditions: Conditions) -> List<Plan> {
 }
 
 fn best_replies(conditions: Conditions, supplies: [List<Supply>]) -> List<Plan> {
+  proved require covers(supplies, conditions)
+
+  claim result.size == supplies.size
+  claim every made in result { made.fits(conditions.ladder) }
+
   List.filled_by(supplies.size, region => {
     offers = offers_to(region, conditions, supplies)
     Plan { rungs: best_rungs(conditions, offers), offers }
@@ -68,6 +84,10 @@ fn best_replies(conditions: Conditions, supplies: [List<Supply>]) -> List<Plan> 
 }
 
 fn offers_to(region: Int, conditions: Conditions, supplies: [List<Supply>]) -> List<Offers> {
+  proved require 0 <= region < supplies.size and covers(supplies, conditions)
+
+  claim result.size == conditions.ladder.tolerances.size
+
   var offers = List.filled(conditions.ladder.top() + 1, Offers {})
   for overlap in conditions.ladder.overlaps[region] {
     arriving = conditions.arrival_rates[overlap.region] * overlap.share
@@ -90,6 +110,11 @@ fn offers_to(region: Int, conditions: Conditions, supplies: [List<Supply>]) -> L
 // Partners who are already waiting don't affect the choice. One comes into reach just as its gap
 // nears the cost of holding out, so taking it gains little.
 fn best_rungs(conditions: Conditions, offers: [Offers]) -> List<Size> {
+  require offers.size == conditions.ladder.tolerances.size
+
+  claim result.size == last_stage + 1 and result.all(rung => rung < offers.size)
+  claim result[long_stage] == conditions.ladder.top()
+
   ladder = conditions.ladder
   walkout = conditions.walkout_cost * F64(ladder.tolerances[ladder.top()])
   var rungs = List.filled(last_stage + 1, ladder.top()), later_cost = walkout
@@ -127,6 +152,8 @@ fn Outlook.cost_with(self, offers: Offers) -> F64 {
 
 // A wait costs the hard limit times the square of its length in long waits.
 fn delay_cost(conditions: Conditions, stage: Int) -> F64 {
+  require 0 <= stage < last_stage
+
   stages = conditions.stages
   from = stages.start(stage).float_seconds() / stages.long_seconds()
   to = stages.start(stage + 1).float_seconds() / stages.long_seconds()
@@ -135,6 +162,8 @@ fn delay_cost(conditions: Conditions, stage: Int) -> F64 {
 
 // Follows the arrivals in one region through their plan, and returns what they supply at each rung.
 fn supply_from(conditions: Conditions, followed: Plan) -> List<Supply> {
+  claim result.size <= followed.offers.size
+
   var supplies = List<Supply>(), remaining = 1.0, seen = 0.0, seconds = 0.0
   for stage, rung in followed.rungs {
     offers = followed.offers[rung]
@@ -164,3 +193,14 @@ fn supply_from(conditions: Conditions, followed: Plan) -> List<Supply> {
 // Waiting parties are more evenly spread than random ones, since close neighbors pair off. This
 // curve lies between the random case, 1 - e^-x, and the perfectly even one, min(x, 1).
 pub fn chance_of_any(average: F64) -> F64 { average.tanh() }
+
+// Whether a plan has offers for each rung of a ladder, and reaches its top by the long wait.
+pub spec fn Plan.fits(self, ladder: Ladder) -> Bool {
+  @offers.size == ladder.tolerances.size and @rungs[long_stage] == ladder.top()
+}
+
+// Whether there's a supply for each region and each rung.
+spec fn covers(supplies: [List<Supply>], conditions: Conditions) -> Bool {
+  supplies.size == conditions.arrival_rates.size
+    and every by_rung in supplies { by_rung.size == conditions.ladder.tolerances.size }
+}
