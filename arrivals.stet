@@ -5,8 +5,6 @@
 // crowd. So memory fades with time, and is also cut back to what's enough for a steady estimate.
 // It's dropped altogether when a rush or a silence shows that the crowd has changed.
 
-must only panic explicitly
-
 const enough_arrivals = 20.0
 
 // These are in long waits. The shortest memory keeps a burst from looking like a lasting crowd.

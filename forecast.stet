@@ -1,7 +1,5 @@
 // Predicts a party's wait, by following it through its region's plan.
 
-must only panic explicitly
-
 import ./planner { Conditions, Plan, chance_of_any }
 import ./stages { last_stage }
 

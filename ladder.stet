@@ -1,7 +1,5 @@
 // The tolerances that a schedule can choose from, and whom each of them brings into reach.
 
-must only panic explicitly
-
 import ./roster { Gap }
 import ./scale { Scale }
 

@@ -4,8 +4,6 @@
 // who were matched or are still waiting, since the walkouts alone would make everyone look
 // impatient.
 
-must only panic explicitly
-
 import ./stages { Stages, last_stage }
 
 // In long waits. Patience changes more slowly than the crowd does, and there's less to go on.

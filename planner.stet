@@ -7,8 +7,6 @@
 // What a party can expect depends on its neighbors' schedules too, since they have to accept it and
 // still be there when they do. So the regions answer each other's schedules for several passes.
 
-must only panic explicitly
-
 import ./ladder { Ladder }
 import ./stages { Stages, last_stage, long_stage }
 
@@ -38,6 +36,16 @@ pub data Plan {
   rungs: List<Size>,     // By stage. They never fall, and they reach the top by the long wait.
   offers: List<Offers>,  // By rung, including the rungs below.
 } where rungs.size == last_stage + 1 and rungs.all(rung => rung < offers.size)
+
+// The plan for a region that expects nobody, and so accepts any gap at once.
+pub fn Plan.widest(ladder: Ladder) -> Plan {
+  claim result.fits(ladder)
+
+  Plan {
+    rungs: List.filled(last_stage + 1, ladder.top()),
+    offers: List.filled(ladder.top() + 1, Offers {}),
+  }
+}
 
 // What one arrival offers, on average, to a partner whose gap is in some rung's band.
 data Supply {

@@ -1,7 +1,5 @@
 // The range of positions, cut into regions of nearly equal width.
 
-must only panic explicitly
-
 import ./roster { Position, farthest }
 
 type Edge = Int where -farthest <= it <= farthest + 1

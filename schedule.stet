@@ -1,7 +1,5 @@
 // How one region's acceptable gap widens with waiting.
 
-must only panic explicitly
-
 import ./stages { Stages, last_stage }
 
 // Once a party has waited for `after`, it accepts a gap of up to `tolerance`.

@@ -3,8 +3,6 @@
 // Stages start short and grow, since a busy pool decides everything in its first moments and a thin
 // one doesn't need the detail.
 
-must only panic explicitly
-
 // The stage that begins at the long wait. The last one begins at four times that, and never ends.
 pub const long_stage = 25
 pub const last_stage = 2 * long_stage

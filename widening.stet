@@ -7,6 +7,8 @@
 
 pub module
 
+must only panic explicitly
+
 import ./arrivals { Arrivals }
 import ./forecast
 import ./ladder { Ladder }
@@ -57,11 +59,17 @@ pub type Pool<Id: Key + Copy + Owned> {
   roster: Roster<Id>,
   arrivals: Arrivals,
   patience: Patience,
-  plans: List<Plan> = [],  // By region.
-  considered: Int = 0,     // How many parties had arrived by the last `advance`.
+  plans: List<Plan>,    // By region.
+  considered: Int = 0,  // How many parties had arrived by the last `advance`.
   now: MonotonicTime,
 }
-  claim @roster.hard_limit == @settings.hard_limit
+  where regions.size == scale.region_count()
+    and plans.size == regions.size
+    and arrivals.rates.size == regions.size
+    and ladder.overlaps.size == regions.size
+  claim @settings.problem() is none
+  claim @roster.hard_limit == @settings.hard_limit == @ladder.tolerances[@ladder.top()]
+  claim every plan in @plans { plan.fits(@ladder) }
   claim every _, party in @roster.waiting { party.arrived_at <= @now }
   claim every _, one in @roster.waiting {
     every _, other in @roster.waiting {
@@ -83,6 +91,7 @@ pub fn Pool.new(settings: Settings, now: MonotonicTime) -> Pool<Id> fails BadSet
   if settings.problem() is some(problem) { fail problem }
   scale = Scale.new(settings.lowest, settings.highest, settings.regions)
   stages = Stages.new(settings.long_wait)
+  ladder = Ladder.new(settings.hard_limit, scale)
   var pool = Pool<Id> {
     settings,
     regions: List.filled_by(scale.region_count(), region => Region {
@@ -92,7 +101,8 @@ pub fn Pool.new(settings: Settings, now: MonotonicTime) -> Pool<Id> fails BadSet
     }),
     scale,
     stages,
-    ladder: Ladder.new(settings.hard_limit, scale),
+    plans: List.filled(scale.region_count(), Plan.widest(ladder)),
+    ladder,
     roster: Roster.new(settings.hard_limit),
     arrivals: Arrivals.new(scale.region_count(), settings.long_wait, now),
     patience: Patience.new(stages, now),
@@ -235,6 +245,8 @@ fn Pool.conditions(self) -> Conditions {
 }
 
 fn scheduled_tolerance(scale: Scale, regions: [Region], party: Party, now: MonotonicTime) -> Int {
+  require regions.size == scale.region_count()
+
   regions[scale.region_of(party.position)].schedule.tolerance_after(now - party.arrived_at)
 }
 
