@@ -186,14 +186,22 @@ fn Roster.lineup(self) -> Lineup<Id> {
   var lineup = Lineup<Id>.new()
   for id, party in @waiting {
     invariant lineup.is_valid() and are_waiting(lineup.entries(), @waiting)
+    invariant lineup.size <= @waiting.size - _rest.size()
     invariant every other, seen in @waiting {
       _rest.has(other) or lineup.has((seen.position, seen.number))
     }
 
-    _ = lineup.put((party.position, party.number), id)
+    line_up(edit lineup, id, party)
   }
 
   lineup
+}
+
+// The `require` is what shows that `put` has room, and so doesn't panic.
+fn line_up<Id: Key + Copy + Owned>(edit lineup: Lineup<Id>, id: Id, party: Party) {
+  require lineup.size < Size.max_items()
+
+  _ = lineup.put((party.position, party.number), id)
 }
 
 // Takes a party out of the lineup, and pairs it if it's still waiting and anyone suits it.

@@ -81,6 +81,8 @@ pub type Pool<Id: Key + Copy + Owned> {
   }
 
 pub fn Pool.new(settings: Settings, now: MonotonicTime) -> Pool<Id> fails BadSetting {
+  claim never panics
+  claim terminates
   claim fails == (settings.problem() is not none)
   claim if succeeds {
     identical(result.settings, settings)
@@ -115,6 +117,9 @@ pub fn Pool.new(settings: Settings, now: MonotonicTime) -> Pool<Id> fails BadSet
 
 // Adds a party, which the next `advance` tries to pair. Its id is free again once it has left.
 pub fn Pool.arrive(edit self, id: Id, position: Int, now: MonotonicTime) fails BadArrival {
+  // The count of arrivals overflows at 2^63, which is 292 years of a billion a second.
+  claim never panics except [Roster.admit]
+  claim terminates
   spec before = old self
 
   claim succeeds
@@ -140,6 +145,8 @@ pub fn Pool.arrive(edit self, id: Id, position: Int, now: MonotonicTime) fails B
 // Reports that a party got tired of waiting. Returns false, and changes nothing, if it isn't
 // waiting, as when it has just been paired.
 pub fn Pool.give_up(edit self, id: Id, now: MonotonicTime) -> Bool {
+  claim never panics
+  claim terminates
   claim @is_after_leaving(old self, id, now, result)
 
   waited = @depart(id, now) else return false
@@ -150,6 +157,8 @@ pub fn Pool.give_up(edit self, id: Id, now: MonotonicTime) -> Bool {
 // Like `give_up`, for a party that leaves for some other reason, such as a lost connection. It's
 // counted as departed, but not as a sign of impatience.
 pub fn Pool.withdraw(edit self, id: Id, now: MonotonicTime) -> Bool {
+  claim never panics
+  claim terminates
   claim @is_after_leaving(old self, id, now, result)
 
   @depart(id, now) is not none
@@ -166,6 +175,8 @@ fn Pool.depart(edit self, id: Id, now: MonotonicTime) -> Duration? {
 // Revises the schedules if that's due, widens tolerances, and makes every pair that they allow.
 // Call it on a timer, and after each arrival too if parties should be paired at once.
 pub fn Pool.advance(edit self, now: MonotonicTime) -> Round<Id> {
+  claim never panics
+  claim terminates
   spec before = old self
 
   claim @time() == max(before.time(), now)
@@ -203,7 +214,8 @@ pub fn Pool.advance(edit self, now: MonotonicTime) -> Round<Id> {
 
   @now = max(@now, now)
   revised: List<Region> = if @arrivals.is_revision_due(@now) { @revise() } else { [] }
-  @roster.widen(party => scheduled_tolerance(@scale, @regions, party, @now))
+  timetable = Timetable { scale: @scale, regions: @regions }
+  @roster.widen(party => timetable.tolerance(party, @now))
   pairs = @roster.pair_up(@now)
   @considered = @roster.arrived
   for pair in pairs {
@@ -244,15 +256,18 @@ fn Pool.conditions(self) -> Conditions {
   }
 }
 
-fn scheduled_tolerance(scale: Scale, regions: [Region], party: Party, now: MonotonicTime) -> Int {
-  require regions.size == scale.region_count()
+// The schedule that applies at each position.
+data Timetable { scale: read Scale, regions: [Region] } where regions.size == scale.region_count()
 
-  regions[scale.region_of(party.position)].schedule.tolerance_after(now - party.arrived_at)
+fn Timetable.tolerance(self, party: Party, now: MonotonicTime) -> Int {
+  @regions[@scale.region_of(party.position)].schedule.tolerance_after(now - party.arrived_at)
 }
 
 // Returns the widest gap that a party accepts, or none if it isn't waiting. That's 0 until the
 // first `advance` after it arrives, and only `advance` changes it.
 pub fn Pool.tolerance(self, id: Id) -> Int? {
+  claim never panics
+  claim terminates
   claim result == @party(id)?.tolerance
   claim if result is some(tolerance) { 0 <= tolerance <= @settings.hard_limit }
 
@@ -261,6 +276,8 @@ pub fn Pool.tolerance(self, id: Id) -> Int? {
 
 // Returns a party's position, or none if it isn't waiting.
 pub fn Pool.position(self, id: Id) -> Int? {
+  claim never panics
+  claim terminates
   claim result == @party(id)?.position
 
   @roster.waiting.get(id)?.position
@@ -268,6 +285,9 @@ pub fn Pool.position(self, id: Id) -> Int? {
 
 // Predicts the rest of a party's wait, or returns none if it isn't waiting.
 pub fn Pool.forecast(self, id: Id) -> Forecast? {
+  claim never panics
+  claim terminates
+
   party = try @roster.waiting.get(id)
   tried: Int? = if party.number < @considered { party.tolerance } else { none }
   plan = @plans[@scale.region_of(party.position)]
@@ -276,11 +296,16 @@ pub fn Pool.forecast(self, id: Id) -> Forecast? {
 
 // Predicts the wait of a party that arrived now, or returns none if the position is off the scale.
 pub fn Pool.forecast_at(self, position: Int) -> Forecast? {
+  claim never panics
+  claim terminates
+
   if not @is_on_scale(position) { return none }
   forecast.predict(@conditions(), @plans[@scale.region_of(position)], 0s, none)
 }
 
 pub fn Pool.counts(self) -> Counts {
+  claim never panics
+  claim terminates
   claim result.arrived == result.waiting + result.matched + result.departed
 
   Counts {
@@ -293,11 +318,19 @@ pub fn Pool.counts(self) -> Counts {
 
 // Returns how many parties a second are arriving in the region that holds a position.
 pub fn Pool.arrival_rate(self, position: Int) -> F64 {
+  claim never panics
+  claim terminates
+
   if @is_on_scale(position) { @arrivals.rates[@scale.region_of(position)] } else { 0.0 }
 }
 
 // Returns the share of parties, from 0 to 1, that would wait at least this long for a match.
-pub fn Pool.share_lasting(self, span: Duration) -> F64 { @patience.share_lasting(span) }
+pub fn Pool.share_lasting(self, span: Duration) -> F64 {
+  claim never panics
+  claim terminates
+
+  @patience.share_lasting(span)
+}
 
 fn Pool.is_on_scale(self, position: Int) -> Bool {
   @settings.lowest <= position <= @settings.highest
@@ -390,6 +423,7 @@ spec fn Pool.is_next_pair(self, before: Pool<Id>, pair: Pair<Id>, earlier: [Pair
 // What a party's schedule now gives it, but no less than it had and no more than the hard limit.
 pub spec fn Pool.present_tolerance(self, before: Pool<Id>, id: Id) -> Int {
   party = before.party(id) else return 0
-  scheduled = scheduled_tolerance(@scale, @regions, party, @now)
+  scheduled =
+    @regions[@scale.region_of(party.position)].schedule.tolerance_after(@now - party.arrived_at)
   max(party.tolerance, min(scheduled, @settings.hard_limit))
 }
