@@ -251,6 +251,12 @@ fn Roster.take_turn(edit self, id: Id, edit lineup: Lineup<Id>, now: MonotonicTi
   partner = @waiting[partner_id]
   _ = lineup.remove((partner.position, partner.number))
   prove every entry in lineup.entries() { entry.value != id and entry.value != partner_id }
+  prove every b, other in @waiting {
+    b == id
+      or b == partner_id
+      or lineup.has((other.position, other.number))
+        == (old lineup).has((other.position, other.number))
+  }
 
   pair = Pair {
     first: party.as_member(id, now),
@@ -260,6 +266,10 @@ fn Roster.take_turn(edit self, id: Id, edit lineup: Lineup<Id>, now: MonotonicTi
 
   @waiting.swap_remove(id)
   @waiting.swap_remove(partner_id)
+  prove every b, other in @waiting {
+    b != id and b != partner_id and (old @waiting).get(b) == other
+  }
+
   @matched += 2
   pair
 }

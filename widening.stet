@@ -216,6 +216,11 @@ pub fn Pool.advance(edit self, now: MonotonicTime) -> Round<Id> {
   revised: List<Region> = if @arrivals.is_revision_due(@now) { @revise() } else { [] }
   timetable = Timetable { scale: @scale, regions: @regions }
   @roster.widen(party => timetable.tolerance(party, @now))
+  spec widened = @roster.waiting
+  prove every id, party in before.roster.waiting {
+    widened.get(id) == Party { ..party, tolerance: @present_tolerance(before, id) }
+  }
+
   pairs = @roster.pair_up(@now)
   @considered = @roster.arrived
   for pair in pairs {
