@@ -9,6 +9,8 @@ pub module
 
 must only panic explicitly
 
+part proofs/widening
+
 import ./arrivals { Arrivals }
 import ./forecast
 import ./ladder { Ladder }
@@ -18,7 +20,7 @@ import ./roster { Party, Roster }
 import ./scale { Scale }
 import ./schedule
 import ./settings as setup
-import ./stages { Stages }
+import ./stages { Stages, long_stage }
 
 pub type Settings = setup.Settings
 pub type BadSetting = setup.BadSetting
@@ -69,7 +71,14 @@ pub type Pool<Id: Key + Copy + Owned> {
     and ladder.overlaps.size == regions.size
   claim @settings.problem() is none
   claim @roster.hard_limit == @settings.hard_limit == @ladder.tolerances[@ladder.top()]
+  claim @stages.start(long_stage) == @settings.long_wait
   claim every plan in @plans { plan.fits(@ladder) }
+  claim @regions[0].lowest == @settings.lowest
+    and @regions[@regions.size - 1].highest == @settings.highest
+  claim every at, region in @regions {
+    region.lowest == @scale.lowest_in(at) and region.highest == @scale.highest_in(at)
+  }
+  claim every region in @regions { is_sound(region.schedule, @settings) }
   claim every _, party in @roster.waiting { party.arrived_at <= @now }
   claim every _, one in @roster.waiting {
     every _, other in @roster.waiting {
@@ -99,7 +108,7 @@ pub fn Pool.new(settings: Settings, now: MonotonicTime) -> Pool<Id> fails BadSet
     regions: List.filled_by(scale.region_count(), region => Region {
       lowest: scale.lowest_in(region),
       highest: scale.highest_in(region),
-      schedule: Schedule { steps: [] },
+      schedule: Schedule { steps: [Step { after: 0s, tolerance: settings.hard_limit }] },
     }),
     scale,
     stages,
@@ -210,6 +219,24 @@ pub fn Pool.advance(edit self, now: MonotonicTime) -> Round<Id> {
     if @is_waiting(id) { @tolerance(id) == @present_tolerance(before, id) }
   }
 
+  // That's what the published schedule of the party's own region gives it, if it had no more.
+  claim every id, party in before.roster.waiting {
+    every region in @regions {
+      if region.lowest <= party.position <= region.highest {
+        @present_tolerance(before, id)
+          == max(party.tolerance, region.schedule.tolerance_after(@time() - party.arrived_at))
+      }
+    }
+  }
+
+  // Whatever the pool has learned, it makes nobody hold out beyond the long wait.
+  claim every id: Id {
+    if @party(id) is some(party) and @time() - party.arrived_at >= @settings.long_wait {
+      party.tolerance == @settings.hard_limit
+    }
+  }
+
+  claim lists_changes(result.revised, before.regions, @regions)
   claim @has_counted(before, 0, 2 * result.pairs.size, 0)
 
   @now = max(@now, now)
@@ -228,12 +255,17 @@ pub fn Pool.advance(edit self, now: MonotonicTime) -> Round<Id> {
     @patience.record_wait(pair.second.waited, @now)
   }
 
+  prove every at, pair in pairs { @is_next_pair(before, pair, pairs[..at]) } by {
+    @pairs_as_roster_does(before, widened, pair, pairs[..at])
+  }
+
   Round { pairs, revised }
 }
 
 // Plans again from all that has been seen, and returns the regions whose schedules changed.
 fn Pool.revise(edit self) -> List<Region> {
   claim identical(@roster, old @roster) and identical(@settings, old @settings) and @now == old @now
+  claim lists_changes(result, old @regions, @regions)
 
   for _, party in @roster.waiting { @patience.record_wait(@now - party.arrived_at, @now) }
   @patience.revise(@now)
@@ -242,7 +274,18 @@ fn Pool.revise(edit self) -> List<Region> {
 
   var revised = List<Region>()
   for at, plan in @plans {
-    next = schedule.from_stages(@stages, plan.rungs.map(rung => @ladder.tolerances[rung]))
+    invariant @regions.size == old @regions.size and identical(@regions[at..], (old @regions)[at..])
+    invariant every i, region in @regions {
+      region.lowest == @scale.lowest_in(i) and region.highest == @scale.highest_in(i)
+    }
+
+    invariant every region in @regions { is_sound(region.schedule, @settings) }
+    invariant lists_changes(revised, old @regions, @regions)
+
+    tolerances = plan.rungs.map(rung => @ladder.tolerances[rung])
+    prove tolerances[long_stage] == @settings.hard_limit
+    next = schedule.from_stages(@stages, tolerances)
+    prove is_sound(next, @settings)
     if next == @regions[at].schedule { continue }
     @regions[at].schedule = next
     revised.push(@regions[at])
@@ -369,6 +412,23 @@ spec fn Pool.has_only_widened(self, before: Pool<Id>) -> Bool {
   }
 }
 
+// Whether a schedule starts at once, only widens, and ends at the hard limit by the long wait.
+spec fn is_sound(schedule: Schedule, settings: Settings) -> Bool {
+  schedule.is_widening()
+    and schedule.allows(settings.hard_limit, settings.long_wait)
+    and schedule.steps[0].after == 0s
+    and every step in schedule.steps { 0 <= step.tolerance <= settings.hard_limit }
+}
+
+// Whether `revised` has each region that has changed, as it now is, and nothing else.
+spec fn lists_changes(revised: [Region], before: [Region], after: [Region]) -> Bool {
+  before.size == after.size
+    and (every at, region in after { region == before[at] or revised.has(region) })
+    and every region in revised {
+      any at in 0..after.size { region == after[at] and region != before[at] }
+    }
+}
+
 // Whether the counts have grown by just this much.
 pub spec fn Pool.has_counted(
   self,
@@ -408,6 +468,8 @@ pub spec fn Pool.is_true_report(self, before: Pool<Id>, member: Member<Id>) -> B
 // Whether a pair is the one to make after the `earlier` ones. Of the parties that those leave, its
 // first is the earliest who suits anyone, and its second is the one which that party likes best.
 spec fn Pool.is_next_pair(self, before: Pool<Id>, pair: Pair<Id>, earlier: [Pair<Id>]) -> Bool {
+  opaque
+
   before.party(pair.first.id) is some(first)
     and before.party(pair.second.id) is some(second)
     and first.number < second.number
@@ -427,6 +489,8 @@ spec fn Pool.is_next_pair(self, before: Pool<Id>, pair: Pair<Id>, earlier: [Pair
 
 // What a party's schedule now gives it, but no less than it had and no more than the hard limit.
 pub spec fn Pool.present_tolerance(self, before: Pool<Id>, id: Id) -> Int {
+  opaque
+
   party = before.party(id) else return 0
   scheduled =
     @regions[@scale.region_of(party.position)].schedule.tolerance_after(@now - party.arrived_at)
