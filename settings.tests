@@ -1,7 +1,7 @@
 const good = Settings { lowest: 0, highest: 3000, hard_limit: 300, long_wait: 1m }
 
 test "each bad setting is named" {
-  expect good.problem() is none
+  expect good.problem() is none and Settings { ..good, regions: 1 }.problem() is none
   expect Settings { ..good, lowest: each(3001, -farthest - 1) }.problem() == :scale
   expect Settings { ..good, highest: farthest + 1 }.problem() == :scale
   expect Settings { ..good, hard_limit: each(-1, 2 * farthest + 1) }.problem() == :hard_limit

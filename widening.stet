@@ -99,11 +99,19 @@ pub fn Pool.new(settings: Settings, now: MonotonicTime) -> Pool<Id> fails BadSet
       and result.counts() == Counts { arrived: 0, waiting: 0, matched: 0, departed: 0 }
   }
 
+  claim if succeeds {
+    result.regions.size == min(settings.regions, settings.highest - settings.lowest + 1)
+  }
+
+  claim if succeeds {
+    every region in result.regions { region.schedule.allows(settings.hard_limit, 0s) }
+  }
+
   if settings.problem() is some(problem) { fail problem }
   scale = Scale.new(settings.lowest, settings.highest, settings.regions)
   stages = Stages.new(settings.long_wait)
   ladder = Ladder.new(settings.hard_limit, scale)
-  var pool = Pool<Id> {
+  Pool {
     settings,
     regions: List.filled_by(scale.region_count(), region => Region {
       lowest: scale.lowest_in(region),
@@ -119,9 +127,6 @@ pub fn Pool.new(settings: Settings, now: MonotonicTime) -> Pool<Id> fails BadSet
     patience: Patience.new(stages, now),
     now,
   }
-
-  _ = pool.revise()
-  pool
 }
 
 // Adds a party, which the next `advance` tries to pair. Its id is free again once it has left.

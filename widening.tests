@@ -31,6 +31,8 @@ test "a refused arrival changes nothing" {
   expect pool.arrive("ann", 20, start + 1s) fails :already_waiting
   expect pool.arrive("bo", each(-1, 3001, Int.min_value()), start + 1s) fails :off_scale
   expect pool == before and pool.position("ann") == 10
+  expect "{BadArrival.off_scale}" == "the position is outside the pool's scale"
+  expect "{BadArrival.already_waiting}" == "a party with that id is already waiting"
 }
 
 test "a party that gives up is never paired, and one that was paired can't give up" {
@@ -289,4 +291,111 @@ test "both waits of a pair teach as much patience as two withdrawals do" {
   for span in [1s, 5s] {
     expect paired.share_lasting(span) == withdrawn.share_lasting(span)
   }
+}
+
+const small = Settings { lowest: 0, highest: 255, hard_limit: 40, long_wait: 10s, regions: 3 }
+
+// Makes a call, and returns whether it gave the pool a time that the pool took.
+fn obey(edit pool: Pool<Name>, call: Call, now: MonotonicTime) -> Bool {
+  match call {
+    :arrive(name, position) => pool.arrive(name, position, now) catch _ { return false }
+    :give_up(name) => return pool.give_up(name, now)
+    :withdraw(name) => return pool.withdraw(name, now)
+    :pass(_) => return false
+    :advance => _ = pool.advance(now)
+  }
+
+  true
+}
+
+// A pool three quarters of a long wait after `from`, which has learned of a crowd and has parties
+// waiting. Generated calls alone would seldom get it this far.
+fn under_way(settings: Settings, from: MonotonicTime) -> Pool<Name> {
+  tenth = settings.long_wait / 10
+  var pool = Pool<Name>.new(settings, from)
+  for tick in 0..8 {
+    for name in Name.all { _ = pool.withdraw(name, from + tenth * tick) }
+    for name in Name.all {
+      pool.arrive(name, 30 * Int(name) + 20, from + tenth * tick) catch e { panic("{e}") }
+    }
+
+    _ = pool.advance(from + tenth * tick + tenth / 2)
+  }
+
+  pool
+}
+
+test "a late call does just what it would at the latest time" (calls: List<(Call, u8)>) {
+  var late = under_way(small, start)
+  var prompt = copy late, clock = start + 7.5s, latest = clock
+  for (call, lag) in calls {
+    if call is :pass(tenths) { clock += 100ms * tenths }
+    given = clock - 50ms * lag
+    is_taken = obey(edit late, call, given)
+    expect obey(edit prompt, call, max(latest, given)) == is_taken
+    if is_taken { latest = max(latest, given) }
+    expect late == prompt
+  }
+}
+
+// Doubling is exact in floating point, so the two have to agree exactly.
+test "a pool that begins later and runs half as fast learns the same" (calls: List<Call>) {
+  var usual = under_way(small, start), elapsed = 7.5s
+  var slow = under_way(Settings { ..small, long_wait: 20s }, start + 1h)
+  for call in calls {
+    if call is :pass(tenths) { elapsed += 100ms * tenths }
+    expect obey(edit usual, call, start + elapsed)
+      == obey(edit slow, call, start + 1h + elapsed * 2)
+    for name in Name.all { expect usual.tolerance(name) == slow.tolerance(name) }
+    for position in [0, 128, 255] {
+      expect usual.arrival_rate(position) == 2.0 * slow.arrival_rate(position)
+    }
+
+    for span in [1s, 5s, 1m] {
+      expect usual.share_lasting(span) == slow.share_lasting(span * 2)
+    }
+  }
+}
+
+test "plans and forecasts rest on the latest lessons and each party's own wait" (
+  calls: List<Call>,
+  cost: u8,
+) {
+  settings = Settings { ..small, walkout_cost: F64(cost) }
+  var pool = under_way(settings, start), now = start + 7.5s
+  var since = Map.of(Name.all, name => (name, start + 7s)), newcomers = Set<Name>()
+  for call in calls {
+    if call is :pass(tenths) { now += 100ms * tenths }
+    if not obey(edit pool, call, now) { continue }
+    if call is :advance { newcomers.clear() }
+    if call is :arrive(name, _) {
+      since[name] = now
+      newcomers.add(name)
+    }
+
+    conditions = Conditions {
+      ladder: pool.ladder,
+      stages: Stages.new(10s),
+      arrival_rates: pool.regions.map(region => pool.arrival_rate(region.lowest)),
+      walkout_rates: pool.patience.walkout_rates,
+      walkout_cost: F64(cost),
+    }
+
+    plans = planner.plan(conditions)
+    expect pool.plans == plans
+    for name in Name.all {
+      position = pool.position(name) else continue
+      tried: Int? = if newcomers.has(name) { none } else { pool.tolerance(name) }
+      home = pool.regions.count(region => region.highest < position)
+      expect pool.forecast(name)
+        == forecast.predict(conditions, plans[home], now - since[name], tried)
+    }
+  }
+}
+
+test "a new pool's schedules are those that the planner gives when it expects nobody" {
+  settings = Settings { ..ratings, hard_limit: each(0, 1, 300), walkout_cost: each(0.0, 2.0) }
+  var pool = Pool<Int>.new(settings, start)
+  before = pool
+  expect pool.revise() == [] and pool == before
 }
