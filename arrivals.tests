@@ -60,3 +60,37 @@ test "a surge brings a revision forward" {
   for _ in 0..5 { arrivals.record(0, now) }
   expect arrivals.is_revision_due(now)
 }
+
+test "a quiet region forgets over 15 long waits" {
+  var arrivals = Arrivals.new(1, 1m, start), now = start + 24h
+  arrivals.record(0, now)
+  arrivals.revise(now)
+  fresh = arrivals.rates[0]
+  arrivals.revise(now + 15m)
+  expect (arrivals.rates[0] / fresh - (-1.0).exp()).abs() < 1e-9
+}
+
+test "a new pool's first arrival counts as one in a revision period, and no faster" {
+  var arrivals = Arrivals.new(1, 1m, start)
+  now = start + each(0s, 1ms)
+  arrivals.record(0, now)
+  arrivals.revise(now)
+  expect (arrivals.rates[0] - 1.0 / 3.0).abs() < 1e-9
+}
+
+test "a busy region isn't misled by a pause or a burst of a few seconds" {
+  var arrivals = Arrivals.new(1, 1m, start), now = start
+  arrivals.watch(edit now, 50ms, 10m)
+  arrivals.revise(now)
+  if each(true, false) { now += each(1s, 3s) } else { arrivals.watch(edit now, 20ms, 1s) }
+  arrivals.revise(now)
+  expect 15.0 < arrivals.rates[0] < 25.0
+}
+
+test "memory is cut back to enough arrivals, but never below the shortest time" {
+  var steady = Tally { count: 40.0, seconds: 100.0 }, busy = Tally { count: 600.0, seconds: 30.0 }
+  steady.cut_back(15.0)
+  busy.cut_back(15.0)
+  expect (steady.count, steady.seconds) == (20.0, 50.0)
+  expect (busy.count, busy.seconds) == (300.0, 15.0)
+}

@@ -21,3 +21,13 @@ test "the bands cover each position within the limit once" (limit: u8, highest: 
     }
   }
 }
+
+test "a rung's mean gap is the mean of the gaps that it adds" {
+  ladder = Ladder.new(300, Scale.new(0, 9, 1))
+  expect ladder.mean_gaps[0] == 0.0
+  for rung in 1..=ladder.top() {
+    (below, widest) = (ladder.tolerances[rung - 1], ladder.tolerances[rung])
+    gaps = List.filled_by(widest - below, at => F64(widest - at))
+    expect ladder.mean_gaps[rung] == gaps.sum() / F64(gaps.size)
+  }
+}

@@ -46,3 +46,16 @@ test "old lessons fade" {
   patience.revise(start + 48h)
   expect (patience.share_lasting(1m) - (-1.0).exp()).abs() < 0.001
 }
+
+test "a lesson keeps 1/e of its weight after 120 long waits" {
+  var patience = Patience.new(Stages.new(1m), start)
+  patience.record_walkout(0s)
+  patience.revise(start + 2h)
+  expect (patience.tallies[0].walkouts - (-1.0).exp()).abs() < 1e-9
+}
+
+test "every second of a wait is counted, however long it is" (seconds: u16) {
+  var patience = Patience.new(Stages.new(1m), start)
+  patience.record_wait(1s * seconds, start + 1s * seconds)
+  expect (patience.tallies.sum(tally => tally.seconds) - F64(seconds)).abs() < 1e-6
+}

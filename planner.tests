@@ -44,3 +44,37 @@ test "any plan only widens, and reaches the hard limit by the long wait" (
     expect tolerances.is_sorted() and tolerances[long_stage] == 300
   }
 }
+
+test "offers come from each neighbor's own arrivals, as far as they're willing" {
+  // Each position is a region, and a gap of 1 reaches the one on either side.
+  ladder = Ladder.new(1, Scale.new(0, 2, 3))
+  stages = Stages.new(1m)
+  (arrival_rates, walkout_rates) = ([1.0, 10.0, 100.0], List.filled(last_stage + 1, 0.1))
+  conditions = Conditions { ladder, stages, arrival_rates, walkout_rates, walkout_cost: 2.0 }
+  supplies: List<List<Supply>> = [
+    [Supply { chance: 1.0, seconds: 9.0 }, Supply { chance: 0.5, seconds: 2.0 }],
+    [Supply { chance: 1.0, seconds: 3.0 }, Supply { chance: 0.75, seconds: 7.0 }],
+    [Supply { chance: 1.0, seconds: 9.0 }, Supply { chance: 0.25, seconds: 4.0 }],
+  ]
+
+  expect offers_to(1, conditions, supplies) == [
+    Offers { rate: 10.0, gap_rate: 0.0, waiting: 30.0 },
+    Offers { rate: 10.0 + 0.5 + 25.0, gap_rate: 0.5 + 25.0, waiting: 30.0 + 2.0 + 400.0 },
+  ]
+}
+
+test "an arrival supplies a gap only from the time that it accepts that gap" {
+  // It finds nobody and widens at 1m. It lasts 100 s on average until then, and 10 s after.
+  ladder = Ladder.new(1, Scale.new(0, 9, 1))
+  stages = Stages.new(1m)
+  walkout_rates =
+    List.filled_by(last_stage + 1, stage => if stage < long_stage { 0.01 } else { 0.1 })
+  rungs = List.filled_by(last_stage + 1, stage => Size(Int(stage >= long_stage)))
+  conditions = Conditions { ladder, stages, arrival_rates: [0.0], walkout_rates, walkout_cost: 2.0 }
+  supplies = supply_from(conditions, Plan { rungs, offers: [Offers {}, Offers {}] })
+
+  lasting = (-0.6).exp()
+  expect supplies[0].chance == 1.0 and (supplies[1].chance - lasting).abs() < 1e-9
+  expect (supplies[0].seconds - (100.0 * (1.0 - lasting) + 10.0 * lasting)).abs() < 1e-9
+  expect (supplies[1].seconds - 10.0 * lasting).abs() < 1e-9
+}
