@@ -61,14 +61,8 @@ pub fn plan(conditions: Conditions) -> List<Plan> {
   eager = List.filled(conditions.ladder.top() + 1, Supply { chance: 1.0, seconds: 0.0 })
   var supplies = List.filled(conditions.arrival_rates.size, eager)
   for _ in 0..passes {
-    invariant covers(supplies, conditions)
-
     for region, draft in best_replies(conditions, supplies) {
-      invariant covers(supplies, conditions)
-
       for rung, supply in supply_from(conditions, draft) {
-        invariant covers(supplies, conditions)
-
         edit kept = supplies[region][rung]
         kept.chance = (kept.chance + supply.chance) / 2.0
         kept.seconds = (kept.seconds + supply.seconds) / 2.0

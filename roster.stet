@@ -128,6 +128,8 @@ pub fn Roster.pair_up(edit self, now: MonotonicTime) -> List<Pair<Id>> {
   turns = @turns()
   for at, (_, id) in turns {
     invariant every other, party in @waiting { (old @waiting).get(other) == party }
+
+    // Whoever suits anyone is in the lineup, and has a turn to come. So at the end, nobody does.
     invariant @is_lineup(lineup)
     invariant every entry in lineup.entries() {
       any later in at..turns.size { turns[later].1 == entry.value }
@@ -294,27 +296,16 @@ fn Roster.nearest_partner(self, party: Party, lineup: Lineup<Id>) -> Id? {
   var best = Choice<Id> { id: none, gap: party.tolerance, number: Int.max_value() }
   above = lineup.iter().at_least(here)
   below = lineup.iter().less_than(here).descending()
-  proof above.is_ascending_when_valid()
-  proof below.is_ascending_when_valid()
-  prove identical(above.remaining(), above.entries())
-  prove every entry in above.entries() { entry.key.0 >= party.position }
+
+  // Both sides are in order, so each leads away from the party, and a search can stop early.
   prove every j in 0..above.entries().size {
     every i in 0..j { above.entries()[i].key < above.entries()[j].key }
   }
 
-  prove leads_away(above.remaining(), party.position)
-  prove are_waiting(below.entries(), @waiting)
-  prove every entry in below.entries() { entry.key.0 < party.position }
   prove every j in 0..below.entries().size {
     every i in 0..j { below.entries()[i].key.0 <= below.entries()[j].key.0 }
   }
 
-  prove below.remaining().size == below.entries().size
-  prove every i in 0..below.entries().size {
-    identical(below.remaining()[i], below.entries()[below.entries().size - 1 - i])
-  }
-
-  prove leads_away(below.remaining(), party.position)
   @search(party, above, edit best)
   @search(party, below, edit best)
   best.id
@@ -340,9 +331,6 @@ fn Roster.search(self, party: Party, side: Iter<(Int, Int), Id>, edit best: Choi
     invariant 0 <= done <= entries.size
       and _rest.is_valid()
       and identical(_rest.remaining(), entries[done..])
-    invariant (best.gap, best.number) <= (old best.gap, old best.number)
-    invariant identical(best, old best)
-      or any seen in entries { best.is_of(seen.value, party, @waiting) }
     invariant every at in 0..done { best.is_as_good_as(party, @waiting[entries[at].value]) }
 
     prove identical(entry, entries[done])

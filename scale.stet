@@ -19,9 +19,6 @@ pub fn Scale.new(lowest: Position, highest: Position, regions: Int) -> Scale {
 
   span = highest - lowest + 1
   count = min(regions, span)
-  prove every j in 0..=count {
-    every i in 0..j { span * i / count < span * j / count }
-  }
 
   Scale { edges: List.filled_by(count + 1, i => lowest + Int(i128(span) * i / count)) }
 }

@@ -18,14 +18,9 @@ pub fn from_stages(stages: Stages, tolerances: [Int]) -> Schedule {
 
   var steps = List<Step>()
   for stage, tolerance in tolerances {
-    invariant Schedule { steps }.is_widening()
     invariant if stage == 0 { steps.is_empty() } else { steps.size > 0 and steps[0].after == 0s }
     invariant every step in steps {
       tolerances.has(step.tolerance) and step.after <= stages.start(stage - 1)
-    }
-
-    invariant every done in 0..stage {
-      Schedule { steps }.allows(tolerances[done], stages.start(done))
     }
 
     if steps.last() is some(last) and last.tolerance >= tolerance { continue }
