@@ -11,8 +11,10 @@ SPEC.md is a short brief, so these were decided here.
 2. While I wait, my tolerance never shrinks, even if my region's schedule tightens.
 3. My tolerance never passes the hard limit.
 4. Every arrival is counted exactly once, as waiting, matched or departed. Nobody is lost, paired twice, paired with themselves or paired after leaving.
-5. Two parties who accept each other aren't both left waiting.
+5. After `advance`, two parties who accept each other aren't both left waiting.
 6. A call that's refused changes nothing.
+7. The pool's time never goes back, so no wait is negative.
+8. Nobody is made to hold out beyond the long wait for a gap that's within the hard limit.
 
 ## Other rules that a user would notice
 - The party that arrived first chooses first. It takes the nearest partner who accepts it, and of equally near ones, the one that arrived first.

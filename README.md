@@ -1,7 +1,7 @@
 # widening
 A Stet package that pairs waiting parties by a position such as skill, for game lobbies, ride pools and practice partners. It learns how often parties arrive along the scale and how long they'll wait, and gives each region its own schedule for widening the acceptable gap. Where the crowd is thick, parties hold out for a close match. Where it's thin, they don't wait for one that won't come.
 
-Add it with `stet add PATH/TO/THIS/FOLDER local/widening`.
+Add it with `stet add PATH/TO/THIS/FOLDER local/widening`. That checks some of the proofs, which takes about half a minute the first time.
 
 ```stet
 import local/widening { Pool, Settings }
@@ -72,14 +72,24 @@ In steady crowds, predicted mean waits were 1% to 17% too long, 90% to 93% of wa
 A million arrivals take about a second. Each `advance` looks at everyone who's waiting, for about half a microsecond each, so with many thousands waiting, call it only on a timer. A revision takes under a millisecond with 20 regions.
 
 ## What's proved
-These hold whatever the pool has learned. The proofs are checked for Int ids, and cover calls that return.
-- A pair is two different parties who were waiting, and its gap is within both of their present tolerances and the hard limit.
-- A waiting party's tolerance never shrinks, and never passes the hard limit.
-- Arrivals always equal waiting plus matched plus departed, and each call moves the counts by just what it reports. After `advance`, each party that was waiting either still is, or is in exactly one of the pairs returned.
-- An arrival is refused only if it's off the scale or already waiting. A refused arrival, or a departure of someone who isn't waiting, changes nothing.
+These hold whatever the pool has learned.
+- **Pairs.** A pair is two different parties who were waiting, and its gap is within both of their present tolerances and the hard limit. Each member has its true position, tolerance and wait.
+- **Who gets whom.** After `advance`, no two waiting parties accept each other. Each pair's `first` is the earliest arrival who still had an acceptable partner, so it arrived before `second`. `second` is the nearest such partner, and the earliest of any that are equally near.
+- **Tolerances.** A tolerance starts at 0, never shrinks, and never passes the hard limit. `advance` raises it to just what the published schedule of the party's own region gives. After `advance`, whoever has waited the long wait is at the hard limit.
+- **Schedules.** The regions cover the scale with no gap or overlap. Each schedule starts at 0s, only widens, and reaches the hard limit by the long wait. `revised` has the regions whose schedules changed, and no others.
+- **Counts.** Arrivals always equal waiting plus matched plus departed, and each call moves the counts by just what it reports. After `advance`, each party that was waiting either still is, or is in exactly one of the pairs returned.
+- **Time.** The pool's time is the latest that it has been given by a call that it didn't refuse. A party's wait runs from the pool's time when it arrived.
+- **Refusals.** An arrival is refused only if it's off the scale or already waiting. A refused arrival, or a departure of someone who isn't waiting, changes nothing.
+- **No panics.** `Pool.new` and every call on a pool come to an end and don't panic, for any arguments. That includes the library code that they call.
+
+### Where the proofs stop
+- They're checked for ids that are an Int, a Text or a sample record, which proved.stet names. The code is the same for other ids, but hasn't been proved for them.
+- One check is left to run time: `arrive` panics when its count overflows, after 2^63 arrivals. `stet add` also mentions a second guard and a call of `panic`, because its count doesn't use the claims that rule those out.
+- They don't cover running out of memory or time. `regions` has no upper limit, and a pool's memory and revisions grow with the regions times those that the hard limit reaches. So many thousands of regions are slow, and billions can't be made.
+- They don't say that a schedule is a good one. A pool that always gave the hard limit at once would satisfy them.
 
 ## What's only tested
-- That two parties who accept each other aren't both left waiting, and who gets whom. Pairing is compared with a plain search.
-- That a party follows its own region's schedule, and that schedules reach the hard limit by the long wait.
-- All of the learning, planning and forecasting, by examples and simulated crowds.
-- That no call panics. Some indexes and sums are checked at run time, and the tests try extreme settings and a million arrivals.
+- All of the learning, planning and forecasting, by examples and simulated crowds. That includes when schedules are revised, and that `walkout_cost` has its effect.
+- That the learners are told of each arrival and wait, and that a forecast uses the party's own wait and tolerance. Examples and generated series of calls check those, with late times too.
+- Which settings are refused, and that regions are nearly equal in width.
+- Speed, which test/large.stet prints for up to a million arrivals. No test fails if it drops a little.
