@@ -399,3 +399,19 @@ test "a new pool's schedules are those that the planner gives when it expects no
   before = pool
   expect pool.revise() == [] and pool == before
 }
+
+test "no match is promised with a busy crowd that pairs off before it would accept the gap" {
+  var pool = Pool<Int>.new(ratings, start), now = start
+  for id in 1..=3600 {
+    now += 50ms
+    pool.arrive(id, 1500 + id * 37 % 150, now)
+    if id == 1200 {
+      expect pool.forecast_at(1424) is some(told) and told.match_chance < 0.01
+      pool.arrive(0, 1424, now)
+    }
+
+    _ = pool.advance(now)
+  }
+
+  expect pool.tolerance(0) == 300
+}
