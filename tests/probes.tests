@@ -1,0 +1,51 @@
+// Checks the forecast for one position against what happens to parties who arrive there. The crowd
+// fills one region evenly, and the rest of the scale is empty.
+
+import random
+import widening { Pool, Settings }
+
+const start = MonotonicTime.distant_past()
+const settings = Settings { lowest: 0, highest: 449, hard_limit: 200, long_wait: 1m, regions: 3 }
+const probe = -1
+const horizon = 2m
+
+type Lobby { pool: Pool<Int>, per_second: F64, now: MonotonicTime = start }
+
+// Lets one more of the crowd arrive, and returns whether the probe has been paired by then.
+fn Lobby.step(edit self, edit rng: random.Rng) -> Bool {
+  @now += Duration.from_float_seconds(-(1.0 - rng.float()).ln() / @per_second) else panic("modest")
+  var pairs = @pool.advance(@now).pairs
+  @pool.arrive(@pool.counts().arrived, rng.below(150), @now)
+  pairs.append(@pool.advance(@now).pairs)
+  pairs.any(pair => pair.first.id == probe or pair.second.id == probe)
+}
+
+// Returns the mean wait that newcomers at a position were told, and the one that they had. Both
+// are in seconds, and stop at the horizon. Each tries a copy of the lobby, so that it teaches none
+// of the others.
+fn told_and_actual(per_second: F64, position: Int, probes: Int) -> (F64, F64) {
+  var lobby = Lobby { pool: Pool.new(settings, start), per_second }, rng = random.new(1)
+  var told = 0s, actual = 0s
+  while lobby.now < start + 1m { _ = lobby.step(edit rng) }
+  for _ in 0..probes {
+    for _ in 0..15 { _ = lobby.step(edit rng) }
+    told += min(lobby.pool.forecast_at(position)?.mean_wait else horizon, horizon)
+
+    var tried = copy lobby
+    tried.pool.arrive(probe, position, tried.now)
+    if tried.pool.advance(tried.now).pairs.is_empty() {
+      while tried.now - lobby.now < horizon and not tried.step(edit rng) {}
+    }
+
+    actual += min(tried.now - lobby.now, horizon)
+  }
+
+  (told.float_seconds() / F64(probes), actual.float_seconds() / F64(probes))
+}
+
+test "a forecast comes true in a crowd of any size, and beside it" {
+  set_time_limit(120s)
+  (per_second, probes) = each((0.1, 60), (1.0, 40), (10.0, 30))
+  (told, actual) = told_and_actual(per_second, each(74, 224, 374), probes)
+  expect told / 2.0 < actual < 2.0 * told
+}
