@@ -10,7 +10,8 @@
 import ./ladder { Ladder }
 import ./stages { Stages, last_stage, long_stage }
 
-// Each pass moves halfway to its answer, because whole moves overshoot and swing back.
+// After the first, each pass moves halfway to its answer, because whole moves overshoot and swing
+// back.
 const passes = 6
 
 // A party that waits on is also a partner for someone else, so the pool as a whole gains if each is
@@ -53,19 +54,24 @@ data Supply {
   seconds: F64,  // How long it goes on waiting once it accepts that gap.
 }
 
+fn Supply.halfway_to(self, other: Supply) -> Supply {
+  Supply { chance: (@chance + other.chance) / 2.0, seconds: (@seconds + other.seconds) / 2.0 }
+}
+
 // Returns a plan for each region.
 pub fn plan(conditions: Conditions) -> List<Plan> {
   claim result.size == conditions.arrival_rates.size
   claim every made in result { made.fits(conditions.ladder) }
 
+  // The first pass answers partners who accept anything, and then replaces that guess whole. Any
+  // part of it that was kept would turn a busy crowd nearby into a stream of willing partners.
   eager = List.filled(conditions.ladder.top() + 1, Supply { chance: 1.0, seconds: 0.0 })
   var supplies = List.filled(conditions.arrival_rates.size, eager)
-  for _ in 0..passes {
+  for pass in 0..passes {
     for region, draft in best_replies(conditions, supplies) {
       for rung, supply in supply_from(conditions, draft) {
         edit kept = supplies[region][rung]
-        kept.chance = (kept.chance + supply.chance) / 2.0
-        kept.seconds = (kept.seconds + supply.seconds) / 2.0
+        kept = if pass == 0 { supply } else { kept.halfway_to(supply) }
       }
     }
   }
