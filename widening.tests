@@ -415,3 +415,13 @@ test "no match is promised with a busy crowd that pairs off before it would acce
 
   expect pool.tolerance(0) == 300
 }
+
+test "a forecast is for the party's own position, and not for the middle of its region" {
+  // The crowd is in the region from 1500 to 1649.
+  near = seasoned(Settings { ..ratings, hard_limit: 50 })
+  expect near.forecast_at(1499)?.mean_wait is some(wait) and wait < 1m
+
+  // A limit of 100 reaches the crowd's region from 1724, but not from 1799.
+  expect seasoned(Settings { ..ratings, hard_limit: 100 }).forecast_at(1799)
+    == Forecast { mean_wait: none, nine_in_ten: none, match_chance: 0.0 }
+}
