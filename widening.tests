@@ -425,3 +425,22 @@ test "a forecast is for the party's own position, and not for the middle of its 
   expect seasoned(Settings { ..ratings, hard_limit: 100 }).forecast_at(1799)
     == Forecast { mean_wait: none, nine_in_ten: none, match_chance: 0.0 }
 }
+
+// One arrival in an old pool is so thin a crowd that its region accepts any gap at once.
+test "a wait is forecast just where the hard limit reaches a region that has arrivals" (
+  visited: u8,
+  limit: u8,
+  regions: u8,
+) {
+  settings = Settings { ..small, hard_limit: limit, regions: Int(regions) % 8 + 1 }
+  var pool = Pool<Int>.new(settings, start)
+  pool.arrive(0, visited, start + 1h)
+  _ = pool.advance(start + 1h)
+  home =
+    pool.regions.first_where(region => region.highest >= visited) else panic("it's on the scale")
+  for position in 0..=255 {
+    told = pool.forecast_at(position) else panic("it's on the scale")
+    is_in_reach = home.lowest - limit <= position <= home.highest + limit
+    expect (told.mean_wait is not none, told.match_chance > 0.0) == (is_in_reach, is_in_reach)
+  }
+}

@@ -43,9 +43,9 @@ fn told_and_actual(per_second: F64, position: Int, probes: Int) -> (F64, F64) {
   (told.float_seconds() / F64(probes), actual.float_seconds() / F64(probes))
 }
 
-test "a forecast comes true in a crowd of any size, and beside it" {
+test "a forecast comes true in a crowd of any size, at its edges and beside it" {
   set_time_limit(120s)
   (per_second, probes) = each((0.1, 60), (1.0, 40), (10.0, 30))
-  (told, actual) = told_and_actual(per_second, each(74, 224, 374), probes)
+  (told, actual) = told_and_actual(per_second, each(0, 74, 149, 150, 224, 299, 374), probes)
   expect told / 2.0 < actual < 2.0 * told
 }
