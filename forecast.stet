@@ -1,6 +1,7 @@
-// Predicts a party's wait, by following it through its region's plan.
+// Predicts a party's wait, by following it through its region's plan and the offers at its
+// position.
 
-import ./planner { Conditions, Plan, chance_of_any }
+import ./planner { Conditions, Offers, Plan, chance_of_any }
 import ./stages { last_stage }
 
 // Both waits are from now, for a party that doesn't give up. They're none if the pool knows of
@@ -12,18 +13,25 @@ pub data Forecast {
 }
 
 // `tried` is the widest tolerance with which the party has already found nobody, if there is one.
-pub fn predict(conditions: Conditions, plan: Plan, waited: Duration, tried: Int?) -> Forecast {
-  require plan.offers.size == conditions.ladder.tolerances.size
+pub fn predict(
+  conditions: Conditions,
+  plan: Plan,
+  by_rung: [Offers],
+  waited: Duration,
+  tried: Int?,
+) -> Forecast {
+  proved require plan.fits(conditions.ladder)
+  require by_rung.size == conditions.ladder.tolerances.size
   require (tried else 0) <= conditions.ladder.tolerances[conditions.ladder.top()]
 
   stages = conditions.stages
 
   // The party may be ahead of the plan, if that has tightened since it arrived.
   held = conditions.ladder.tolerances.partition_point(tolerance => tolerance < (tried else 0))
-  var seen = if tried is none { 0.0 } else { plan.offers[held].waiting }
+  var seen = if tried is none { 0.0 } else { by_rung[held].waiting }
   var course = Course {}
   for stage in stages.after(waited)..=last_stage {
-    offers = plan.offers[max(plan.rungs[stage], held)]
+    offers = by_rung[max(plan.rungs[stage], held)]
     course.look_around(chance_of_any(offers.waiting - seen))
     seen = offers.waiting
 

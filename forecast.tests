@@ -1,5 +1,4 @@
 import ./ladder { Ladder }
-import ./planner { Offers }
 import ./scale { Scale }
 import ./stages { Stages, long_stage }
 
@@ -10,7 +9,7 @@ fn predicted(narrow: Offers, wide: Offers, waited: Duration = 0s, tried: Int? = 
   walkout_rates = List.filled(last_stage + 1, 0.1)
   rungs = List.filled_by(last_stage + 1, stage => Size(Int(stage >= long_stage)))
   conditions = Conditions { ladder, stages, arrival_rates: [0.0], walkout_rates, walkout_cost: 2.0 }
-  predict(conditions, Plan { rungs, offers: [narrow, wide] }, waited, tried)
+  predict(conditions, Plan { ..Plan.widest(ladder), rungs }, [narrow, wide], waited, tried)
 }
 
 fn is_about(wait: Duration?, expected: Duration) -> Bool {

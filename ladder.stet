@@ -1,17 +1,23 @@
 // The tolerances that a schedule can choose from, and whom each of them brings into reach.
 
-import ./roster { Gap }
+import ./roster { Gap, Position }
 import ./scale { Scale }
 
-// A rung's band is the gaps that it allows and the rung below doesn't. From the middle of some
-// region, the band of `rung` covers this share of the positions in `region`.
+// A rung's band is the gaps that it allows and the rung below doesn't. From some position, the
+// band of `rung` covers this share of the positions in `region`.
 pub data Overlap { rung: Size, region: Size, share: F64 }
 
 pub type Ladder {
   pub readonly tolerances: List<Int>,          // By rung, from 0 up to the hard limit.
   pub readonly mean_gaps: List<F64>,           // By rung, the middle of its band.
-  pub readonly overlaps: List<List<Overlap>>,  // By the region that they're seen from.
-} where tolerances.size >= 1 and mean_gaps.size == tolerances.size
+  pub readonly overlaps: List<List<Overlap>>,  // From the middle of each region.
+  bands: List<(Gap, Gap)>,
+  scale: Scale,
+}
+  where tolerances.size >= 1
+    and mean_gaps.size == tolerances.size
+    and bands.size == tolerances.size
+    and overlaps.size == scale.region_count()
   claim every seen in @overlaps {
     every overlap in seen {
       overlap.rung < @tolerances.size and overlap.region < @overlaps.size
@@ -38,23 +44,28 @@ pub fn Ladder.new(hard_limit: Gap, scale: Scale) -> Ladder {
   Ladder {
     tolerances: bands.map(((_, widest)) => widest),
     mean_gaps: bands.map(((narrowest, widest)) => F64(narrowest + widest) / 2.0),
-    overlaps: List.filled_by(scale.region_count(), region => overlaps_from(region, scale, bands)),
+    overlaps: List.filled_by(scale.region_count(), region => {
+      overlaps_from((scale.lowest_in(region) + scale.highest_in(region)) / 2, scale, bands)
+    }),
+    bands,
+    scale,
   }
 }
 
-fn overlaps_from(home: Int, scale: Scale, bands: [(Gap, Gap)]) -> List<Overlap> {
-  require 0 <= home < scale.region_count()
+pub fn Ladder.overlaps_at(self, position: Position) -> List<Overlap> {
+  overlaps_from(position, @scale, @bands)
+}
 
+fn overlaps_from(here: Position, scale: Scale, bands: [(Gap, Gap)]) -> List<Overlap> {
   claim every overlap in result {
     overlap.rung < bands.size and overlap.region < scale.region_count()
   }
 
-  middle = (scale.lowest_in(home) + scale.highest_in(home)) / 2
   var overlaps = List<Overlap>()
   for rung, (narrowest, widest) in bands {
     // A gap of 0 is only counted on the upper side.
-    below = (middle - widest, middle - max(narrowest, 1))
-    for (low, high) in [below, (middle + narrowest, middle + widest)] {
+    below = (here - widest, here - max(narrowest, 1))
+    for (low, high) in [below, (here + narrowest, here + widest)] {
       for region in scale.region_of(low)..=scale.region_of(high) {
         (lowest, highest) = (scale.lowest_in(region), scale.highest_in(region))
         covered = min(high, highest) - max(low, lowest) + 1

@@ -7,12 +7,12 @@
 // What a party can expect depends on its neighbors' schedules too, since they have to accept it and
 // still be there when they do. So the regions answer each other's schedules for several passes.
 
-import ./ladder { Ladder }
+import ./ladder { Ladder, Overlap }
 import ./stages { Stages, last_stage, long_stage }
 
 // After the first, each pass moves halfway to its answer, because whole moves overshoot and swing
 // back.
-const passes = 6
+const passes = 7
 
 // A party that waits on is also a partner for someone else, so the pool as a whole gains if each is
 // a little choosier than it would be for its own sake. This share was tuned with trial/.
@@ -33,23 +33,8 @@ pub data Offers {
   waiting: F64 = 0.0,   // How many are already there, on average.
 }
 
-pub data Plan {
-  rungs: List<Size>,     // By stage. They never fall, and they reach the top by the long wait.
-  offers: List<Offers>,  // By rung, including the rungs below.
-} where rungs.size == last_stage + 1 and rungs.all(rung => rung < offers.size)
-
-// The plan for a region that expects nobody, and so accepts any gap at once.
-pub fn Plan.widest(ladder: Ladder) -> Plan {
-  claim result.fits(ladder)
-
-  Plan {
-    rungs: List.filled(last_stage + 1, ladder.top()),
-    offers: List.filled(ladder.top() + 1, Offers {}),
-  }
-}
-
 // What one arrival offers, on average, to a partner whose gap is in some rung's band.
-data Supply {
+pub data Supply {
   chance: F64,   // That it stays until it accepts that gap, and then takes that partner.
   seconds: F64,  // How long it goes on waiting once it accepts that gap.
 }
@@ -58,48 +43,60 @@ fn Supply.halfway_to(self, other: Supply) -> Supply {
   Supply { chance: (@chance + other.chance) / 2.0, seconds: (@seconds + other.seconds) / 2.0 }
 }
 
-// Returns a plan for each region.
+// What a region's parties will accept, and so what they offer to others.
+pub data Plan {
+  rungs: List<Size>,       // By stage. They never fall, and they reach the top by the long wait.
+  supplies: List<Supply>,  // By rung.
+} where rungs.size == last_stage + 1
+
+// The plan for a region that expects nobody, and so accepts any gap at once.
+pub fn Plan.widest(ladder: Ladder) -> Plan {
+  claim result.fits(ladder)
+
+  Plan {
+    rungs: List.filled(last_stage + 1, ladder.top()),
+    supplies: List.filled(ladder.top() + 1, Supply { chance: 1.0, seconds: 0.0 }),
+  }
+}
+
+// Returns a plan for each region, which is the best for a party in the middle of it.
 pub fn plan(conditions: Conditions) -> List<Plan> {
-  claim result.size == conditions.arrival_rates.size
-  claim every made in result { made.fits(conditions.ladder) }
+  claim covers(result, conditions)
 
   // The first pass answers partners who accept anything, and then replaces that guess whole. Any
   // part of it that was kept would turn a busy crowd nearby into a stream of willing partners.
-  eager = List.filled(conditions.ladder.top() + 1, Supply { chance: 1.0, seconds: 0.0 })
-  var supplies = List.filled(conditions.arrival_rates.size, eager)
+  var plans = List.filled(conditions.arrival_rates.size, Plan.widest(conditions.ladder))
   for pass in 0..passes {
-    for region, draft in best_replies(conditions, supplies) {
-      for rung, supply in supply_from(conditions, draft) {
-        edit kept = supplies[region][rung]
-        kept = if pass == 0 { supply } else { kept.halfway_to(supply) }
+    invariant covers(plans, conditions)
+
+    plans = List.filled_by(plans.size, region => {
+      offers = offers_through(conditions.ladder.overlaps[region], conditions, plans)
+      rungs = best_rungs(conditions, offers)
+      var supplies = copy plans[region].supplies
+      for rung, supply in supply_from(conditions, rungs, offers) {
+        supplies[rung] = if pass == 0 { supply } else { supplies[rung].halfway_to(supply) }
       }
-    }
+
+      Plan { rungs, supplies }
+    })
   }
 
-  best_replies(conditions, supplies)
+  plans
 }
 
-fn best_replies(conditions: Conditions, supplies: [List<Supply>]) -> List<Plan> {
-  proved require covers(supplies, conditions)
-
-  claim result.size == supplies.size
-  claim every made in result { made.fits(conditions.ladder) }
-
-  List.filled_by(supplies.size, region => {
-    offers = offers_to(region, conditions, supplies)
-    Plan { rungs: best_rungs(conditions, offers), offers }
-  })
-}
-
-fn offers_to(region: Int, conditions: Conditions, supplies: [List<Supply>]) -> List<Offers> {
-  proved require 0 <= region < supplies.size and covers(supplies, conditions)
+// Returns the offers at each rung, including the rungs below, for a party with these overlaps.
+pub fn offers_through(overlaps: [Overlap], conditions: Conditions, plans: [Plan]) -> List<Offers> {
+  proved require covers(plans, conditions)
+  proved require every overlap in overlaps {
+    overlap.rung < conditions.ladder.tolerances.size and overlap.region < plans.size
+  }
 
   claim result.size == conditions.ladder.tolerances.size
 
   var offers = List.filled(conditions.ladder.top() + 1, Offers {})
-  for overlap in conditions.ladder.overlaps[region] {
+  for overlap in overlaps {
     arriving = conditions.arrival_rates[overlap.region] * overlap.share
-    supply = supplies[overlap.region][overlap.rung]
+    supply = plans[overlap.region].supplies[overlap.rung]
     offers[overlap.rung].rate += arriving * supply.chance
     offers[overlap.rung].waiting += arriving * supply.seconds
   }
@@ -168,13 +165,15 @@ fn delay_cost(conditions: Conditions, stage: Int) -> F64 {
   F64(conditions.ladder.tolerances[conditions.ladder.top()]) * (to * to - from * from)
 }
 
-// Follows the arrivals in one region through their plan, and returns what they supply at each rung.
-fn supply_from(conditions: Conditions, followed: Plan) -> List<Supply> {
-  claim result.size <= followed.offers.size
+// Follows the arrivals in one region through their rungs, and returns what they supply at each.
+fn supply_from(conditions: Conditions, rungs: [Size], by_rung: [Offers]) -> List<Supply> {
+  proved require rungs.size == last_stage + 1 and rungs.all(rung => rung < by_rung.size)
+
+  claim result.size <= by_rung.size
 
   var supplies = List<Supply>(), remaining = 1.0, seen = 0.0, seconds = 0.0
-  for stage, rung in followed.rungs {
-    offers = followed.offers[rung]
+  for stage, rung in rungs {
+    offers = by_rung[rung]
     if rung >= supplies.size {
       // A party that finds several partners takes only one of them.
       found = offers.waiting - seen
@@ -202,13 +201,15 @@ fn supply_from(conditions: Conditions, followed: Plan) -> List<Supply> {
 // curve lies between the random case, 1 - e^-x, and the perfectly even one, min(x, 1).
 pub fn chance_of_any(average: F64) -> F64 { average.tanh() }
 
-// Whether a plan has offers for each rung of a ladder, and reaches its top by the long wait.
+// Whether a plan has a supply for each rung of a ladder, stays on it, and tops it by the long wait.
 pub spec fn Plan.fits(self, ladder: Ladder) -> Bool {
-  @offers.size == ladder.tolerances.size and @rungs[long_stage] == ladder.top()
+  @supplies.size == ladder.tolerances.size
+    and @rungs.all(rung => rung <= ladder.top())
+    and @rungs[long_stage] == ladder.top()
 }
 
-// Whether there's a supply for each region and each rung.
-spec fn covers(supplies: [List<Supply>], conditions: Conditions) -> Bool {
-  supplies.size == conditions.arrival_rates.size
-    and every by_rung in supplies { by_rung.size == conditions.ladder.tolerances.size }
+// Whether there's a fitting plan for each region.
+pub spec fn covers(plans: [Plan], conditions: Conditions) -> Bool {
+  plans.size == conditions.arrival_rates.size
+    and every made in plans { made.fits(conditions.ladder) }
 }

@@ -57,7 +57,8 @@ test "offers come from each neighbor's own arrivals, as far as they're willing" 
     [Supply { chance: 1.0, seconds: 9.0 }, Supply { chance: 0.25, seconds: 4.0 }],
   ]
 
-  expect offers_to(1, conditions, supplies) == [
+  plans = supplies.map(supplied => Plan { ..Plan.widest(ladder), supplies: supplied })
+  expect offers_through(ladder.overlaps[1], conditions, plans) == [
     Offers { rate: 10.0, gap_rate: 0.0, waiting: 30.0 },
     Offers { rate: 10.0 + 0.5 + 25.0, gap_rate: 0.5 + 25.0, waiting: 30.0 + 2.0 + 400.0 },
   ]
@@ -71,7 +72,7 @@ test "an arrival supplies a gap only from the time that it accepts that gap" {
     List.filled_by(last_stage + 1, stage => if stage < long_stage { 0.01 } else { 0.1 })
   rungs = List.filled_by(last_stage + 1, stage => Size(Int(stage >= long_stage)))
   conditions = Conditions { ladder, stages, arrival_rates: [0.0], walkout_rates, walkout_cost: 2.0 }
-  supplies = supply_from(conditions, Plan { rungs, offers: [Offers {}, Offers {}] })
+  supplies = supply_from(conditions, rungs, [Offers {}, Offers {}])
 
   lasting = (-0.6).exp()
   expect supplies[0].chance == 1.0 and (supplies[1].chance - lasting).abs() < 1e-9

@@ -16,7 +16,7 @@ import ./forecast
 import ./ladder { Ladder }
 import ./patience { Patience }
 import ./planner { Conditions, Plan }
-import ./roster { Party, Roster }
+import ./roster { Party, Position, Roster }
 import ./scale { Scale }
 import ./schedule
 import ./settings as setup
@@ -264,6 +264,14 @@ pub fn Pool.advance(edit self, now: MonotonicTime) -> Round<Id> {
     @pairs_as_roster_does(before, widened, pair, pairs[..at])
   }
 
+  prove every _, party in before.roster.waiting {
+    every region in @regions {
+      if region.lowest <= party.position <= region.highest {
+        identical(region, @regions[@scale.region_of(party.position)])
+      }
+    }
+  }
+
   Round { pairs, revised }
 }
 
@@ -343,8 +351,7 @@ pub fn Pool.forecast(self, id: Id) -> Forecast? {
 
   party = try @roster.waiting.get(id)
   tried: Int? = if party.number < @considered { party.tolerance } else { none }
-  plan = @plans[@scale.region_of(party.position)]
-  forecast.predict(@conditions(), plan, @now - party.arrived_at, tried)
+  @predict(party.position, @now - party.arrived_at, tried)
 }
 
 // Predicts the wait of a party that arrived now, or returns none if the position is off the scale.
@@ -353,7 +360,16 @@ pub fn Pool.forecast_at(self, position: Int) -> Forecast? {
   claim terminates
 
   if not @is_on_scale(position) { return none }
-  forecast.predict(@conditions(), @plans[@scale.region_of(position)], 0s, none)
+  @predict(position, 0s, none)
+}
+
+// A party follows its region's plan, but who is in reach depends on just where it is.
+fn Pool.predict(self, position: Position, waited: Duration, tried: Int?) -> Forecast {
+  require (tried else 0) <= @settings.hard_limit
+
+  conditions = @conditions()
+  offers = planner.offers_through(@ladder.overlaps_at(position), conditions, @plans)
+  forecast.predict(conditions, @plans[@scale.region_of(position)], offers, waited, tried)
 }
 
 pub fn Pool.counts(self) -> Counts {

@@ -387,8 +387,9 @@ test "plans and forecasts rest on the latest lessons and each party's own wait" 
       position = pool.position(name) else continue
       tried: Int? = if newcomers.has(name) { none } else { pool.tolerance(name) }
       home = pool.regions.count(region => region.highest < position)
+      offers = planner.offers_through(pool.ladder.overlaps_at(position), conditions, plans)
       expect pool.forecast(name)
-        == forecast.predict(conditions, plans[home], now - since[name], tried)
+        == forecast.predict(conditions, plans[home], offers, now - since[name], tried)
     }
   }
 }
@@ -397,7 +398,13 @@ test "a new pool's schedules are those that the planner gives when it expects no
   settings = Settings { ..ratings, hard_limit: each(0, 1, 300), walkout_cost: each(0.0, 2.0) }
   var pool = Pool<Int>.new(settings, start)
   before = pool
-  expect pool.revise() == [] and pool == before
+  expect pool.revise() == []
+  for region, plan in pool.plans { expect plan.rungs == before.plans[region].rungs }
+  expect pool.forecast_at(1500) == before.forecast_at(1500)
+
+  // What an arrival would supply has been worked out now, but there are no arrivals.
+  pool.plans = before.plans
+  expect pool == before
 }
 
 test "no match is promised with a busy crowd that pairs off before it would accept the gap" {

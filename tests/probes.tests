@@ -23,11 +23,14 @@ fn Lobby.step(edit self, edit rng: random.Rng) -> Bool {
 // Returns the mean wait that newcomers at a position were told, and the one that they had. Both
 // are in seconds, and stop at the horizon. Each tries a copy of the lobby, so that it teaches none
 // of the others.
-fn told_and_actual(per_second: F64, position: Int, probes: Int) -> (F64, F64) {
+fn told_and_actual(per_second: F64, position: Int) -> (F64, F64) {
   var lobby = Lobby { pool: Pool.new(settings, start), per_second }, rng = random.new(1)
-  var told = 0s, actual = 0s
+  var told = 0s, actual = 0s, probes = 0
   while lobby.now < start + 1m { _ = lobby.step(edit rng) }
-  for _ in 0..probes {
+
+  // Short waits vary the most, and are the cheapest to sample.
+  while probes < 300 and actual < 2h {
+    probes += 1
     for _ in 0..15 { _ = lobby.step(edit rng) }
     told += min(lobby.pool.forecast_at(position)?.mean_wait else horizon, horizon)
 
@@ -45,7 +48,6 @@ fn told_and_actual(per_second: F64, position: Int, probes: Int) -> (F64, F64) {
 
 test "a forecast comes true in a crowd of any size, at its edges and beside it" {
   set_time_limit(120s)
-  (per_second, probes) = each((0.1, 60), (1.0, 40), (10.0, 30))
-  (told, actual) = told_and_actual(per_second, each(0, 74, 149, 150, 224, 299, 374), probes)
+  (told, actual) = told_and_actual(each(0.1, 1.0, 10.0), each(0, 74, 149, 150, 224, 299, 374))
   expect told / 2.0 < actual < 2.0 * told
 }
