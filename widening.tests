@@ -451,3 +451,23 @@ test "a wait is forecast just where the hard limit reaches a region that has arr
     expect (told.mean_wait is not none, told.match_chance > 0.0) == (is_in_reach, is_in_reach)
   }
 }
+
+test "the first party after a lull isn't made to hold out for a crowd that has gone" {
+  (lull, has_timer) = each((30, true), (120, false))
+  var pool = Pool<Int>.new(ratings, start), now = start
+  for id in 1..=2400 {
+    now += 50ms
+    pool.arrive(id, 1574, now)
+    _ = pool.advance(now)
+  }
+
+  for _ in 0..lull {
+    now += 1s
+    if has_timer { _ = pool.advance(now) }
+  }
+
+  pool.arrive(0, 1574, now)
+  _ = pool.advance(now)
+  expect pool.arrival_rate(1574) < 0.1
+  expect pool.tolerance(0) is some(tolerance) and tolerance > 50
+}
