@@ -94,3 +94,27 @@ test "memory is cut back to enough arrivals, but never below the shortest time" 
   expect (steady.count, steady.seconds) == (20.0, 50.0)
   expect (busy.count, busy.seconds) == (300.0, 15.0)
 }
+
+// The timer may have ticked at any point of the lull, or never.
+test "after a lull, the rate owes no more than one arrival to the crowd that has gone" (
+  crowd: u8,
+  longer: u8,
+  ticks: List<u8>,
+  stragglers: u8,
+) {
+  var arrivals = Arrivals.new(1, 1m, start), now = start
+  arrivals.watch(edit now, 50ms + 3ms * crowd, 2m)
+  (ended, lull) = (now, 15s + 1s * longer)
+  for tick in ticks.sorted() { arrivals.revise(ended + lull * tick / 255) }
+
+  now += lull
+  for count in 1..=Int(stragglers) % 4 + 1 {
+    arrivals.record(0, now)
+    arrivals.revise(now)
+    seen = F64(count) / (now - ended).float_seconds()
+
+    // Fading shortens the longest of these lulls by a seventh.
+    expect 0.9 * seen < arrivals.rates[0] < 1.2 * seen * F64(count + 1) / F64(count)
+    now += 5s
+  }
+}
