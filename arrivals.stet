@@ -46,7 +46,7 @@ pub fn Arrivals.record(edit self, region: Int, now: MonotonicTime) {
   require 0 <= region < @rates.size
 
   edit memory = @memories[region]
-  memory.fade(now, @long_wait)
+  memory.catch_up(now, @long_wait)
   memory.usual.count += 1.0
   memory.recent.count += 1.0
   memory.silence = Tally {}
@@ -62,30 +62,32 @@ pub fn Arrivals.is_revision_due(self, now: MonotonicTime) -> Bool {
 }
 
 pub fn Arrivals.revise(edit self, now: MonotonicTime) {
-  shortest_seconds = shortest_memory * @long_wait
   for region, edit memory in @memories {
-    memory.fade(now, @long_wait)
-    if memory.silence.seconds >= shortest_seconds and memory.is_oddly_silent() {
-      memory.usual = Tally { count: min(memory.usual.count, 1.0), seconds: memory.silence.seconds }
-    } else if memory.is_oddly_busy() {
-      memory.usual = memory.recent
-    }
+    memory.catch_up(now, @long_wait)
+    if memory.is_oddly_busy() { memory.usual = memory.recent }
 
     // A new pool has been watching for almost no time, which would make any count a huge rate.
     @rates[region] = memory.usual.count / max(memory.usual.seconds, revision_period * @long_wait)
-    memory.usual.cut_back(shortest_seconds)
+    memory.usual.cut_back(shortest_memory * @long_wait)
   }
 
   @revised_at = now
   @since_revision = 0.0
 }
 
-fn Memory.fade(edit self, now: MonotonicTime, long_wait: F64) {
+// Lets time pass with no arrivals. The silence is judged here, since an arrival may end it before
+// any revision has seen it.
+fn Memory.catch_up(edit self, now: MonotonicTime, long_wait: F64) {
   elapsed = (now - @as_of).float_seconds()
   @usual.fade(elapsed, fading_time * long_wait)
   @silence.fade(elapsed, fading_time * long_wait)
   @recent.fade(elapsed, shortest_memory * long_wait)
   @as_of = now
+
+  if @silence.seconds >= shortest_memory * long_wait and @is_oddly_silent() {
+    @usual = Tally { count: min(@usual.count, 1.0), seconds: @silence.seconds }
+    @recent.count = 0.0  // Or what's left of the old crowd would look like a rush.
+  }
 }
 
 // Whether the recent count is five more than twice what the usual rate would give.

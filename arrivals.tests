@@ -104,7 +104,9 @@ test "after a lull, the rate owes no more than one arrival to the crowd that has
 ) {
   var arrivals = Arrivals.new(1, 1m, start), now = start
   arrivals.watch(edit now, 50ms + 3ms * crowd, 2m)
-  (ended, lull) = (now, 15s + 1s * longer)
+
+  // A pause is only judged once it's a little over a quarter of the long wait.
+  (ended, lull) = (now, 15.2s + 1s * longer)
   for tick in ticks.sorted() { arrivals.revise(ended + lull * tick / 255) }
 
   now += lull
