@@ -5,7 +5,7 @@ import widening { Pool, Settings }
 
 const start = MonotonicTime.distant_past()
 const settings = Settings { lowest: 0, highest: 300_000, hard_limit: 30_000, long_wait: 1m }
-const size = 20_000
+const size = 10_000
 
 // The best of three times, since other work may hold one up.
 fn pairing_time(early: [Int], late: [Int]) -> Duration {
@@ -24,11 +24,36 @@ fn pairing_time(early: [Int], late: [Int]) -> Duration {
 }
 
 fn main() -> u8 {
-  (sorted, late) = (List.filled_by(size, at => 149_999 - at), List.filled(size, 150_000))
-  var shuffled = copy sorted, rng = random.new(1)
-  rng.shuffle(edit shuffled)
+  orders = [
+    ("rising", List.filled_by(size, at => 150_000 + at)),
+    ("falling", List.filled_by(size, at => 150_000 + size - 1 - at)),
+    (
+      "inward",
+      List.filled_by(size, at => 150_000 + if at % 2 == 0 { at / 2 } else { size - 1 - at / 2 }),
+    ),
+    ("in pairs", List.filled_by(size, at => 150_000 + size - 1 - at / 2 * 2)),
+  ]
 
-  (taken, usual) = (pairing_time(sorted, late), pairing_time(shuffled, late))
-  Console.print("{taken.ms()} ms, and {usual.ms()} ms when shuffled")
-  if taken > usual * 10 { 1 } else { 0 }
+  // These arrive later, and so are choosier. Each lies beside the queue, where a search may stray.
+  crowds: List<(Str, List<Int>)> = [
+    ("nobody", []),
+    ("a tie above", List.filled(size, 150_000 + size)),
+    ("a tie below", List.filled(size, 149_999)),
+    ("a spread above", List.filled_by(size, at => 150_000 + size + at)),
+    ("a spread below", List.filled_by(size, at => 149_999 - at)),
+  ]
+
+  var rng = random.new(1), is_slow = false
+  for (order, early) in orders {
+    var shuffled = copy early
+    rng.shuffle(edit shuffled)
+    for (crowd, late) in crowds {
+      (taken, usual) = (pairing_time(early, late), pairing_time(shuffled, late))
+      if taken <= usual * 10 { continue }
+      Console.print("{order}, with {crowd}: {taken.ms()} ms, but {usual.ms()} ms when shuffled")
+      is_slow = true
+    }
+  }
+
+  if is_slow { 1 } else { 0 }
 }
