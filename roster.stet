@@ -294,8 +294,8 @@ fn Roster.nearest_partner(self, party: Party, lineup: Lineup<Id>) -> Id? {
 
   here = (party.position, 0)
   var best = Choice<Id> { id: none, gap: party.tolerance, number: Int.max_value() }
-  above = lineup.iter().at_least(here)
-  below = lineup.iter().less_than(here).descending()
+  var above = lineup.iter().at_least(here)
+  var below = lineup.iter().less_than(here).descending()
 
   // Both sides are in order, so each leads away from the party, and a search can stop early.
   prove every j in 0..above.entries().size {
@@ -306,46 +306,73 @@ fn Roster.nearest_partner(self, party: Party, lineup: Lineup<Id>) -> Id? {
     every i in 0..j { below.entries()[i].key.0 <= below.entries()[j].key.0 }
   }
 
-  @search(party, above, edit best)
-  @search(party, below, edit best)
+  spec higher = above.remaining()
+  spec lower = below.remaining()
+  prove are_waiting(higher, @waiting) and leads_away(higher, party.position)
+  prove are_waiting(lower, @waiting) and leads_away(lower, party.position)
+
+  // The sides take turns, so that a near partner on one cuts short a long search of the other.
+  spec var done = 0
+  var is_open = true
+  while is_open {
+    invariant done >= 0 and above.is_valid() and below.is_valid()
+    invariant identical(above.remaining(), higher[min(done, higher.size)..])
+    invariant identical(below.remaining(), lower[min(done, lower.size)..])
+    invariant every at, entry in higher {
+      (is_open and at >= done) or best.is_as_good_as(party, @waiting[entry.value])
+    }
+
+    invariant every at, entry in lower {
+      (is_open and at >= done) or best.is_as_good_as(party, @waiting[entry.value])
+    }
+
+    invariant (best.id is none and best.gap == party.tolerance and best.number == Int.max_value())
+      or any entry in lineup.entries() { best.is_of(entry.value, party, @waiting) }
+    decreases higher.size + lower.size - done
+
+    is_open_above = @try_next(party, edit above, edit best)
+    is_open_below = @try_next(party, edit below, edit best)
+    is_open = is_open_above or is_open_below
+    spec done += 1
+  }
+
   best.id
 }
 
 // The best partner so far. Until there is one, it ranks behind every gap that would do.
 type Choice<Id> { id: Id?, gap: Gap, number: Int }
 
-// Improves a choice from one side of the lineup, which leads away from the party.
-fn Roster.search(self, party: Party, side: Iter<(Int, Int), Id>, edit best: Choice<Id>) {
-  spec entries = side.remaining()
+// Tries to improve a choice with the next party on one side of the lineup, which leads away from
+// the party that's choosing. Returns false if nobody farther along that side could improve it.
+fn Roster.try_next(
+  self,
+  party: Party,
+  edit side: Iter<(Int, Int), Id>,
+  edit best: Choice<Id>,
+) -> Bool {
+  spec entries = (old side).remaining()
   proved require side.is_valid()
-    and are_waiting(entries, @waiting)
-    and leads_away(entries, party.position)
+    and are_waiting(side.remaining(), @waiting)
+    and leads_away(side.remaining(), party.position)
 
+  claim side.is_valid() and identical(side.remaining(), entries[min(1, entries.size)..])
   claim (best.gap, best.number) <= (old best.gap, old best.number)
   claim identical(best, old best)
-    or any entry in entries { best.is_of(entry.value, party, @waiting) }
-  claim every entry in entries { best.is_as_good_as(party, @waiting[entry.value]) }
-
-  spec var done = 0
-  for entry in side {
-    invariant 0 <= done <= entries.size
-      and _rest.is_valid()
-      and identical(_rest.remaining(), entries[done..])
-    invariant every at in 0..done { best.is_as_good_as(party, @waiting[entries[at].value]) }
-
-    prove identical(entry, entries[done])
-    other = @waiting[entry.value]
-    gap = party.gap_to(other)
-    if gap > best.gap { return }
-    if party.can_pair_with(other) and (gap, other.number) < (best.gap, best.number) {
-      best = Choice { id: entry.value, gap, number: other.number }
-
-      // The rest of a crowd at this same position arrived later.
-      if gap == 0 { return }
-    }
-
-    spec done += 1
+    or (entries.size > 0 and best.is_of(entries[0].value, party, @waiting))
+  claim if result { entries.size > 0 }
+  claim every at, entry in entries {
+    (result and at > 0) or best.is_as_good_as(party, @waiting[entry.value])
   }
+
+  entry = side.next() else return false
+  other = @waiting[entry.value]
+  gap = party.gap_to(other)
+  if party.can_pair_with(other) and (gap, other.number) < (best.gap, best.number) {
+    best = Choice { id: entry.value, gap, number: other.number }
+  }
+
+  // The rest of a crowd at the party's own position arrived later.
+  0 < gap <= best.gap
 }
 
 fn Party.gap_to(self, other: Party) -> Gap { (@position - other.position).abs() }
