@@ -88,6 +88,8 @@ pub type Pool<Id: Key + Copy + Owned> {
   claim every pub method {
     identical(@settings, old @settings) and @now >= old @now and @has_only_widened(old self)
   }
+  // Only `advance` reports schedules, so a caller would miss a change by any other call.
+  claim every pub method except [advance] { identical(@regions, old @regions) }
 
 pub fn Pool.new(settings: Settings, now: MonotonicTime) -> Pool<Id> fails BadSetting {
   claim never panics
@@ -348,6 +350,7 @@ pub fn Pool.position(self, id: Id) -> Int? {
 pub fn Pool.forecast(self, id: Id) -> Forecast? {
   claim never panics
   claim terminates
+  claim (result is not none) == @is_waiting(id)
 
   party = try @roster.waiting.get(id)
   tried: Int? = if party.number < @considered { party.tolerance } else { none }
@@ -358,6 +361,7 @@ pub fn Pool.forecast(self, id: Id) -> Forecast? {
 pub fn Pool.forecast_at(self, position: Int) -> Forecast? {
   claim never panics
   claim terminates
+  claim (result is not none) == (@settings.lowest <= position <= @settings.highest)
 
   if not @is_on_scale(position) { return none }
   @predict(position, 0s, none)
