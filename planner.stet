@@ -69,19 +69,29 @@ pub fn plan(conditions: Conditions) -> List<Plan> {
   for pass in 0..passes {
     invariant covers(plans, conditions)
 
-    plans = List.filled_by(plans.size, region => {
-      offers = offers_through(conditions.ladder.overlaps[region], conditions, plans)
-      rungs = best_rungs(conditions, offers)
-      var supplies = copy plans[region].supplies
-      for rung, supply in supply_from(conditions, rungs, offers) {
-        supplies[rung] = if pass == 0 { supply } else { supplies[rung].halfway_to(supply) }
-      }
-
-      Plan { rungs, supplies }
-    })
+    plans = List.filled_by(
+      plans.size,
+      region => best_reply(region, conditions, plans, is_first: pass == 0),
+    )
   }
 
   plans
+}
+
+// Returns a region's next plan, in answer to the present ones.
+fn best_reply(region: Int, conditions: Conditions, plans: [Plan], is_first: Bool) -> Plan {
+  proved require 0 <= region < plans.size and covers(plans, conditions)
+
+  claim result.fits(conditions.ladder)
+
+  offers = offers_through(conditions.ladder.overlaps[region], conditions, plans)
+  rungs = best_rungs(conditions, offers)
+  var supplies = copy plans[region].supplies
+  for rung, supply in supply_from(conditions, rungs, offers) {
+    supplies[rung] = if is_first { supply } else { supplies[rung].halfway_to(supply) }
+  }
+
+  Plan { rungs, supplies }
 }
 
 // Returns the offers at each rung, including the rungs below, for a party with these overlaps.
