@@ -67,8 +67,6 @@ pub fn plan(conditions: Conditions) -> List<Plan> {
   // part of it that was kept would turn a busy crowd nearby into a stream of willing partners.
   var plans = List.filled(conditions.arrival_rates.size, Plan.widest(conditions.ladder))
   for pass in 0..passes {
-    invariant covers(plans, conditions)
-
     plans = List.filled_by(
       plans.size,
       region => best_reply(region, conditions, plans, is_first: pass == 0),

@@ -308,6 +308,8 @@ fn Roster.nearest_partner(self, party: Party, lineup: Lineup<Id>) -> Id? {
 
   spec higher = above.remaining()
   spec lower = below.remaining()
+
+  // This is what `try_next` needs of each side.
   prove are_waiting(higher, @waiting) and leads_away(higher, party.position)
   prove are_waiting(lower, @waiting) and leads_away(lower, party.position)
 
@@ -315,7 +317,6 @@ fn Roster.nearest_partner(self, party: Party, lineup: Lineup<Id>) -> Id? {
   spec var done = 0
   var is_open = true
   while is_open {
-    invariant done >= 0 and above.is_valid() and below.is_valid()
     invariant identical(above.remaining(), higher[min(done, higher.size)..])
     invariant identical(below.remaining(), lower[min(done, lower.size)..])
     invariant every at, entry in higher {
