@@ -31,11 +31,11 @@ demo/main.stet runs a lobby through an evening, and prints the schedules as its 
 ## Settings
 | Setting | Meaning |
 |-|-|
-| `lowest`, `highest` | The scale. Positions are whole numbers, so multiply a rating such as 25.37 by 100. |
+| `lowest`, `highest` | The scale. Keep it close to the positions that really occur, since the pool sees no detail within a region. Positions are whole numbers, so multiply a rating such as 25.37 by 100. |
 | `hard_limit` | The widest gap that a pair may ever have. |
 | `long_wait` | A wait this long is as bad as a match at the hard limit, and half of it is a quarter as bad. Whoever has waited this long accepts any gap up to the hard limit. Raise it for closer matches, or lower it for quicker ones. |
 | `walkout_cost` | A walkout is as bad as this many matches at the hard limit. It's 2 by default. |
-| `regions` | How many equal parts of the scale get their own schedule. It's 20 by default. |
+| `regions` | How many equal parts of the scale get their own schedule. It's 20 by default, and thousands are slow. |
 
 ## Calls
 | Call | What it does |
@@ -44,7 +44,7 @@ demo/main.stet runs a lobby through an evening, and prints the schedules as its 
 | `advance(now)` | Revises schedules, widens tolerances and makes pairs. It returns the `pairs`, and the regions that were `revised`. No other call makes a pair. |
 | `give_up(id, now)` | Reports a walkout. It returns false if the party isn't waiting, as when it has just been paired. |
 | `withdraw(id, now)` | The same, for a party that leaves for another reason, so it isn't taken for impatience. |
-| `forecast(id)`, `forecast_at(position)` | For a waiting party or a newcomer: the `mean_wait` and the `nine_in_ten` wait if it stays, and its `match_chance` with ordinary patience. A wait is none if the pool knows of nobody in reach. |
+| `forecast(id)`, `forecast_at(position)` | For a waiting party or a newcomer: the `mean_wait` and the `nine_in_ten` wait if it stays, and its `match_chance` with ordinary patience. A wait is none if the pool knows of nobody in reach of that position. It may be years, or none, if those in reach are too choosy to accept the gap. |
 | `regions` | Each region's bounds and present `schedule`, which has `steps` and `tolerance_after(wait)`. |
 | `tolerance(id)`, `position(id)` | A waiting party's present tolerance, and its position. |
 | `arrival_rate(position)`, `share_lasting(wait)` | What it has learned: arrivals a second in that region, and the share of parties that would wait that long. |
@@ -52,7 +52,7 @@ demo/main.stet runs a lobby through an evening, and prints the schedules as its 
 
 A pool is a plain value that reads no clock and uses no ports. If several tasks use one, keep it in a shared type.
 
-Forecasts come from the learned rates, and not from who happens to be waiting, so they're rough until a few dozen parties have come. They assume that `advance` is called often, and that arrivals are spread evenly within a region.
+Forecasts come from the learned rates, and not from who happens to be waiting, so they're rough until a few dozen parties have come. They assume that `advance` is called often, and that arrivals come steadily and are spread evenly within a region. When a whole crowd had one rating, it was told 5 s and waited under 1 s.
 
 ## How well it does
 trial/main.stet plays simulated crowds through the pool, and through 40 fixed schedules, of which it picks the best for each crowd with hindsight. It takes a few minutes. These are mean costs of a visit, from its gap, wait and any walkout, where a match at the hard limit costs 100. The planner was tuned on these crowds, and hasn't been tried on real ones.
@@ -60,36 +60,37 @@ trial/main.stet plays simulated crowds through the pool, and through 40 fixed sc
 | Crowd | Arrivals a second | This package | Best fixed schedule | Start at 25, add 5 a second |
 |-|-|-:|-:|-:|
 | Very thin | 0.03 | 160.7 | 160.8 | 201.4 |
-| Thin | 0.2 | 63.1 | 63.6 | 84.0 |
+| Thin | 0.2 | 63.0 | 63.6 | 84.0 |
 | Steady | 2 | 16.2 | 17.4 | 17.5 |
-| Impatient | 2 | 39.4 | 40.7 | 72.3 |
-| Patient | 2 | 12.8 | 14.8 | 14.8 |
+| Impatient | 2 | 39.5 | 40.7 | 72.3 |
+| Patient | 2 | 12.9 | 14.8 | 14.8 |
 | Busy | 30 | 2.9 | 3.1 | 5.1 |
 | Changing | 0.1 to 10 | 11.6 | 12.6 | 13.3 |
 
-In steady crowds, predicted mean waits were 1% to 17% too long, 90% to 93% of waits were within `nine_in_ten`, and chances of a match were within 4 points.
+In steady crowds, predicted mean waits were 1% to 16% too long, 90% to 93% of waits were within `nine_in_ten`, and chances of a match were within 4 points. At a crowd's sharp edge, predicted waits were up to 80% too long.
 
-A million arrivals take about a second. Each `advance` looks at everyone who's waiting, for about half a microsecond each, so with many thousands waiting, call it only on a timer. A revision takes under a millisecond with 20 regions.
+A million arrivals take about a second, and a forecast about 5 microseconds. Each `advance` looks at everyone who's waiting, for about half a microsecond each, so with many thousands waiting, call it only on a timer. A revision takes about a millisecond with 20 regions, 0.2 s with 3,000 and 1.6 s with 10,000, if the hard limit is a tenth of the scale.
 
 ## What's proved
 These hold whatever the pool has learned.
 - **Pairs.** A pair is two different parties who were waiting, and its gap is within both of their present tolerances and the hard limit. Each member has its true position, tolerance and wait.
 - **Who gets whom.** After `advance`, no two waiting parties accept each other. Each pair's `first` is the earliest arrival who still had an acceptable partner, so it arrived before `second`. `second` is the nearest such partner, and the earliest of any that are equally near.
 - **Tolerances.** A tolerance starts at 0, never shrinks, and never passes the hard limit. `advance` raises it to just what the published schedule of the party's own region gives. After `advance`, whoever has waited the long wait is at the hard limit.
-- **Schedules.** The regions cover the scale with no gap or overlap. Each schedule starts at 0s, only widens, and reaches the hard limit by the long wait. `revised` has the regions whose schedules changed, and no others.
+- **Schedules.** The regions cover the scale with no gap or overlap. Each schedule starts at 0s, only widens, and reaches the hard limit by the long wait. Only `advance` changes a schedule, and its `revised` has the regions whose schedules changed, and no others.
 - **Counts.** Arrivals always equal waiting plus matched plus departed, and each call moves the counts by just what it reports. After `advance`, each party that was waiting either still is, or is in exactly one of the pairs returned.
 - **Time.** The pool's time is the latest that it has been given by a call that it didn't refuse. A party's wait runs from the pool's time when it arrived.
 - **Refusals.** An arrival is refused only if it's off the scale or already waiting. A refused arrival, or a departure of someone who isn't waiting, changes nothing.
+- **Forecasts.** There's one for each waiting party and each position on the scale, and for no others. What it says is only tested.
 - **No panics.** `Pool.new` and every call on a pool come to an end and don't panic, for any arguments. That includes the library code that they call.
 
 ### Where the proofs stop
 - They're checked for ids that are an Int, a Text or a sample record, which proved.stet names. The code is the same for other ids, but hasn't been proved for them.
-- One check is left to run time: `arrive` panics when its count overflows, after 2^63 arrivals. `stet add` also mentions a second guard and a call of `panic`, because its count doesn't use the claims that rule those out.
-- They don't cover running out of memory or time. `regions` has no upper limit, and a pool's memory and revisions grow with the regions times those that the hard limit reaches. So many thousands of regions are slow, and billions can't be made.
+- One check is left to run time: `arrive` panics when its count overflows, after 2^63 arrivals. `stet add` also mentions a second guard, a call of `panic` and a loop, because its count doesn't use the claims that rule those out.
+- They don't cover running out of memory or time. `regions` has no upper limit, and a pool's memory and revisions grow with the regions times those that the hard limit reaches. Asking for more than memory holds ends the program.
 - They don't say that a schedule is a good one. A pool that always gave the hard limit at once would satisfy them.
 
 ## What's only tested
-- All of the learning, planning and forecasting, by examples and simulated crowds. That includes when schedules are revised, and that `walkout_cost` has its effect.
+- All of the learning, planning and forecasting, by examples and simulated crowds. That includes when schedules are revised, that `walkout_cost` has its effect, and forecasts at single positions in a crowd and beside it.
 - That the learners are told of each arrival and wait, and that a forecast uses the party's own wait and tolerance. Examples and generated series of calls check those, with late times too.
 - Which settings are refused, and that regions are nearly equal in width.
-- Speed, which test/large.stet prints for up to a million arrivals. No test fails if it drops a little.
+- Speed, which test/large.stet prints for up to a million arrivals. No test fails if it drops a little, but test/orders.stet fails if one of its orders of arrival makes pairing ten times slower.
