@@ -70,6 +70,8 @@ pub type Pool<Id: Key + Copy + Owned> {
     and arrivals.rates.size == regions.size
     and ladder.overlaps.size == regions.size
   claim @settings.problem() is none
+  // A pool's memory, and the time of a revision, grow with the square of its regions.
+  claim @regions.size <= 1000
   claim @roster.hard_limit == @settings.hard_limit == @ladder.tolerances[@ladder.top()]
   claim @stages.start(long_stage) == @settings.long_wait
   claim every plan in @plans { plan.fits(@ladder) }
