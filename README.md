@@ -35,7 +35,7 @@ demo/main.stet runs a lobby through an evening, and prints the schedules as its 
 | `hard_limit` | The widest gap that a pair may ever have. |
 | `long_wait` | A wait this long is as bad as a match at the hard limit, and half of it is a quarter as bad. Whoever has waited this long accepts any gap up to the hard limit. Raise it for closer matches, or lower it for quicker ones. |
 | `walkout_cost` | A walkout is as bad as this many matches at the hard limit. It's 2 by default. |
-| `regions` | How many equal parts of the scale get their own schedule. It's 20 by default, and thousands are slow. |
+| `regions` | How many equal parts of the scale get their own schedule. It's from 1 to 1,000, and 20 by default. |
 
 ## Calls
 | Call | What it does |
@@ -69,14 +69,14 @@ trial/main.stet plays simulated crowds through the pool, and through 40 fixed sc
 
 In steady crowds, predicted mean waits were 1% to 16% too long, 90% to 93% of waits were within `nine_in_ten`, and chances of a match were within 4 points. At a crowd's sharp edge, predicted waits were up to 80% too long.
 
-A million arrivals take about a second, and a forecast about 5 microseconds. Each `advance` looks at everyone who's waiting, for about half a microsecond each, so with many thousands waiting, call it only on a timer. A revision takes about a millisecond with 20 regions, 0.2 s with 3,000 and 1.6 s with 10,000, if the hard limit is a tenth of the scale.
+A million arrivals take about a second, and a forecast about 5 microseconds. Each `advance` looks at everyone who's waiting, for about half a microsecond each, so with many thousands waiting, call it only on a timer. A revision takes about a millisecond with 20 regions. With 1,000 that are all in reach of each other, it takes up to 0.3 s, and the pool about 80 MB.
 
 ## What's proved
 These hold whatever the pool has learned.
 - **Pairs.** A pair is two different parties who were waiting, and its gap is within both of their present tolerances and the hard limit. Each member has its true position, tolerance and wait.
 - **Who gets whom.** After `advance`, no two waiting parties accept each other. Each pair's `first` is the earliest arrival who still had an acceptable partner, so it arrived before `second`. `second` is the nearest such partner, and the earliest of any that are equally near.
 - **Tolerances.** A tolerance starts at 0, never shrinks, and never passes the hard limit. `advance` raises it to just what the published schedule of the party's own region gives. After `advance`, whoever has waited the long wait is at the hard limit.
-- **Schedules.** The regions cover the scale with no gap or overlap. Each schedule starts at 0s, only widens, and reaches the hard limit by the long wait. Only `advance` changes a schedule, and its `revised` has the regions whose schedules changed, and no others.
+- **Schedules.** There are at most 1,000 regions, and they cover the scale with no gap or overlap. Each schedule starts at 0s, only widens, and reaches the hard limit by the long wait. Only `advance` changes a schedule, and its `revised` has the regions whose schedules changed, and no others.
 - **Counts.** Arrivals always equal waiting plus matched plus departed, and each call moves the counts by just what it reports. After `advance`, each party that was waiting either still is, or is in exactly one of the pairs returned.
 - **Time.** The pool's time is the latest that it has been given by a call that it didn't refuse. A party's wait runs from the pool's time when it arrived.
 - **Refusals.** An arrival is refused only if it's off the scale or already waiting. A refused arrival, or a departure of someone who isn't waiting, changes nothing.
@@ -86,7 +86,7 @@ These hold whatever the pool has learned.
 ### Where the proofs stop
 - They're checked for ids that are an Int, a Text or a sample record, which proved.stet names. The code is the same for other ids, but hasn't been proved for them.
 - One check is left to run time: `arrive` panics when its count overflows, after 2^63 arrivals. `stet add` also mentions a second guard, a call of `panic` and a loop, because its count doesn't use the claims that rule those out.
-- They don't cover running out of memory or time. `regions` has no upper limit, and a pool's memory and revisions grow with the regions times those that the hard limit reaches. Asking for more than memory holds ends the program.
+- They don't cover running out of memory or time.
 - They don't say that a schedule is a good one. A pool that always gave the hard limit at once would satisfy them.
 
 ## What's only tested

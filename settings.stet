@@ -18,13 +18,14 @@ pub data Settings {
   regions: Int = 20,
 }
 
-// The upper bounds, and the shortest wait, only keep the package's arithmetic in range.
+// The most regions keep a pool's memory modest. The other upper bounds, and the shortest wait, only
+// keep the package's arithmetic in range.
 pub table BadSetting | rule: Str {
   scale              | "lowest can't be above highest, and both have to be within 10^18 of 0"
   hard_limit         | "hard_limit has to be from 0 to 2 * 10^18"
   long_wait          | "long_wait has to be from a millisecond to 1,000 years"
   walkout_cost       | "walkout_cost has to be from 0 to 10^18"
-  regions            | "regions has to be at least 1"
+  regions            | "regions has to be from 1 to 1,000"
 }
 
 BadSetting is Shown {
@@ -36,6 +37,6 @@ pub fn Settings.problem(self) -> BadSetting? {
   if not 0 <= @hard_limit <= 2 * farthest { return :hard_limit }
   if not 1ms <= @long_wait <= longest_wait { return :long_wait }
   if not 0.0 <= @walkout_cost <= 1e18 { return :walkout_cost }
-  if @regions < 1 { return :regions }
+  if not 1 <= @regions <= 1000 { return :regions }
   none
 }

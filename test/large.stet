@@ -29,4 +29,9 @@ fn main() {
   run("100,000 far apart, over 100 calls", wide, 1_000_000_000, 1000, 100)
   run("a quiet hour", ratings, 3000, 1, 3600)
   run("a minute with 1,000 regions", Settings { ..ratings, regions: 1000 }, 3000, 100, 60)
+
+  // No settings take more memory than these, with every region in reach of every other.
+  far = 1_000_000_000_000_000_000
+  largest = Settings { ..wide, lowest: -far, highest: far, hard_limit: 2 * far, regions: 1000 }
+  run("the largest settings, for 10 calls", largest, far, 100, 10)
 }
