@@ -482,3 +482,18 @@ test "the first party after a lull isn't made to hold out for a crowd that has g
   expect pool.arrival_rate(1574) < 0.1
   expect pool.tolerance(0) is some(tolerance) and tolerance > 50
 }
+
+test "a new pool forecasts nothing until its 20th arrival" {
+  var pool = Pool<Int>.new(ratings, start)
+  for id in 1..=20 {
+    pool.arrive(id, 1500, start + 1s * id)
+    _ = pool.advance(start + 1s * id)
+    expect pool.forecast_at(3001) is none
+    if id is not (1 | 19) { continue }
+    for told in [pool.forecast_at(1500), pool.forecast(id)] {
+      expect told is some(Forecast { mean_wait: none, nine_in_ten: none, .. })
+    }
+  }
+
+  expect pool.forecast_at(1500) is some(Forecast { mean_wait: some(_), nine_in_ten: some(_), .. })
+}
