@@ -9,7 +9,8 @@ import ./stages { last_stage }
 pub data Forecast {
   mean_wait: Duration?,
   nine_in_ten: Duration?,  // Nine in ten such parties are matched within this time.
-  match_chance: F64,  // From 0 to 1, that a party of ordinary patience is matched before it leaves.
+  // From 0 to 1, that a party of ordinary patience is matched before it leaves.
+  match_chance: F64?,
 }
 
 // `tried` is the widest tolerance with which the party has already found nobody, if there is one.
@@ -23,6 +24,8 @@ pub fn predict(
   proved require plan.fits(conditions.ladder)
   require by_rung.size == conditions.ladder.tolerances.size
   require (tried else 0) <= conditions.ladder.tolerances[conditions.ladder.top()]
+
+  claim result.match_chance is not none
 
   stages = conditions.stages
 

@@ -19,7 +19,7 @@ fn is_about(wait: Duration?, expected: Duration) -> Bool {
 test "steady offers give the textbook waits, however long the party has been there" {
   forecast = predicted(Offers { rate: 0.4 }, Offers { rate: 0.4 }, each(0s, 7s, 1h), 0)
   expect is_about(forecast.mean_wait, 2.5s) and is_about(forecast.nine_in_ten, 5756ms)
-  expect (forecast.match_chance - 0.8).abs() < 1e-9
+  expect forecast.match_chance is some(chance) and (chance - 0.8).abs() < 1e-9
 }
 
 test "with no offers, no wait is promised" {

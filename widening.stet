@@ -353,6 +353,7 @@ pub fn Pool.forecast(self, id: Id) -> Forecast? {
   claim never panics
   claim terminates
   claim (result is not none) == @is_waiting(id)
+  claim if result is some(told) { @has_grounds_for(told) }
 
   party = try @roster.waiting.get(id)
   tried: Int? = if party.number < @considered { party.tolerance } else { none }
@@ -364,6 +365,7 @@ pub fn Pool.forecast_at(self, position: Int) -> Forecast? {
   claim never panics
   claim terminates
   claim (result is not none) == (@settings.lowest <= position <= @settings.highest)
+  claim if result is some(told) { @has_grounds_for(told) }
 
   if not @is_on_scale(position) { return none }
   @predict(position, 0s, none)
@@ -427,6 +429,15 @@ pub spec fn Pool.accepts(self, id: Id, other: Id) -> Bool {
     and @position(other) is some(there)
     and @tolerance(id) is some(tolerance)
     and (here - there).abs() <= tolerance
+}
+
+// Whether a forecast says nothing before the 20th arrival, and gives a chance from then on.
+pub spec fn Pool.has_grounds_for(self, told: Forecast) -> Bool {
+  if @counts().arrived < 20 {
+    told.mean_wait is none and told.nine_in_ten is none and told.match_chance is none
+  } else {
+    told.match_chance is not none
+  }
 }
 
 // Whether each party that's still waiting is as it was, but for a tolerance that may have grown.

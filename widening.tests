@@ -234,7 +234,7 @@ test "extreme settings and times still give sound schedules and forecasts" {
     for region in pool.regions {
       expect region.schedule.steps[0].after == 0s
       expect region.schedule.tolerance_after(settings.long_wait) == settings.hard_limit
-      expect pool.forecast_at(region.lowest) is some(told) and 0.0 <= told.match_chance <= 1.0
+      expect pool.forecast_at(region.lowest)?.match_chance is some(chance) and 0.0 <= chance <= 1.0
     }
 
     expect pool.arrival_rate(5).is_finite() and 0.0 <= pool.share_lasting(now - start) <= 1.0
@@ -424,7 +424,7 @@ test "no match is promised with a busy crowd that pairs off before it would acce
     now += 50ms
     pool.arrive(id, 1500 + id * 37 % 150, now)
     if id == 1200 {
-      expect pool.forecast_at(1424) is some(told) and told.match_chance < 0.01
+      expect pool.forecast_at(1424)?.match_chance is some(chance) and chance < 0.01
       pool.arrive(0, 1424, now)
     }
 
@@ -459,7 +459,8 @@ test "a wait is forecast just where the hard limit reaches a region that has arr
   for position in 0..=255 {
     told = pool.forecast_at(position) else panic("it's on the scale")
     is_in_reach = home.lowest - limit <= position <= home.highest + limit
-    expect (told.mean_wait is not none, told.match_chance > 0.0) == (is_in_reach, is_in_reach)
+    expect (told.mean_wait is not none) == is_in_reach
+    expect told.match_chance is some(chance) and (chance > 0.0) == is_in_reach
   }
 }
 
@@ -491,9 +492,10 @@ test "a new pool forecasts nothing until its 20th arrival" {
     expect pool.forecast_at(3001) is none
     if id is not (1 | 19) { continue }
     for told in [pool.forecast_at(1500), pool.forecast(id)] {
-      expect told is some(Forecast { mean_wait: none, nine_in_ten: none, .. })
+      expect told == Forecast { mean_wait: none, nine_in_ten: none, match_chance: none }
     }
   }
 
-  expect pool.forecast_at(1500) is some(Forecast { mean_wait: some(_), nine_in_ten: some(_), .. })
+  expect pool.forecast_at(1500)
+    is some(Forecast { mean_wait: some(_), nine_in_ten: some(_), match_chance: some(_) })
 }

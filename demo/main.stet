@@ -51,7 +51,7 @@ fn print_schedules(pool: Pool<Int>) {
     gaps = [0s, 10s, 30s, 60s].map(wait => "{region.schedule.tolerance_after(wait)}".pad_start(6))
     forecast = pool.forecast_at(region.lowest) else panic("a region is on the scale")
     wait = forecast.mean_wait.map(mean => "{mean.seconds()}s") else "unknown"
-    chance = "{(100.0 * forecast.match_chance).round()}%"
+    chance = forecast.match_chance.map(share => "{(100.0 * share).round()}%") else "unknown"
     Console.print(
       "  {region.lowest}-{region.highest}     {gaps.join("")}"
         + "{wait.pad_start(11)}{chance.pad_start(9)}"

@@ -25,7 +25,7 @@ pub fn accuracy(visitors: [Visitor], lowest: Int, highest: Int) -> Accuracy {
     within_nine_in_ten: share(scored.map(((told, outcome)) => {
       told.nine_in_ten is some(bound) and outcome.waited <= bound
     })),
-    predicted_matches: mean(scored.map(((told, _)) => told.match_chance)),
+    predicted_matches: mean(scored.filter_map(((told, _)) => told.match_chance)),
     actual_matches: share(scored.map(((_, outcome)) => outcome.gap is not none)),
   }
 }
