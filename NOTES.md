@@ -7,7 +7,6 @@ SPEC.md is a short brief, so these were decided here.
 - **Is patience learned for each region?** No. Walkouts are scarce, so the whole pool shares one estimate.
 - **Should a busy crowd make room for an outsider?** It doesn't. Both parties have to accept a gap, and a busy crowd pairs off before it widens. So a party 20 away from a crowd of 30 arrivals a second isn't matched in ten minutes, though the hard limit is 300. Its forecast says so. The alternative is to widen a region's schedule for its neighbors' sake, at the cost of worse matches there.
 - **Should regions follow the crowd?** They're equal parts of the scale, and arrivals are taken to be even within each. With ratings up to 3,000 on a scale that was set to a million, the mean gap is 141 and not 31, and a wait of 1 s is forecast as 25 s. The alternative is to learn the regions' bounds, which would then move under the caller.
-- **Should a forecast be withheld until there's enough to go on?** It isn't, and a party's own arrival counts as evidence. So the first party in a new pool is told 4 s and a 93% chance, with nobody else there. After a minute alone, it's told 65 s and 48%. The alternative is to give no wait until some number have arrived.
 - **Should regular waves be learned?** They aren't, so each wave is taken for a lasting rush. 300 arrivals at once, every five minutes, read as 17 a second until the silence after them is noticed.
 
 ## Rules that must always hold
@@ -30,6 +29,7 @@ SPEC.md is a short brief, so these were decided here.
 - Schedules are revised 20 times in a long wait, and sooner in a surge. A new pool expects nobody, so its schedules start at the hard limit, and the first arrivals revise them.
 - Arrivals are forgotten over about 15 long waits, or sooner in a busy region or after a sudden change. Patience is forgotten over about 120. With nothing to go on, parties are taken to last one long wait on average.
 - A silence of over a quarter of the long wait, where a steady crowd would hardly have had one, shows that a region's crowd has gone. That holds whether or not `advance` was called during it.
+- The 20 arrivals that forecasts wait for are those in `counts()`, so they include parties who have left, and not arrivals that were refused.
 - A region's schedule is the one that suits its middle, but a forecast is for the party's own position.
 - A scale with fewer positions than `regions` gets one region for each position. More than 1,000 are refused whatever the scale.
 - Positions are within 10^18 of 0, and `long_wait` is from a millisecond to 1,000 years. Settings outside what the arithmetic can hold are refused.

@@ -11,19 +11,23 @@ fn main() {
   settings = Settings { lowest: 0, highest: 3000, hard_limit: 300, long_wait: 1m }
   var pool = Pool<Text>.new(settings, start)
 
-  pool.arrive("ann", 1500, start)
-  pool.arrive("bo", 1580, start + 2s)
-  pool.arrive("cy", 2900, start + 3s)
+  pool.arrive("ann", 2900, start)
 
   // A real lobby passes Clock.monotonic(), and advances on a timer and after each arrival.
-  for second in 4..20 {
-    for pair in pool.advance(start + 1s * second).pairs {
+  for second in 1..=30 {
+    now = start + 1s * second
+    pool.arrive("player {second}", 1400 + second * 77 % 200, now)
+    for pair in pool.advance(now).pairs {
       Console.print("{pair.first.id} plays {pair.second.id}, {pair.gap} apart")
     }
   }
 
-  if pool.forecast("cy")?.mean_wait is some(wait) { Console.print("cy: about {wait.seconds()}s") }
-  if pool.give_up("cy", start + 20s) { Console.print("cy gave up") }
+  // A forecast says nothing until 20 parties have arrived.
+  if pool.forecast_at(1500)?.mean_wait is some(wait) {
+    Console.print("At 1500, expect to wait about {wait.seconds()}s")
+  }
+
+  if pool.give_up("ann", start + 30s) { Console.print("ann gave up") }
 }
 ```
 demo/main.stet runs a lobby through an evening, and prints the schedules as its crowd grows and thins.
@@ -44,7 +48,7 @@ demo/main.stet runs a lobby through an evening, and prints the schedules as its 
 | `advance(now)` | Revises schedules, widens tolerances and makes pairs. It returns the `pairs`, and the regions that were `revised`. No other call makes a pair. |
 | `give_up(id, now)` | Reports a walkout. It returns false if the party isn't waiting, as when it has just been paired. |
 | `withdraw(id, now)` | The same, for a party that leaves for another reason, so it isn't taken for impatience. |
-| `forecast(id)`, `forecast_at(position)` | For a waiting party or a newcomer: the `mean_wait` and the `nine_in_ten` wait if it stays, and its `match_chance` with ordinary patience. A wait is none if the pool knows of nobody in reach of that position. It may be years, or none, if those in reach are too choosy to accept the gap. |
+| `forecast(id)`, `forecast_at(position)` | For a waiting party or a newcomer: the `mean_wait` and the `nine_in_ten` wait if it stays, and its `match_chance` with ordinary patience. All three are none until 20 parties have arrived. From then on the chance is always given, and a wait is none if the pool knows of nobody in reach of that position. It may be years, or none, if those in reach are too choosy to accept the gap. |
 | `regions` | Each region's bounds and present `schedule`, which has `steps` and `tolerance_after(wait)`. |
 | `tolerance(id)`, `position(id)` | A waiting party's present tolerance, and its position. |
 | `arrival_rate(position)`, `share_lasting(wait)` | What it has learned: arrivals a second in that region, and the share of parties that would wait that long. |
@@ -52,7 +56,7 @@ demo/main.stet runs a lobby through an evening, and prints the schedules as its 
 
 A pool is a plain value that reads no clock and uses no ports. If several tasks use one, keep it in a shared type.
 
-Forecasts come from the learned rates, and not from who happens to be waiting, so they're rough until a few dozen parties have come. They assume that `advance` is called often, and that arrivals come steadily and are spread evenly within a region. When a whole crowd had one rating, it was told 5 s and waited under 1 s.
+Forecasts come from the learned rates, and not from who happens to be waiting, so they're still rough just after the 20th arrival. They assume that `advance` is called often, and that arrivals come steadily and are spread evenly within a region. When a whole crowd had one rating, it was told 5 s and waited under 1 s.
 
 ## How well it does
 trial/main.stet plays simulated crowds through the pool, and through 40 fixed schedules, of which it picks the best for each crowd with hindsight. It takes a few minutes. These are mean costs of a visit, from its gap, wait and any walkout, where a match at the hard limit costs 100. The planner was tuned on these crowds, and hasn't been tried on real ones.
@@ -80,7 +84,7 @@ These hold whatever the pool has learned.
 - **Counts.** Arrivals always equal waiting plus matched plus departed, and each call moves the counts by just what it reports. After `advance`, each party that was waiting either still is, or is in exactly one of the pairs returned.
 - **Time.** The pool's time is the latest that it has been given by a call that it didn't refuse. A party's wait runs from the pool's time when it arrived.
 - **Refusals.** An arrival is refused only if it's off the scale or already waiting. A refused arrival, or a departure of someone who isn't waiting, changes nothing.
-- **Forecasts.** There's one for each waiting party and each position on the scale, and for no others. What it says is only tested.
+- **Forecasts.** There's one for each waiting party and each position on the scale, and for no others. It says nothing until 20 parties have arrived, and always gives a chance from then on. Its figures are only tested.
 - **No panics.** `Pool.new` and every call on a pool come to an end and don't panic, for any arguments. That includes the library code that they call.
 
 ### Where the proofs stop

@@ -5,7 +5,7 @@ import ./planner { Conditions, Offers, Plan, chance_of_any }
 import ./stages { last_stage }
 
 // Both waits are from now, for a party that doesn't give up. They're none if the pool knows of
-// nobody who could end them.
+// nobody who could end them. All three parts are none until 20 parties have arrived.
 pub data Forecast {
   mean_wait: Duration?,
   nine_in_ten: Duration?,  // Nine in ten such parties are matched within this time.

@@ -30,6 +30,9 @@ pub type Forecast = forecast.Forecast
 pub type Schedule = schedule.Schedule
 pub type Step = schedule.Step
 
+// With fewer arrivals than this, a forecast would rest on little but the asker's own arrival.
+const arrivals_for_forecast = 20
+
 // A part of the scale, including both ends, and the schedule for the parties in it.
 pub data Region { lowest: Int, highest: Int, schedule: Schedule }
 
@@ -374,6 +377,10 @@ pub fn Pool.forecast_at(self, position: Int) -> Forecast? {
 // A party follows its region's plan, but who is in reach depends on just where it is.
 fn Pool.predict(self, position: Position, waited: Duration, tried: Int?) -> Forecast {
   require (tried else 0) <= @settings.hard_limit
+
+  if @roster.arrived < arrivals_for_forecast {
+    return Forecast { mean_wait: none, nine_in_ten: none, match_chance: none }
+  }
 
   conditions = @conditions()
   offers = planner.offers_through(@ladder.overlaps_at(position), conditions, @plans)

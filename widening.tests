@@ -214,6 +214,17 @@ test "a waiting party follows its own region's published schedule" {
   expect widest == 100 and steps_taken > 5
 }
 
+// A new pool that has learned nothing, but has counted enough arrivals to give forecasts.
+fn forthcoming(settings: Settings) -> Pool<Int> {
+  var pool = Pool<Int>.new(settings, start)
+  for id in 0..arrivals_for_forecast {
+    _ = pool.roster.admit(id, settings.lowest, start)
+    _ = pool.roster.depart(id)
+  }
+
+  pool
+}
+
 test "extreme settings and times still give sound schedules and forecasts" {
   far = 1_000_000_000_000_000_000
   (lowest, highest) = each((5, 5), (-far, far))
@@ -226,7 +237,7 @@ test "extreme settings and times still give sound schedules and forecasts" {
     regions: 3,
   }
 
-  var pool = Pool<Int>.new(settings, start)
+  var pool = forthcoming(settings)
   for round, now in [start, start + 1us, start + 24h, MonotonicTime.distant_future()] {
     for at, position in [lowest, highest, highest, 5] { pool.arrive(4 * round + at, position, now) }
     expect pool.give_up(4 * round + 3, now)
@@ -407,7 +418,7 @@ test "plans and forecasts rest on the latest lessons and each party's own wait" 
 
 test "a new pool's schedules are those that the planner gives when it expects nobody" {
   settings = Settings { ..ratings, hard_limit: each(0, 1, 300), walkout_cost: each(0.0, 2.0) }
-  var pool = Pool<Int>.new(settings, start)
+  var pool = forthcoming(settings)
   before = pool
   expect pool.revise() == []
   for region, plan in pool.plans { expect plan.rungs == before.plans[region].rungs }
@@ -451,7 +462,7 @@ test "a wait is forecast just where the hard limit reaches a region that has arr
   regions: u8,
 ) {
   settings = Settings { ..small, hard_limit: limit, regions: Int(regions) % 8 + 1 }
-  var pool = Pool<Int>.new(settings, start)
+  var pool = forthcoming(settings)
   pool.arrive(0, visited, start + 1h)
   _ = pool.advance(start + 1h)
   home =
@@ -498,4 +509,14 @@ test "a new pool forecasts nothing until its 20th arrival" {
 
   expect pool.forecast_at(1500)
     is some(Forecast { mean_wait: some(_), nine_in_ten: some(_), match_chance: some(_) })
+}
+
+test "a pool learns, revises and pairs before its 20th arrival" {
+  var pool = Pool<Int>.new(ratings, start)
+  for id in 1..=18 {
+    pool.arrive(id, 1500, start + 1s * id)
+    expect pool.advance(start + 1s * id).pairs.size == Int(id % 2 == 0)
+  }
+
+  expect pool.arrival_rate(1500) > 0.9 and pool.regions[10].schedule.tolerance_after(0s) < 100
 }
