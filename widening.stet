@@ -222,6 +222,15 @@ pub fn Pool.advance(edit self, now: MonotonicTime) -> Round<Id> {
     every b: Id { a == b or not (@accepts(a, b) and @accepts(b, a)) }
   }
 
+  // Nobody is stranded. Whoever has waited the long wait has no one left within the hard limit.
+  claim every a, one in @roster.waiting {
+    every b, other in @roster.waiting {
+      a == b
+        or @time() - one.arrived_at < @settings.long_wait
+        or roster.gap_between(one, other) > @settings.hard_limit
+    }
+  }
+
   // Each party that was waiting either still is, or is in exactly one pair.
   claim every id: Id {
     Int(@is_waiting(id)) + roster.places(id, result.pairs) == Int(before.is_waiting(id))
