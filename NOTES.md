@@ -5,7 +5,6 @@ SPEC.md is a short brief, so these were decided here.
 - **What makes a closer match "worth the delay"?** The brief gives no exchange rate, so the user sets one: how long a wait is as bad as a match at the hard limit, and how many such matches a walkout is as bad as.
 - **Are positions whole numbers?** They are here, so that gaps are exact. A user with fractions scales them.
 - **Is patience learned for each region?** No. Walkouts are scarce, so the whole pool shares one estimate.
-- **Should a busy crowd make room for an outsider?** It doesn't. Both parties have to accept a gap, and a busy crowd pairs off before it widens. So a party 20 away from a crowd of 30 arrivals a second isn't matched in ten minutes, though the hard limit is 300. Its forecast says so. The alternative is to widen a region's schedule for its neighbors' sake, at the cost of worse matches there.
 - **Should regions follow the crowd?** They're equal parts of the scale, and arrivals are taken to be even within each. With ratings up to 3,000 on a scale that was set to a million, the mean gap is 141 and not 31, and a wait of 1 s is forecast as 25 s. The alternative is to learn the regions' bounds, which would then move under the caller.
 - **Should regular waves be learned?** They aren't, so each wave is taken for a lasting rush. 300 arrivals at once, every five minutes, read as 17 a second until the silence after them is noticed.
 
@@ -18,6 +17,8 @@ SPEC.md is a short brief, so these were decided here.
 6. A call that's refused changes nothing.
 7. The pool's time never goes back, so no wait is negative.
 8. Nobody is made to hold out beyond the long wait for a gap that's within the hard limit.
+9. After `advance`, no overdue party, which is one that has waited the long wait or longer, is left waiting while another waiting party is within the hard limit of it.
+10. Nobody's tolerance is raised beyond their schedule, except to pair them with an overdue party in that same `advance`.
 
 ## Other rules that a user would notice
 - The party that arrived first chooses first. It takes the nearest partner who accepts it, and of equally near ones, the one that arrived first.

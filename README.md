@@ -1,5 +1,5 @@
 # widening
-A Stet package that pairs waiting parties by a position such as skill, for game lobbies, ride pools and practice partners. It learns how often parties arrive along the scale and how long they'll wait, and gives each region its own schedule for widening the acceptable gap. Where the crowd is thick, parties hold out for a close match. Where it's thin, they don't wait for one that won't come.
+A Stet package that pairs waiting parties by a position such as skill, for game lobbies, ride pools and practice partners. It learns how often parties arrive along the scale and how long they'll wait, and gives each region its own schedule for widening the acceptable gap. Where the crowd is thick, parties hold out for a close match. Where it's thin, they don't wait for one that won't come. A party that has waited too long takes the nearest partner in reach, even from a crowd that's choosier.
 
 Add it with `stet add PATH/TO/THIS/FOLDER local/widening`. That checks some of the proofs, which takes about half a minute the first time.
 
@@ -37,7 +37,7 @@ demo/main.stet runs a lobby through an evening, and prints the schedules as its 
 |-|-|
 | `lowest`, `highest` | The scale. Keep it close to the positions that really occur, since the pool sees no detail within a region. Positions are whole numbers, so multiply a rating such as 25.37 by 100. |
 | `hard_limit` | The widest gap that a pair may ever have. |
-| `long_wait` | A wait this long is as bad as a match at the hard limit, and half of it is a quarter as bad. Whoever has waited this long accepts any gap up to the hard limit. Raise it for closer matches, or lower it for quicker ones. |
+| `long_wait` | A wait this long is as bad as a match at the hard limit, and half of it is a quarter as bad. Whoever has waited this long or longer is *overdue*, and accepts any gap up to the hard limit. Raise it for closer matches, or lower it for quicker ones. |
 | `walkout_cost` | A walkout is as bad as this many matches at the hard limit. It's 2 by default. |
 | `regions` | How many equal parts of the scale get their own schedule. It's from 1 to 1,000, and 20 by default. |
 
@@ -53,6 +53,8 @@ demo/main.stet runs a lobby through an evening, and prints the schedules as its 
 | `tolerance(id)`, `position(id)` | A waiting party's present tolerance, and its position. |
 | `arrival_rate(position)`, `share_lasting(wait)` | What it has learned: arrivals a second in that region, and the share of parties that would wait that long. |
 | `counts()` | How many parties have `arrived`, and how many are `waiting`, `matched` and `departed`. |
+
+`advance` first pairs the parties who accept each other. Then each overdue party that's left, earliest arrival first, takes the nearest party that's left within the hard limit, and the earliest of any that are equally near. That partner's tolerance is raised to just the gap, and the pair reports it so. These pairs come last in `pairs`, with the overdue party as `first`.
 
 A pool is a plain value that reads no clock and uses no ports. If several tasks use one, keep it in a shared type.
 

@@ -22,7 +22,7 @@ pub data Party {
 // One party of a pair, as it was when the pair was made.
 pub data Member<Id> { id: Id, position: Int, tolerance: Int, waited: Duration }
 
-// `first` is the party that arrived first.
+// `first` is the party that arrived first. An overdue one may have raised `second`'s tolerance.
 pub data Pair<Id> { first: Member<Id>, second: Member<Id>, gap: Int }
 
 pub type Roster<Id: Key + Copy + Owned> {
@@ -260,6 +260,20 @@ fn Roster.take_turn(edit self, id: Id, edit lineup: Lineup<Id>, now: MonotonicTi
         == (old lineup).has((other.position, other.number))
   }
 
+  pair = @remove_pair(id, partner_id, now)
+  prove every b, other in @waiting {
+    b != id and b != partner_id and (old @waiting).get(b) == other
+  }
+
+  pair
+}
+
+// Counts two waiting parties as matched with each other.
+fn Roster.remove_pair(edit self, id: Id, partner_id: Id, now: MonotonicTime) -> Pair<Id> {
+  proved require id != partner_id and @waiting.has(id) and @waiting.has(partner_id)
+
+  party = @waiting[id]
+  partner = @waiting[partner_id]
   pair = Pair {
     first: party.as_member(id, now),
     second: partner.as_member(partner_id, now),
@@ -268,10 +282,6 @@ fn Roster.take_turn(edit self, id: Id, edit lineup: Lineup<Id>, now: MonotonicTi
 
   @waiting.swap_remove(id)
   @waiting.swap_remove(partner_id)
-  prove every b, other in @waiting {
-    b != id and b != partner_id and (old @waiting).get(b) == other
-  }
-
   @matched += 2
   pair
 }
@@ -374,6 +384,58 @@ fn Roster.try_next(
 
   // The rest of a crowd at the party's own position arrived later.
   0 < gap <= best.gap
+}
+
+// An overdue party's bid for a partner that it accepts. The lowest rank is served first.
+type Bid<Id> { id: Id, partner_id: Id, rank: (Int, Gap, Int) }
+
+// Gives each overdue party, in order of arrival, the nearest party that it accepts, and raises that
+// one's tolerance to the gap. It's for those whom `pair_up` has left.
+pub fn Roster.pair_overdue(edit self, long_wait: Duration, now: MonotonicTime) -> List<Pair<Id>> {
+  var pairs = List<Pair<Id>>()
+  for bid in @bids(long_wait, now) {
+    if not (@waiting.has(bid.id) and @waiting.has(bid.partner_id)) { continue }
+    @waiting[bid.partner_id].tolerance = bid.rank.1
+    pairs.push(@remove_pair(bid.id, bid.partner_id, now))
+  }
+
+  pairs
+}
+
+// Returns every bid, in order. Overdue parties that are still waiting are out of each other's
+// reach, so nobody gets more than two bids.
+fn Roster.bids(self, long_wait: Duration, now: MonotonicTime) -> List<Bid<Id>> {
+  var bids = List<Bid<Id>>()
+  if not @waiting.any((_, party) => party.is_overdue(long_wait, now)) { return bids }
+
+  // One sort is several times quicker than building and searching another lineup.
+  var row = @waiting.map((id, party) => (id, party))
+  row.sort_by_int(entry => entry.1.position)
+  for at, (id, party) in row {
+    if not party.is_overdue(long_wait, now) { continue }
+    for (partner_id, partner) in accepted_from(row, at) {
+      if partner_id == id { continue }
+      bids.push(Bid { id, partner_id, rank: (party.number, party.gap_to(partner), partner.number) })
+    }
+  }
+
+  bids.sort_by(bid => bid.rank)
+  bids
+}
+
+// Returns the part of a row, which is in order of position, that's within one party's tolerance.
+fn accepted_from<Id: Key + Copy + Owned>(row: [(Id, Party)], at: Int) -> [(Id, Party)] {
+  require 0 <= at < row.size
+
+  party = row[at].1
+  var from = at, to = at
+  while from > 0 and party.gap_to(row[from - 1].1) <= party.tolerance { from -= 1 }
+  while to < row.size and party.gap_to(row[to].1) <= party.tolerance { to += 1 }
+  row[from..to]
+}
+
+fn Party.is_overdue(self, long_wait: Duration, now: MonotonicTime) -> Bool {
+  now - @arrived_at >= long_wait
 }
 
 fn Party.gap_to(self, other: Party) -> Gap { (@position - other.position).abs() }

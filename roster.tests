@@ -56,6 +56,30 @@ test "the two ends of the widest scale can be paired" {
   ]
 }
 
+// Like `pairs_among`, but the first `overdue` parties have waited the long wait. The pairs also
+// have the tolerance of their second party.
+fn overdue_pairs_among(parties: [(Int, Int)], overdue: Int) -> List<(Int, Int, Int)> {
+  var roster = Roster<Int>.new(100)
+  for number, (position, _) in parties {
+    _ = roster.admit(number, position, if number < overdue { start } else { start + 1us })
+  }
+
+  roster.widen(party => parties[party.number].1)
+  pairs = roster.pair_overdue(1m, start + 1m)
+  pairs.map(pair => (pair.first.id, pair.second.id, pair.second.tolerance))
+}
+
+test "only an overdue party raises a tolerance, and no further than its own" {
+  expect overdue_pairs_among([(0, 100), (100, 3)], 1) == [(0, 1, 100)]
+  expect overdue_pairs_among([(0, 100), (100, 3)], 0) == []
+  expect overdue_pairs_among([(0, 100), (101, 3)], 1) == []
+}
+
+test "an overdue party whose nearest has been taken gets its next best" {
+  expect overdue_pairs_among([(0, 100), (110, 100), (200, 0), (90, 0)], 2)
+    == [(0, 3, 90), (1, 2, 90)]
+}
+
 // Tries every possible partner for each party in turn.
 fn plain_pairs_among(parties: [(Int, Int)]) -> List<(Int, Int)> {
   var pairs = List<(Int, Int)>(), taken = Set<Int>()

@@ -194,6 +194,9 @@ fn Pool.depart(edit self, id: Id, now: MonotonicTime) -> Duration? {
 }
 
 // Revises the schedules if that's due, widens tolerances, and makes every pair that they allow.
+// Then each overdue party, which has waited the long wait, takes the nearest party that's left
+// within the hard limit, whose tolerance is raised to the gap.
+//
 // Call it on a timer, and after each arrival too if parties should be paired at once.
 pub fn Pool.advance(edit self, now: MonotonicTime) -> Round<Id> {
   claim never panics
@@ -203,8 +206,8 @@ pub fn Pool.advance(edit self, now: MonotonicTime) -> Round<Id> {
   claim @time() == max(before.time(), now)
   claim every pair in result.pairs {
     pair.first.id != pair.second.id
-      and @is_true_report(before, pair.first)
-      and @is_true_report(before, pair.second)
+      and @is_true_report(before, pair.first, raised_to: 0)
+      and @is_true_report(before, pair.second, raised_to: pair.gap)
       and pair.gap == (pair.first.position - pair.second.position).abs()
       and pair.gap <= pair.first.tolerance
       and pair.gap <= pair.second.tolerance
@@ -213,9 +216,21 @@ pub fn Pool.advance(edit self, now: MonotonicTime) -> Round<Id> {
   // However wrong the schedules may be, nobody gets a match that's beyond the hard limit.
   claim every pair in result.pairs { pair.gap <= @settings.hard_limit }
 
+  // Nobody is made to accept more than their schedule does, except for an overdue party's sake.
+  claim every pair in result.pairs {
+    pair.second.tolerance == @present_tolerance(before, pair.second.id)
+      or pair.first.waited >= @settings.long_wait
+  }
+
   // A pair's first party arrived first, and nobody was passed over to make it.
   claim every pair in result.pairs { pair.first.waited >= pair.second.waited }
-  claim every at, pair in result.pairs { @is_next_pair(before, pair, result.pairs[..at]) }
+  claim every at, pair in result.pairs {
+    if pair.gap <= @present_tolerance(before, pair.second.id) {
+      @is_next_pair(before, pair, result.pairs[..at])
+    } else {
+      @is_next_overdue_pair(before, pair, result.pairs[..at])
+    }
+  }
 
   // No two parties who accept each other are left waiting.
   claim every a: Id {
@@ -269,7 +284,7 @@ pub fn Pool.advance(edit self, now: MonotonicTime) -> Round<Id> {
     widened.get(id) == Party { ..party, tolerance: @present_tolerance(before, id) }
   }
 
-  pairs = @roster.pair_up(@now)
+  pairs = @roster.pair_up(@now) + @roster.pair_overdue(@settings.long_wait, @now)
   @considered = @roster.arrived
   for pair in pairs {
     @patience.record_wait(pair.first.waited, @now)
@@ -511,10 +526,15 @@ pub spec fn Pool.is_after_leaving(
 }
 
 // Whether a member of a pair was waiting, and has its true position, tolerance and wait.
-pub spec fn Pool.is_true_report(self, before: Pool<Id>, member: Member<Id>) -> Bool {
+pub spec fn Pool.is_true_report(
+  self,
+  before: Pool<Id>,
+  member: Member<Id>,
+  raised_to: Int,
+) -> Bool {
   before.party(member.id) is some(party)
     and member.position == party.position
-    and member.tolerance == @present_tolerance(before, member.id)
+    and member.tolerance == max(@present_tolerance(before, member.id), raised_to)
     and member.waited == @time() - party.arrived_at
     and member.waited >= 0s
 }
@@ -536,6 +556,34 @@ spec fn Pool.is_next_pair(self, before: Pool<Id>, pair: Pair<Id>, earlier: [Pair
               <= min(@present_tolerance(before, a), @present_tolerance(before, b)) {
           first.number <= one.number
             and (a != pair.first.id or roster.likes_as_well(first, second, other))
+        }
+      }
+    }
+}
+
+// The same, for a pair that raises a tolerance. No two of the parties that are left accept each
+// other. Its first is the earliest overdue one with anyone within the hard limit, and its second is
+// the one which that party likes best.
+spec fn Pool.is_next_overdue_pair(
+  self,
+  before: Pool<Id>,
+  pair: Pair<Id>,
+  earlier: [Pair<Id>],
+) -> Bool {
+  opaque
+
+  before.party(pair.first.id) is some(first)
+    and before.party(pair.second.id) is some(second)
+    and first.number < second.number
+    and every a, one in before.roster.waiting {
+      every b, other in before.roster.waiting {
+        if a != b and roster.places(a, earlier) == 0 and roster.places(b, earlier) == 0 {
+          gap = roster.gap_between(one, other)
+          gap > min(@present_tolerance(before, a), @present_tolerance(before, b))
+            and if @time() - one.arrived_at >= @settings.long_wait and gap <= @settings.hard_limit {
+              first.number <= one.number
+                and (a != pair.first.id or roster.likes_as_well(first, second, other))
+            }
         }
       }
     }

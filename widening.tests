@@ -429,7 +429,7 @@ test "a new pool's schedules are those that the planner gives when it expects no
   expect pool == before
 }
 
-test "no match is promised with a busy crowd that pairs off before it would accept the gap" {
+test "no early match is promised with a busy crowd that pairs off before it would accept the gap" {
   var pool = Pool<Int>.new(ratings, start), now = start
   for id in 1..=3600 {
     now += 50ms
@@ -440,9 +440,8 @@ test "no match is promised with a busy crowd that pairs off before it would acce
     }
 
     _ = pool.advance(now)
+    expect (pool.position(0) is not none) == (1200 <= id < 2400)
   }
-
-  expect pool.tolerance(0) == 300
 }
 
 test "a forecast is for the party's own position, and not for the middle of its region" {

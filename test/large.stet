@@ -27,6 +27,8 @@ fn main() {
   run("a million at once", ratings, 3000, 1_000_000, 1)
   run("a million at one position", ratings, 1, 1_000_000, 1)
   run("100,000 far apart, over 100 calls", wide, 1_000_000_000, 1000, 100)
+  run("the same, mostly overdue", Settings { ..wide, long_wait: 1s }, 1_000_000_000, 1000, 100)
+  run("the same, half overdue", Settings { ..wide, long_wait: 35s }, 1_000_000_000, 1000, 100)
   run("a quiet hour", ratings, 3000, 1, 3600)
   run("a minute with 1,000 regions", Settings { ..ratings, regions: 1000 }, 3000, 100, 60)
 
