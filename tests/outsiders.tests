@@ -80,3 +80,8 @@ test "overdue parties choose in order of arrival" {
       and (pair.gap, pair.first.tolerance, pair.second.tolerance) == (2, 2, 2)
   }
 }
+
+test "an outsider is told about the long wait" {
+  lobby = joined([9], 121, [("X", 10)])
+  expect lobby.pool.forecast("X")?.mean_wait is some(wait) and 30s <= wait <= 90s
+}
