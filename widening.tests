@@ -519,3 +519,27 @@ test "a pool learns, revises and pairs before its 20th arrival" {
 
   expect pool.arrival_rate(1500) > 0.9 and pool.regions[10].schedule.tolerance_after(0s) < 100
 }
+
+// However choosy a crowd is, an overdue party gets the next of it to come within the hard limit.
+test "nobody in reach of any crowd is told more than the long wait and then one arrival" (
+  visited: u8,
+  limit: u8,
+  pause: u8,
+) {
+  var pool = Pool<Int>.new(Settings { ..small, hard_limit: limit }, start), now = start
+  for id in 0..40 {
+    now += 5ms * pause
+    pool.arrive(id, visited, now)
+    _ = pool.advance(now)
+  }
+
+  home =
+    pool.regions.first_where(region => region.highest >= visited) else panic("it's on the scale")
+  for position in 0..=255 {
+    in_reach = min(position + limit, home.highest) - max(position - limit, home.lowest) + 1
+    if in_reach <= 0 { continue }
+    rate = pool.arrival_rate(visited) * F64(in_reach) / F64(home.highest - home.lowest + 1)
+    expect pool.forecast_at(position)?.mean_wait is some(wait)
+      and (wait - small.long_wait).float_seconds() <= 1.0 / rate
+  }
+}

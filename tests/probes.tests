@@ -51,3 +51,9 @@ test "a forecast comes true in a crowd of any size, at its edges and beside it" 
   (told, actual) = told_and_actual(each(0.1, 1.0, 10.0), each(0, 74, 149, 150, 224, 299, 374))
   expect told / 2.0 < actual < 2.0 * told
 }
+
+test "an outsider's forecast is close to its wait" {
+  set_time_limit(120s)
+  (told, actual) = told_and_actual(each(1.0, 10.0), each(280, 330))
+  expect told / 1.2 < actual < 1.2 * told
+}
