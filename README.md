@@ -48,7 +48,7 @@ demo/main.stet runs a lobby through an evening, and prints the schedules as its 
 | `advance(now)` | Revises schedules, widens tolerances and makes pairs. It returns the `pairs`, and the regions that were `revised`. No other call makes a pair. |
 | `give_up(id, now)` | Reports a walkout. It returns false if the party isn't waiting, as when it has just been paired. |
 | `withdraw(id, now)` | The same, for a party that leaves for another reason, so it isn't taken for impatience. |
-| `forecast(id)`, `forecast_at(position)` | For a waiting party or a newcomer: the `mean_wait` and the `nine_in_ten` wait if it stays, and its `match_chance` with ordinary patience. All three are none until 20 parties have arrived. From then on the chance is always given, and a wait is none if the pool knows of nobody in reach of that position. It may be years, or none, if those in reach are too choosy to accept the gap. |
+| `forecast(id)`, `forecast_at(position)` | For a waiting party or a newcomer: the `mean_wait` and the `nine_in_ten` wait if it stays, and its `match_chance` with ordinary patience. All three are none until 20 parties have arrived. From then on the chance is always given, and a wait is none if the pool knows of nobody in reach of that position. Beside a crowd that's too choosy to accept the gap, it's about the long wait. |
 | `regions` | Each region's bounds and present `schedule`, which has `steps` and `tolerance_after(wait)`. |
 | `tolerance(id)`, `position(id)` | A waiting party's present tolerance, and its position. |
 | `arrival_rate(position)`, `share_lasting(wait)` | What it has learned: arrivals a second in that region, and the share of parties that would wait that long. |

@@ -2,7 +2,7 @@
 // position.
 
 import ./planner { Conditions, Offers, Plan, chance_of_any }
-import ./stages { last_stage }
+import ./stages { last_stage, long_stage }
 
 // Both waits are from now, for a party that doesn't give up. They're none if the pool knows of
 // nobody who could end them. All three parts are none until 20 parties have arrived.
@@ -13,11 +13,13 @@ pub data Forecast {
   match_chance: F64?,
 }
 
-// `tried` is the widest tolerance with which the party has already found nobody, if there is one.
+// The offers are `by_rung` until the long wait, and `overdue` from then on. `tried` is the widest
+// tolerance with which the party has already found nobody, if there is one.
 pub fn predict(
   conditions: Conditions,
   plan: Plan,
   by_rung: [Offers],
+  overdue: Offers,
   waited: Duration,
   tried: Int?,
 ) -> Forecast {
@@ -31,10 +33,12 @@ pub fn predict(
 
   // The party may be ahead of the plan, if that has tightened since it arrived.
   held = conditions.ladder.tolerances.partition_point(tolerance => tolerance < (tried else 0))
-  var seen = if tried is none { 0.0 } else { by_rung[held].waiting }
+  has_tried_all = waited >= stages.start(long_stage) and held == conditions.ladder.top()
+  looked_at = if has_tried_all { overdue } else { by_rung[held] }
+  var seen = if tried is none { 0.0 } else { looked_at.waiting }
   var course = Course {}
   for stage in stages.after(waited)..=last_stage {
-    offers = by_rung[max(plan.rungs[stage], held)]
+    offers = if stage >= long_stage { overdue } else { by_rung[max(plan.rungs[stage], held)] }
     course.look_around(chance_of_any(offers.waiting - seen))
     seen = offers.waiting
 

@@ -2,14 +2,28 @@ import ./ladder { Ladder }
 import ./scale { Scale }
 import ./stages { Stages, long_stage }
 
-// The tolerance is 0 for a minute and then 1, and parties last 10 s on average.
-fn predicted(narrow: Offers, wide: Offers, waited: Duration = 0s, tried: Int? = none) -> Forecast {
+// The tolerance is 0 for a minute and then 1, and parties last 10 s on average. Unless `overdue`
+// is given, everyone in reach is willing.
+fn predicted(
+  narrow: Offers,
+  wide: Offers,
+  waited: Duration = 0s,
+  tried: Int? = none,
+  overdue: Offers? = none,
+) -> Forecast {
   ladder = Ladder.new(1, Scale.new(0, 9, 1))
   stages = Stages.new(1m)
   walkout_rates = List.filled(last_stage + 1, 0.1)
   rungs = List.filled_by(last_stage + 1, stage => Size(Int(stage >= long_stage)))
   conditions = Conditions { ladder, stages, arrival_rates: [0.0], walkout_rates, walkout_cost: 2.0 }
-  predict(conditions, Plan { ..Plan.widest(ladder), rungs }, [narrow, wide], waited, tried)
+  predict(
+    conditions,
+    Plan { ..Plan.widest(ladder), rungs },
+    [narrow, wide],
+    overdue else wide,
+    waited,
+    tried,
+  )
 }
 
 fn is_about(wait: Duration?, expected: Duration) -> Bool {
@@ -40,4 +54,18 @@ test "partners who are already there are found on arrival or on widening, but on
 test "a party that's ahead of the plan keeps its wider tolerance" {
   expect is_about(predicted(Offers {}, Offers { rate: 1.0 }, 5s, 1).mean_wait, 1s)
   expect is_about(predicted(Offers {}, Offers { rate: 1.0 }, 5s, 0).mean_wait, 56s)
+}
+
+test "the unwilling are only offered from the long wait on" {
+  overdue = Offers { rate: 1.0 }
+  forecast = predicted(Offers {}, Offers {}, 5s, each(0, 1), overdue)
+  expect is_about(forecast.mean_wait, 56s) and is_about(forecast.nine_in_ten, 57303ms)
+  expect forecast.match_chance is some(chance) and (chance - (-5.5).exp() / 1.1).abs() < 1e-9
+}
+
+test "the unwilling who are already there are found at the long wait, but only once" {
+  overdue = Offers { waiting: 50.0 }
+  expect is_about(predicted(Offers {}, Offers {}, 45s, 1, overdue).mean_wait, 15s)
+  expect predicted(Offers {}, Offers {}, 1m, 0, overdue).mean_wait == 0s
+  expect predicted(Offers {}, Offers {}, 1m, 1, overdue).mean_wait is none
 }

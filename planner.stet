@@ -120,6 +120,24 @@ pub fn offers_through(overlaps: [Overlap], conditions: Conditions, plans: [Plan]
   offers
 }
 
+// Returns the offers for an overdue party, which can take anyone within the hard limit, willing or
+// not. Only forecasts use these, since no schedule is changed for an overdue party's sake.
+pub fn overdue_offers(overlaps: [Overlap], conditions: Conditions, plans: [Plan]) -> Offers {
+  proved require covers(plans, conditions)
+  proved require every overlap in overlaps { overlap.region < plans.size }
+
+  var offers = Offers {}
+  for overlap in overlaps {
+    arriving = conditions.arrival_rates[overlap.region] * overlap.share
+    offers.rate += arriving
+
+    // An arrival accepts the lowest rung for all of its wait.
+    offers.waiting += arriving * plans[overlap.region].supplies[0].seconds
+  }
+
+  offers
+}
+
 // Partners who are already waiting don't affect the choice. One comes into reach just as its gap
 // nears the cost of holding out, so taking it gains little.
 fn best_rungs(conditions: Conditions, offers: [Offers]) -> List<Size> {

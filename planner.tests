@@ -62,6 +62,10 @@ test "offers come from each neighbor's own arrivals, as far as they're willing" 
     Offers { rate: 10.0, gap_rate: 0.0, waiting: 30.0 },
     Offers { rate: 10.0 + 0.5 + 25.0, gap_rate: 0.5 + 25.0, waiting: 30.0 + 2.0 + 400.0 },
   ]
+
+  // An overdue party doesn't need them to be willing.
+  expect overdue_offers(ladder.overlaps[1], conditions, plans)
+    == Offers { rate: 1.0 + 10.0 + 100.0, waiting: 9.0 + 30.0 + 900.0 }
 }
 
 test "an arrival supplies a gap only from the time that it accepts that gap" {

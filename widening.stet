@@ -407,8 +407,10 @@ fn Pool.predict(self, position: Position, waited: Duration, tried: Int?) -> Fore
   }
 
   conditions = @conditions()
-  offers = planner.offers_through(@ladder.overlaps_at(position), conditions, @plans)
-  forecast.predict(conditions, @plans[@scale.region_of(position)], offers, waited, tried)
+  overlaps = @ladder.overlaps_at(position)
+  offers = planner.offers_through(overlaps, conditions, @plans)
+  overdue = planner.overdue_offers(overlaps, conditions, @plans)
+  forecast.predict(conditions, @plans[@scale.region_of(position)], offers, overdue, waited, tried)
 }
 
 pub fn Pool.counts(self) -> Counts {

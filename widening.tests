@@ -409,9 +409,11 @@ test "plans and forecasts rest on the latest lessons and each party's own wait" 
       position = pool.position(name) else continue
       tried: Int? = if newcomers.has(name) { none } else { pool.tolerance(name) }
       home = pool.regions.count(region => region.highest < position)
-      offers = planner.offers_through(pool.ladder.overlaps_at(position), conditions, plans)
+      overlaps = pool.ladder.overlaps_at(position)
+      offers = planner.offers_through(overlaps, conditions, plans)
+      overdue = planner.overdue_offers(overlaps, conditions, plans)
       expect pool.forecast(name)
-        == forecast.predict(conditions, plans[home], offers, now - since[name], tried)
+        == forecast.predict(conditions, plans[home], offers, overdue, now - since[name], tried)
     }
   }
 }
@@ -435,7 +437,9 @@ test "no early match is promised with a busy crowd that pairs off before it woul
     now += 50ms
     pool.arrive(id, 1500 + id * 37 % 150, now)
     if id == 1200 {
-      expect pool.forecast_at(1424)?.match_chance is some(chance) and chance < 0.01
+      // Only those who last the long wait are matched.
+      expect pool.forecast_at(1424)?.match_chance is some(chance)
+        and (chance - pool.share_lasting(1m)).abs() < 0.01
       pool.arrive(0, 1424, now)
     }
 
