@@ -79,9 +79,10 @@ A million arrivals take about a second, and a forecast about 5 microseconds. Eac
 
 ## What's proved
 These hold whatever the pool has learned.
-- **Pairs.** A pair is two different parties who were waiting, and its gap is within both of their present tolerances and the hard limit. Each member has its true position, tolerance and wait.
-- **Who gets whom.** After `advance`, no two waiting parties accept each other. Each pair's `first` is the earliest arrival who still had an acceptable partner, so it arrived before `second`. `second` is the nearest such partner, and the earliest of any that are equally near.
-- **Tolerances.** A tolerance starts at 0, never shrinks, and never passes the hard limit. `advance` raises it to just what the published schedule of the party's own region gives. After `advance`, whoever has waited the long wait is at the hard limit.
+- **Pairs.** A pair is two different parties who were waiting, and its gap is within both of their present tolerances and the hard limit. Each member has its true position, tolerance and wait, and the first has waited at least as long as the second.
+- **Who gets whom.** After `advance`, no two waiting parties accept each other. While any two do, the next pair's `first` is the earliest arrival who still has an acceptable partner. `second` is the nearest such partner, and the earliest of any that are equally near.
+- **Overdue parties.** After `advance`, no overdue party is waiting with another party within the hard limit. Once no two accept each other, the next pair's `first` is the earliest overdue party with anyone within the hard limit. `second` is the nearest of those, and the earliest of any that are equally near.
+- **Tolerances.** A tolerance starts at 0, never shrinks, and never passes the hard limit. `advance` raises it to just what the published schedule of the party's own region gives. The one exception is the partner that an overdue party takes in that call, whose tolerance is raised to just the gap. After `advance`, whoever has waited the long wait is at the hard limit.
 - **Schedules.** There are at most 1,000 regions, and they cover the scale with no gap or overlap. Each schedule starts at 0s, only widens, and reaches the hard limit by the long wait. Only `advance` changes a schedule, and its `revised` has the regions whose schedules changed, and no others.
 - **Counts.** Arrivals always equal waiting plus matched plus departed, and each call moves the counts by just what it reports. After `advance`, each party that was waiting either still is, or is in exactly one of the pairs returned.
 - **Time.** The pool's time is the latest that it has been given by a call that it didn't refuse. A party's wait runs from the pool's time when it arrived.
@@ -99,4 +100,4 @@ These hold whatever the pool has learned.
 - All of the learning, planning and forecasting, by examples and simulated crowds. That includes when schedules are revised, that `walkout_cost` has its effect, and forecasts at single positions in a crowd and beside it.
 - That the learners are told of each arrival and wait, and that a forecast uses the party's own wait and tolerance. Examples and generated series of calls check those, with late times too.
 - Which settings are refused, and that regions are nearly equal in width.
-- Speed, which test/large.stet prints for up to a million arrivals. No test fails if it drops a little, but test/orders.stet fails if one of its orders of arrival makes pairing ten times slower.
+- Speed, which test/large.stet prints for up to a million arrivals. No test fails if it drops a little, but test/orders.stet fails if one of its orders of arrival makes pairing ten times slower, and test/overdue.stet if 20,000 overdue parties make `advance` five times slower.

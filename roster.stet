@@ -99,12 +99,40 @@ pub fn Roster.widen(edit self, proposed: fn(Party) -> Int) {
   }
 }
 
+// Pairs the parties who accept each other, and then the overdue ones who are left.
+pub fn Roster.make_pairs(edit self, long_wait: Duration, now: MonotonicTime) -> List<Pair<Id>> {
+  claim every pair in result {
+    is_allowed(pair, old @waiting, now) or is_forced(pair, old @waiting, long_wait, now)
+  }
+
+  claim every at, pair in result { is_in_turn(pair, result[..at], old @waiting, long_wait, now) }
+  claim every id: Id {
+    Int(@waiting.has(id)) + places(id, result) == Int((old @waiting).has(id))
+  }
+
+  claim every id, party in @waiting { (old @waiting).get(id) == party }
+  claim every a, one in @waiting {
+    every b, other in @waiting {
+      a == b or not (suit(one, other) or insists_on(one, other, long_wait, now))
+    }
+  }
+
+  claim @matched == old @matched + 2 * result.size
+  claim @arrived == old @arrived and @departed == old @departed
+
+  ordinary = @pair_up(now)
+  spec left = @waiting
+  forced = @pair_overdue(long_wait, now)
+  proof turns_follow_on(ordinary, forced, old @waiting, left, long_wait, now)
+  ordinary + forced
+}
+
 // The parties that are still free to be chosen, by position and then by number.
 type Lineup<Id> = SortedMap<(Int, Int), Id>
 
 // Makes every pair that the present tolerances allow. Parties choose in order of arrival, so that
 // a newcomer can't take the partner that someone else has been waiting for.
-pub fn Roster.pair_up(edit self, now: MonotonicTime) -> List<Pair<Id>> {
+fn Roster.pair_up(edit self, now: MonotonicTime) -> List<Pair<Id>> {
   claim every pair in result { is_allowed(pair, old @waiting, now) }
 
   // Each party either goes on waiting as it was, or is in exactly one pair.
@@ -391,12 +419,66 @@ type Bid<Id> { id: Id, partner_id: Id, rank: (Int, Gap, Int) }
 
 // Gives each overdue party, in order of arrival, the nearest party that it accepts, and raises that
 // one's tolerance to the gap. It's for those whom `pair_up` has left.
-pub fn Roster.pair_overdue(edit self, long_wait: Duration, now: MonotonicTime) -> List<Pair<Id>> {
+fn Roster.pair_overdue(edit self, long_wait: Duration, now: MonotonicTime) -> List<Pair<Id>> {
+  proved require every a, one in @waiting {
+    every b, other in @waiting { a == b or not suit(one, other) }
+  }
+
+  claim every pair in result { is_forced(pair, old @waiting, long_wait, now) }
+  claim every id: Id {
+    Int(@waiting.has(id)) + places(id, result) == Int((old @waiting).has(id))
+  }
+
+  claim every id, party in @waiting { (old @waiting).get(id) == party }
+  claim every at, pair in result {
+    is_next_forced(pair, result[..at], old @waiting, long_wait, now)
+  }
+
+  claim every a, one in @waiting {
+    every b, other in @waiting { a == b or not insists_on(one, other, long_wait, now) }
+  }
+
+  claim @matched == old @matched + 2 * result.size
+  claim @arrived == old @arrived and @departed == old @departed
+
   var pairs = List<Pair<Id>>()
-  for bid in @bids(long_wait, now) {
+  bids = @bids(long_wait, now)
+  for at, bid in bids {
+    invariant every id, party in @waiting { (old @waiting).get(id) == party }
+    invariant every served in bids[..at] {
+      not (@waiting.has(served.id) and @waiting.has(served.partner_id))
+    }
+
+    invariant every pair in pairs { is_forced(pair, old @waiting, long_wait, now) }
+    invariant every id: Id {
+      Int(@waiting.has(id)) + places(id, pairs) == Int((old @waiting).has(id))
+    }
+
+    invariant every made, pair in pairs {
+      is_next_forced(pair, pairs[..made], old @waiting, long_wait, now)
+    }
+
+    invariant @matched == old @matched + 2 * pairs.size
+
     if not (@waiting.has(bid.id) and @waiting.has(bid.partner_id)) { continue }
+    spec free = @waiting
+    prove bid.is_true(old @waiting, long_wait, now)
+    prove every a, one in free {
+      every b, other in free {
+        a == b
+          or not insists_on(one, other, long_wait, now)
+          or bid.rank <= (one.number, gap_between(one, other), other.number)
+      }
+    }
+
+    prove every id, party in old @waiting { places(id, pairs) > 0 or free.get(id) == party }
     @waiting[bid.partner_id].tolerance = bid.rank.1
-    pairs.push(@remove_pair(bid.id, bid.partner_id, now))
+    pair = @remove_pair(bid.id, bid.partner_id, now)
+    prove is_forced(pair, old @waiting, long_wait, now)
+    prove is_next_forced(pair, pairs, old @waiting, long_wait, now)
+    spec earlier = pairs
+    pairs.push(pair)
+    prove every made in 0..=earlier.size { identical(pairs[..made], earlier[..made]) }
   }
 
   pairs
@@ -405,33 +487,90 @@ pub fn Roster.pair_overdue(edit self, long_wait: Duration, now: MonotonicTime) -
 // Returns every bid, in order. Overdue parties that are still waiting are out of each other's
 // reach, so nobody gets more than two bids.
 fn Roster.bids(self, long_wait: Duration, now: MonotonicTime) -> List<Bid<Id>> {
+  claim every bid in result { bid.is_true(@waiting, long_wait, now) }
+  claim every a, one in @waiting {
+    every b, other in @waiting {
+      a == b or not insists_on(one, other, long_wait, now) or has_bid(result, a, b)
+    }
+  }
+
+  claim every j in 0..result.size {
+    every i in 0..j { result[i].rank <= result[j].rank }
+  }
+
   var bids = List<Bid<Id>>()
   if not @waiting.any((_, party) => party.is_overdue(long_wait, now)) { return bids }
 
   // One sort is several times quicker than building and searching another lineup.
-  var row = @waiting.map((id, party) => (id, party))
-  row.sort_by_int(entry => entry.1.position)
-  for at, (id, party) in row {
-    if not party.is_overdue(long_wait, now) { continue }
-    for (partner_id, partner) in accepted_from(row, at) {
-      if partner_id == id { continue }
-      bids.push(Bid { id, partner_id, rank: (party.number, party.gap_to(partner), partner.number) })
+  row = @by_position()
+  for at, (_, party) in row {
+    invariant every bid in bids { bid.is_true(@waiting, long_wait, now) }
+    invariant every one in row[..at] {
+      every other in row {
+        one.0 == other.0
+          or not insists_on(one.1, other.1, long_wait, now)
+          or has_bid(bids, one.0, other.0)
+      }
     }
+
+    if party.is_overdue(long_wait, now) { bids.append(bids_from(row, at)) }
   }
 
   bids.sort_by(bid => bid.rank)
   bids
 }
 
-// Returns the part of a row, which is in order of position, that's within one party's tolerance.
-fn accepted_from<Id: Key + Copy + Owned>(row: [(Id, Party)], at: Int) -> [(Id, Party)] {
-  require 0 <= at < row.size
+fn Roster.by_position(self) -> List<(Id, Party)> {
+  claim every id, _ in @waiting {
+    any entry in result { entry.0 == id }
+  }
 
-  party = row[at].1
-  var from = at, to = at
-  while from > 0 and party.gap_to(row[from - 1].1) <= party.tolerance { from -= 1 }
-  while to < row.size and party.gap_to(row[to].1) <= party.tolerance { to += 1 }
-  row[from..to]
+  claim every entry in result { @waiting.get(entry.0) == entry.1 }
+  claim is_by_position(result)
+
+  var row = @waiting.map((id, party) => (id, party))
+  row.sort_by_int(entry => entry.1.position)
+  row
+}
+
+// Returns one party's bids, for each of the others in the row that's within its tolerance.
+fn bids_from<Id: Key + Copy + Owned>(row: [(Id, Party)], at: Int) -> List<Bid<Id>> {
+  proved require 0 <= at < row.size and is_by_position(row)
+
+  claim every bid in result {
+    any other in row { bid.is_from(row[at].0, row[at].1, other.0, other.1) }
+  }
+
+  claim every other in row {
+    other.0 == row[at].0
+      or gap_between(row[at].1, other.1) > row[at].1.tolerance
+      or has_bid(result, row[at].0, other.0)
+  }
+
+  (id, party) = row[at]
+  var from = at, bids = List<Bid<Id>>()
+  while from > 0 and party.gap_to(row[from - 1].1) <= party.tolerance {
+    invariant 0 <= from <= at and gap_between(party, row[from].1) <= party.tolerance
+
+    from -= 1
+  }
+
+  for next in from..row.size {
+    invariant every bid in bids {
+      any other in row { bid.is_from(id, party, other.0, other.1) }
+    }
+
+    invariant every i in from..next { row[i].0 == id or has_bid(bids, id, row[i].0) }
+
+    (partner_id, partner) = row[next]
+    gap = party.gap_to(partner)
+    if gap > party.tolerance { break }
+    if partner_id != id {
+      bids.push(Bid { id, partner_id, rank: (party.number, gap, partner.number) })
+    }
+  }
+
+  bids
 }
 
 fn Party.is_overdue(self, long_wait: Duration, now: MonotonicTime) -> Bool {
@@ -494,6 +633,68 @@ pub spec fn is_next<Id: Key + Copy + Owned>(
         }
       }
     }
+}
+
+// Whether `one` is overdue, and accepts `other`.
+pub spec fn insists_on(one: Party, other: Party, long_wait: Duration, now: MonotonicTime) -> Bool {
+  now - one.arrived_at >= long_wait and gap_between(one, other) <= one.tolerance
+}
+
+// Whether a pair is of an overdue party and one that it accepts, and reports them truly, with the
+// second one's tolerance raised to the gap.
+pub spec fn is_forced<Id: Key + Copy + Owned>(
+  pair: Pair<Id>,
+  waiting: Map<Id, Party>,
+  long_wait: Duration,
+  now: MonotonicTime,
+) -> Bool {
+  pair.first.id != pair.second.id
+    and describes(pair.first, waiting, now)
+    and waiting.get(pair.second.id) is some(second)
+    and pair.second.position == second.position
+    and pair.second.waited == now - second.arrived_at
+    and pair.gap == (pair.first.position - pair.second.position).abs()
+    and second.tolerance < pair.gap <= pair.first.tolerance
+    and pair.second.tolerance == pair.gap
+    and pair.first.waited >= long_wait
+}
+
+// Like `is_next`, where no two that are left suit each other, and only overdue parties choose.
+pub spec fn is_next_forced<Id: Key + Copy + Owned>(
+  pair: Pair<Id>,
+  earlier: [Pair<Id>],
+  waiting: Map<Id, Party>,
+  long_wait: Duration,
+  now: MonotonicTime,
+) -> Bool {
+  waiting.get(pair.first.id) is some(first)
+    and waiting.get(pair.second.id) is some(second)
+    and every a, one in waiting {
+      every b, other in waiting {
+        if a != b and places(a, earlier) == 0 and places(b, earlier) == 0 {
+          not suit(one, other)
+            and if insists_on(one, other, long_wait, now) {
+              first.number <= one.number
+                and (a != pair.first.id or likes_as_well(first, second, other))
+            }
+        }
+      }
+    }
+}
+
+// Whether a pair is the one to make after the `earlier` ones, for whichever kind it is.
+pub spec fn is_in_turn<Id: Key + Copy + Owned>(
+  pair: Pair<Id>,
+  earlier: [Pair<Id>],
+  waiting: Map<Id, Party>,
+  long_wait: Duration,
+  now: MonotonicTime,
+) -> Bool {
+  opaque
+
+  (is_allowed(pair, waiting, now) and is_next(pair, earlier, waiting))
+    or (is_forced(pair, waiting, long_wait, now)
+      and is_next_forced(pair, earlier, waiting, long_wait, now))
 }
 
 spec fn describes<Id: Key + Copy + Owned>(

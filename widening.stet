@@ -224,13 +224,7 @@ pub fn Pool.advance(edit self, now: MonotonicTime) -> Round<Id> {
 
   // A pair's first party arrived first, and nobody was passed over to make it.
   claim every pair in result.pairs { pair.first.waited >= pair.second.waited }
-  claim every at, pair in result.pairs {
-    if pair.gap <= @present_tolerance(before, pair.second.id) {
-      @is_next_pair(before, pair, result.pairs[..at])
-    } else {
-      @is_next_overdue_pair(before, pair, result.pairs[..at])
-    }
-  }
+  claim every at, pair in result.pairs { @is_in_turn(before, pair, result.pairs[..at]) }
 
   // No two parties who accept each other are left waiting.
   claim every a: Id {
@@ -284,14 +278,16 @@ pub fn Pool.advance(edit self, now: MonotonicTime) -> Round<Id> {
     widened.get(id) == Party { ..party, tolerance: @present_tolerance(before, id) }
   }
 
-  pairs = @roster.pair_up(@now) + @roster.pair_overdue(@settings.long_wait, @now)
+  proof @widens_overdue_fully(before, widened)
+
+  pairs = @roster.make_pairs(@settings.long_wait, @now)
   @considered = @roster.arrived
   for pair in pairs {
     @patience.record_wait(pair.first.waited, @now)
     @patience.record_wait(pair.second.waited, @now)
   }
 
-  prove every at, pair in pairs { @is_next_pair(before, pair, pairs[..at]) } by {
+  prove every at, pair in pairs { @is_in_turn(before, pair, pairs[..at]) } by {
     @pairs_as_roster_does(before, widened, pair, pairs[..at])
   }
 
@@ -541,7 +537,18 @@ pub spec fn Pool.is_true_report(
     and member.waited >= 0s
 }
 
-// Whether a pair is the one to make after the `earlier` ones. Of the parties that those leave, its
+// Whether a pair is the one to make after the `earlier` ones, for whichever kind it is.
+spec fn Pool.is_in_turn(self, before: Pool<Id>, pair: Pair<Id>, earlier: [Pair<Id>]) -> Bool {
+  opaque
+
+  if pair.gap <= @present_tolerance(before, pair.second.id) {
+    @is_next_pair(before, pair, earlier)
+  } else {
+    @is_next_overdue_pair(before, pair, earlier)
+  }
+}
+
+// The rule for a pair that raises no tolerance. Of the parties that the earlier pairs leave, its
 // first is the earliest who suits anyone, and its second is the one which that party likes best.
 spec fn Pool.is_next_pair(self, before: Pool<Id>, pair: Pair<Id>, earlier: [Pair<Id>]) -> Bool {
   opaque
@@ -563,7 +570,7 @@ spec fn Pool.is_next_pair(self, before: Pool<Id>, pair: Pair<Id>, earlier: [Pair
     }
 }
 
-// The same, for a pair that raises a tolerance. No two of the parties that are left accept each
+// The rule for a pair that raises a tolerance. No two of the parties that are left accept each
 // other. Its first is the earliest overdue one with anyone within the hard limit, and its second is
 // the one which that party likes best.
 spec fn Pool.is_next_overdue_pair(

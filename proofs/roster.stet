@@ -55,3 +55,89 @@ spec fn Choice.is_as_good_as(self, party: Party, other: Party) -> Bool {
     or @gap < gap_between(party, other)
     or (@gap == gap_between(party, other) and @number <= other.number)
 }
+
+spec fn is_by_position<Id: Key + Copy + Owned>(row: [(Id, Party)]) -> Bool {
+  every j in 0..row.size {
+    every i in 0..j { row[i].1.position <= row[j].1.position }
+  }
+}
+
+// Whether a bid is from one party, for another that it accepts.
+spec fn Bid.is_from<Id: Key + Copy + Owned>(
+  self,
+  id: Id,
+  party: Party,
+  partner_id: Id,
+  partner: Party,
+) -> Bool {
+  @id == id
+    and @partner_id == partner_id
+    and id != partner_id
+    and @rank.0 == party.number
+    and @rank.1 == gap_between(party, partner) <= party.tolerance
+    and @rank.2 == partner.number
+}
+
+// Whether a bid is from an overdue party that's waiting, for another that it accepts.
+spec fn Bid.is_true<Id: Key + Copy + Owned>(
+  self,
+  waiting: Map<Id, Party>,
+  long_wait: Duration,
+  now: MonotonicTime,
+) -> Bool {
+  waiting.get(@id) is some(party)
+    and waiting.get(@partner_id) is some(partner)
+    and @is_from(@id, party, @partner_id, partner)
+    and now - party.arrived_at >= long_wait
+}
+
+spec fn has_bid<Id: Key + Copy + Owned>(bids: [Bid<Id>], id: Id, partner_id: Id) -> Bool {
+  any bid in bids { bid.id == id and bid.partner_id == partner_id }
+}
+
+// Pairs that are in turn among those who are `left` are still so after the pairs that left them.
+proof fn turns_follow_on<Id: Key + Copy + Owned>(
+  ordinary: [Pair<Id>],
+  forced: [Pair<Id>],
+  waiting: Map<Id, Party>,
+  left: Map<Id, Party>,
+  long_wait: Duration,
+  now: MonotonicTime,
+) {
+  require every id: Id {
+    Int(left.has(id)) + places(id, ordinary) == Int(waiting.has(id))
+  }
+
+  require every id, party in left { waiting.get(id) == party }
+  require every at, pair in ordinary {
+    is_allowed(pair, waiting, now) and is_next(pair, ordinary[..at], waiting)
+  }
+
+  require every at, pair in forced {
+    is_forced(pair, left, long_wait, now)
+      and is_next_forced(pair, forced[..at], left, long_wait, now)
+  }
+
+  spec all = ordinary + forced
+  claim every at, pair in all { is_in_turn(pair, all[..at], waiting, long_wait, now) }
+
+  prove every at in 0..ordinary.size { identical(all[..at], ordinary[..at]) }
+  prove every at in 0..ordinary.size { is_in_turn(all[at], all[..at], waiting, long_wait, now) }
+  prove every at in ordinary.size..all.size {
+    is_in_turn(all[at], all[..at], waiting, long_wait, now)
+  } by {
+    spec earlier = forced[..at - ordinary.size]
+    prove identical(all[..at], ordinary + earlier)
+      and identical(all[at], forced[at - ordinary.size])
+    prove every id: Id {
+      places(id, all[..at]) == places(id, ordinary) + places(id, earlier)
+    }
+
+    prove every id, party in waiting {
+      places(id, all[..at]) > 0 or (left.get(id) == party and places(id, earlier) == 0)
+    }
+
+    prove is_forced(all[at], waiting, long_wait, now)
+    prove is_next_forced(all[at], all[..at], waiting, long_wait, now)
+  }
+}
