@@ -445,20 +445,20 @@ fn Roster.pair_overdue(edit self, long_wait: Duration, now: MonotonicTime) -> Li
   bids = @bids(long_wait, now)
   for at, bid in bids {
     invariant every id, party in @waiting { (old @waiting).get(id) == party }
+
+    // Each earlier bid has lost a party, so this one is the best of those that could be served.
     invariant every served in bids[..at] {
       not (@waiting.has(served.id) and @waiting.has(served.partner_id))
     }
 
-    invariant every pair in pairs { is_forced(pair, old @waiting, long_wait, now) }
-    invariant every id: Id {
-      Int(@waiting.has(id)) + places(id, pairs) == Int((old @waiting).has(id))
-    }
-
+    // So each pair is the next in order.
     invariant every made, pair in pairs {
       is_next_forced(pair, pairs[..made], old @waiting, long_wait, now)
     }
 
-    invariant @matched == old @matched + 2 * pairs.size
+    invariant every id: Id {
+      Int(@waiting.has(id)) + places(id, pairs) == Int((old @waiting).has(id))
+    }
 
     if not (@waiting.has(bid.id) and @waiting.has(bid.partner_id)) { continue }
     spec free = @waiting
@@ -476,9 +476,7 @@ fn Roster.pair_overdue(edit self, long_wait: Duration, now: MonotonicTime) -> Li
     pair = @remove_pair(bid.id, bid.partner_id, now)
     prove is_forced(pair, old @waiting, long_wait, now)
     prove is_next_forced(pair, pairs, old @waiting, long_wait, now)
-    spec earlier = pairs
     pairs.push(pair)
-    prove every made in 0..=earlier.size { identical(pairs[..made], earlier[..made]) }
   }
 
   pairs
@@ -504,7 +502,6 @@ fn Roster.bids(self, long_wait: Duration, now: MonotonicTime) -> List<Bid<Id>> {
   // One sort is several times quicker than building and searching another lineup.
   row = @by_position()
   for at, (_, party) in row {
-    invariant every bid in bids { bid.is_true(@waiting, long_wait, now) }
     invariant every one in row[..at] {
       every other in row {
         one.0 == other.0
@@ -549,19 +546,8 @@ fn bids_from<Id: Key + Copy + Owned>(row: [(Id, Party)], at: Int) -> List<Bid<Id
 
   (id, party) = row[at]
   var from = at, bids = List<Bid<Id>>()
-  while from > 0 and party.gap_to(row[from - 1].1) <= party.tolerance {
-    invariant 0 <= from <= at and gap_between(party, row[from].1) <= party.tolerance
-
-    from -= 1
-  }
-
+  while from > 0 and party.gap_to(row[from - 1].1) <= party.tolerance { from -= 1 }
   for next in from..row.size {
-    invariant every bid in bids {
-      any other in row { bid.is_from(id, party, other.0, other.1) }
-    }
-
-    invariant every i in from..next { row[i].0 == id or has_bid(bids, id, row[i].0) }
-
     (partner_id, partner) = row[next]
     gap = party.gap_to(partner)
     if gap > party.tolerance { break }

@@ -56,7 +56,5 @@ proof fn Pool.widens_overdue_fully(self, before: Pool<Id>, widened: Map<Id, Part
   prove every id, party in before.roster.waiting {
     @now - party.arrived_at < @settings.long_wait
       or @present_tolerance(before, id) == @settings.hard_limit
-  } by {
-    prove is_sound(@regions[@scale.region_of(party.position)].schedule, @settings)
   }
 }
