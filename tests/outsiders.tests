@@ -85,3 +85,21 @@ test "an outsider is told about the long wait" {
   lobby = joined([9], 121, [("X", 10)])
   expect lobby.pool.forecast("X")?.mean_wait is some(wait) and 30s <= wait <= 90s
 }
+
+test "an overdue party's pair teaches as much patience as two withdrawals do" {
+  // A revision would count the waits anyway, but only one second in three has one.
+  arrival = each(121, 123, 125)
+  var paired = joined([9], arrival, [("X", 10)])
+  _ = paired.play_to(arrival + 59)
+  var withdrawn = copy paired.pool
+  expect paired.tick().map(pair => pair.first.id) == ["X"]
+
+  now = start + 1s * paired.second
+  withdrawn.arrive("partner", 9, now)
+  expect withdrawn.withdraw("X", now) and withdrawn.withdraw("partner", now)
+  _ = withdrawn.advance(now)
+
+  _ = paired.pool.advance(now + 5s)
+  _ = withdrawn.advance(now + 5s)
+  expect paired.pool.share_lasting(1m) == withdrawn.share_lasting(1m)
+}
