@@ -1,12 +1,7 @@
 # Notes
 
 ## Open questions
-SPEC.md is a short brief, so these were decided here.
-- **What makes a closer match "worth the delay"?** The brief gives no exchange rate, so the user sets one: how long a wait is as bad as a match at the hard limit, and how many such matches a walkout is as bad as.
-- **Are positions whole numbers?** They are here, so that gaps are exact. A user with fractions scales them.
-- **Is patience learned for each region?** No. Walkouts are scarce, so the whole pool shares one estimate.
-- **Should regions follow the crowd?** They're equal parts of the scale, and arrivals are taken to be even within each. With ratings up to 3,000 on a scale that was set to a million, the mean gap is 141 and not 31, and a wait of 1 s is forecast as 25 s. The alternative is to learn the regions' bounds, which would then move under the caller.
-- **Should regular waves be learned?** They aren't, so each wave is taken for a lasting rush. 300 arrivals at once, every five minutes, read as 17 a second until the silence after them is noticed.
+There are none.
 
 ## Rules that must always hold
 1. Nobody is paired across a gap that's wider than their own present tolerance, or their partner's.
@@ -21,16 +16,17 @@ SPEC.md is a short brief, so these were decided here.
 10. Nobody's tolerance is raised beyond their schedule, except to pair them with an overdue party in that same `advance`.
 
 ## Other rules that a user would notice
-- The party that arrived first chooses first. It takes the nearest partner who accepts it, and of equally near ones, the one that arrived first.
+- Among parties who accept each other, the one that arrived first chooses first. It takes the nearest partner who accepts it, and of equally near ones, the one that arrived first.
 - A gap that equals a tolerance is within it.
 - A party's tolerance is 0 until the first `advance` after it arrives. If its schedule then tightens, it keeps what it has.
 - An id can be used again once its party has been matched or has left, and that's a new arrival.
 - The pool never drops a party by itself, however long it waits.
 - A time that's earlier than one the pool has seen counts as that latest time.
 - Schedules are revised 20 times in a long wait, and sooner in a surge. A new pool expects nobody, so its schedules start at the hard limit, and the first arrivals revise them.
+- The whole pool shares one estimate of patience, since walkouts are scarce.
 - Arrivals are forgotten over about 15 long waits, or sooner in a busy region or after a sudden change. Patience is forgotten over about 120. With nothing to go on, parties are taken to last one long wait on average.
 - A silence of over a quarter of the long wait, where a steady crowd would hardly have had one, shows that a region's crowd has gone. That holds whether or not `advance` was called during it.
 - The 20 arrivals that forecasts wait for are those in `counts()`, so they include parties who have left, and not arrivals that were refused.
 - A region's schedule is the one that suits its middle, but a forecast is for the party's own position.
-- A scale with fewer positions than `regions` gets one region for each position. More than 1,000 are refused whatever the scale.
+- A scale with fewer positions than `regions` gets one region for each position. More than 1,000 regions are refused whatever the scale.
 - Positions are within 10^18 of 0, and `long_wait` is from a millisecond to 1,000 years. Settings outside what the arithmetic can hold are refused.

@@ -1,7 +1,7 @@
 # widening
 A Stet package that pairs waiting parties by a position such as skill, for game lobbies, ride pools and practice partners. It learns how often parties arrive along the scale and how long they'll wait, and gives each region its own schedule for widening the acceptable gap. Where the crowd is thick, parties hold out for a close match. Where it's thin, they don't wait for one that won't come. A party that has waited too long takes the nearest partner in reach, even from a crowd that's choosier.
 
-Add it with `stet add PATH/TO/THIS/FOLDER local/widening`. That checks some of the proofs, which takes about half a minute the first time.
+Add it with `stet add PATH/TO/THIS/FOLDER local/widening`. That checks some of the proofs, which takes about a minute the first time.
 
 ```stet
 import local/widening { Pool, Settings }
@@ -60,22 +60,26 @@ A pool is a plain value that reads no clock and uses no ports. If several tasks 
 
 Forecasts come from the learned rates, and not from who happens to be waiting, so they're still rough just after the 20th arrival. They assume that `advance` is called often, and that arrivals come steadily and are spread evenly within a region. When a whole crowd had one rating, it was told 5 s and waited under 1 s.
 
+## Limits
+- **Regions are equal parts of the scale,** and don't follow the crowd. Arrivals are taken to be even within each. With ratings up to 3,000 on a scale that was set to a million, the mean gap was 141 and not 31, and a wait of 1 s was forecast as 25 s.
+- **Waves aren't learned.** Each is taken for a lasting rush, however regular they are. 300 arrivals at once, every five minutes, read as 17 a second until the silence after them is noticed.
+
 ## How well it does
 trial/main.stet plays simulated crowds through the pool, and through 40 fixed schedules, of which it picks the best for each crowd with hindsight. It takes a few minutes. These are mean costs of a visit, from its gap, wait and any walkout, where a match at the hard limit costs 100. The planner was tuned on these crowds, and hasn't been tried on real ones.
 
 | Crowd | Arrivals a second | This package | Best fixed schedule | Start at 25, add 5 a second |
 |-|-|-:|-:|-:|
 | Very thin | 0.03 | 160.7 | 160.8 | 201.4 |
-| Thin | 0.2 | 63.0 | 63.6 | 84.0 |
+| Thin | 0.2 | 63.1 | 63.6 | 84.0 |
 | Steady | 2 | 16.2 | 17.4 | 17.5 |
 | Impatient | 2 | 39.5 | 40.7 | 72.3 |
 | Patient | 2 | 12.9 | 14.8 | 14.8 |
 | Busy | 30 | 2.9 | 3.1 | 5.1 |
 | Changing | 0.1 to 10 | 11.6 | 12.6 | 13.3 |
 
-In steady crowds, predicted mean waits were 1% to 16% too long, 90% to 93% of waits were within `nine_in_ten`, and chances of a match were within 4 points. At a crowd's sharp edge, predicted waits were up to 80% too long.
+In steady crowds, predicted mean waits were from 3% too short to 14% too long, 89% to 93% of waits were within `nine_in_ten`, and chances of a match were within 4 points. At a crowd's sharp edge, predicted waits were up to 80% too long. Beside a crowd they were within about 10%, but up to 30% too short where only a sliver of it was in reach.
 
-A million arrivals take about a second, and a forecast about 5 microseconds. Each `advance` looks at everyone who's waiting, for about half a microsecond each, so with many thousands waiting, call it only on a timer. A revision takes about a millisecond with 20 regions. With 1,000 that are all in reach of each other, it takes up to 0.3 s, and the pool about 80 MB.
+A million arrivals take about a second, and a forecast about 6 microseconds. Each `advance` looks at everyone who's waiting, for about half a microsecond each, overdue or not, so with many thousands waiting, call it only on a timer. A revision takes about a millisecond with 20 regions. With 1,000 that are all in reach of each other, it takes up to 0.3 s, and the pool about 80 MB.
 
 ## What's proved
 These hold whatever the pool has learned.
@@ -97,7 +101,7 @@ These hold whatever the pool has learned.
 - They don't say that a schedule is a good one. A pool that always gave the hard limit at once would satisfy them.
 
 ## What's only tested
-- All of the learning, planning and forecasting, by examples and simulated crowds. That includes when schedules are revised, that `walkout_cost` has its effect, and forecasts at single positions in a crowd and beside it.
+- All of the learning, planning and forecasting, by examples and simulated crowds. That includes when schedules are revised, that `walkout_cost` has its effect, and forecasts at single positions in a crowd and beside it, where they allow for being overdue.
 - That the learners are told of each arrival and wait, and that a forecast uses the party's own wait and tolerance. Examples and generated series of calls check those, with late times too.
-- Which settings are refused, and that regions are nearly equal in width.
+- Which settings are refused, including more than 1,000 regions on a narrow scale, and that regions are nearly equal in width.
 - Speed, which test/large.stet prints for up to a million arrivals. No test fails if it drops a little, but test/orders.stet fails if one of its orders of arrival makes pairing ten times slower, and test/overdue.stet if 20,000 overdue parties make `advance` five times slower.
