@@ -7,19 +7,28 @@ There are none.
 1. Nobody is paired across a gap that's wider than their own present tolerance, or their partner's.
 2. While I wait, my tolerance never shrinks, even if my region's schedule tightens.
 3. My tolerance never passes the hard limit.
-4. Every arrival is counted exactly once, as waiting, matched or departed. Nobody is lost, paired twice, paired with themselves or paired after leaving.
-5. After `advance`, two parties who accept each other aren't both left waiting.
+4. Every arrival is counted exactly once, as waiting, matched or departed. Nobody is lost, paired with themselves or paired after leaving. Nobody is paired again unless their last partner declined.
+5. After `advance`, two parties who accept each other are both left waiting only if they're blocked from each other.
 6. A call that's refused changes nothing.
 7. The pool's time never goes back, so no wait is negative.
 8. Nobody is made to hold out beyond the long wait for a gap that's within the hard limit.
-9. After `advance`, no overdue party, which is one that has waited the long wait or longer, is left waiting while another waiting party is within the hard limit of it.
+9. After `advance`, no overdue party, which is one that has waited the long wait or longer, is left waiting while another waiting party that it isn't blocked from is within the hard limit of it.
 10. Nobody's tolerance is raised beyond their schedule, except to pair them with an overdue party in that same `advance`.
+11. Two parties are never paired while a block between them is in force, however long either has waited.
+12. A party that's put back loses none of its wait, its place in the order of arrival or its tolerance, even a raised one.
+13. No stretch of a wait is learned from twice, and a decline is learned from neither as an arrival nor as a walkout.
+14. Memory doesn't grow with blocks that are over, or with pairs too old to decline.
 
 ## Other rules that a user would notice
-- Among parties who accept each other, the one that arrived first chooses first. It takes the nearest partner who accepts it, and of equally near ones, the one that arrived first.
+- Among parties who accept each other, the one that arrived first chooses first. It takes the nearest partner who accepts it and isn't blocked from it, and of equally near ones, the one that arrived first.
 - A gap that equals a tolerance is within it.
 - A party's tolerance is 0 until the first `advance` after it arrives. If its schedule then tightens, it keeps what it has.
 - An id can be used again once its party has been matched or has left, and that's a new arrival.
+- `unblock` also ends the block that a decline made.
+- A `block` that an existing one outlasts isn't refused, so it still moves the pool's time.
+- A pair can still be declined after its two parties have been blocked from each other.
+- The time from a pair to its decline is part of the partner's wait, but teaches nothing about patience, since nobody can give up during it.
+- A party that's put back is forecast like any other with its wait and tolerance, as if it had already looked at those who are waiting.
 - The pool never drops a party by itself, however long it waits.
 - A time that's earlier than one the pool has seen counts as that latest time.
 - Schedules are revised 20 times in a long wait, and sooner in a surge. A new pool expects nobody, so its schedules start at the hard limit, and the first arrivals revise them.
