@@ -5,20 +5,25 @@ import ./widening { Pool, Settings }
 
 pub data Player { server: u8, name: Text }
 
-pub fn with_int(settings: Settings, id: Int, now: MonotonicTime) {
-  make_each_call(settings, id, now)
+pub fn with_int(settings: Settings, id: Int, other: Int, now: MonotonicTime) {
+  make_each_call(settings, id, other, now)
 }
 
-pub fn with_text(settings: Settings, id: Text, now: MonotonicTime) {
-  make_each_call(settings, id, now)
+pub fn with_text(settings: Settings, id: Text, other: Text, now: MonotonicTime) {
+  make_each_call(settings, id, other, now)
 }
 
-pub fn with_record(settings: Settings, id: Player, now: MonotonicTime) {
-  make_each_call(settings, id, now)
+pub fn with_record(settings: Settings, id: Player, other: Player, now: MonotonicTime) {
+  make_each_call(settings, id, other, now)
 }
 
 // Add any new call of the pool's here.
-fn make_each_call<Id: Key + Copy + Owned>(settings: Settings, id: Id, now: MonotonicTime) {
+fn make_each_call<Id: Key + Copy + Owned>(
+  settings: Settings,
+  id: Id,
+  other: Id,
+  now: MonotonicTime,
+) {
   var pool = Pool<Id>.new(settings, now)
   pool.arrive(id, 0, now)
   _ = pool.advance(now)
@@ -26,4 +31,7 @@ fn make_each_call<Id: Key + Copy + Owned>(settings: Settings, id: Id, now: Monot
   _ = (pool.counts(), pool.arrival_rate(0), pool.share_lasting(1s))
   _ = pool.give_up(id, now)
   _ = pool.withdraw(id, now)
+  pool.block(id, other, 1s, now)
+  _ = pool.is_blocked(id, other)
+  _ = pool.unblock(id, other, now)
 }

@@ -12,6 +12,7 @@ must only panic explicitly
 part proofs/widening
 
 import ./arrivals { Arrivals }
+import ./blocks { Blocks }
 import ./forecast
 import ./ladder { Ladder }
 import ./patience { Patience }
@@ -53,6 +54,17 @@ BadArrival is Shown {
   }
 }
 
+pub type BadBlock = same_id | span_not_positive
+
+BadBlock is Shown {
+  fn text(self) -> Text {
+    match self {
+      :same_id => "an id can't be blocked from itself"
+      :span_not_positive => "a block's span has to be above zero"
+    }
+  }
+}
+
 // Calls that take the time count an earlier one than the pool has seen as that latest time, since
 // tasks may read the clock in one order and reach the pool in another.
 pub type Pool<Id: Key + Copy + Owned> {
@@ -62,6 +74,7 @@ pub type Pool<Id: Key + Copy + Owned> {
   stages: Stages,
   ladder: Ladder,
   roster: Roster<Id>,
+  blocks: Blocks<Id>,
   arrivals: Arrivals,
   patience: Patience,
   plans: List<Plan>,    // By region.
@@ -130,6 +143,7 @@ pub fn Pool.new(settings: Settings, now: MonotonicTime) -> Pool<Id> fails BadSet
     plans: List.filled(scale.region_count(), Plan.widest(ladder)),
     ladder,
     roster: Roster.new(settings.hard_limit),
+    blocks: Blocks.new(),
     arrivals: Arrivals.new(scale.region_count(), settings.long_wait, now),
     patience: Patience.new(stages, now),
     now,
@@ -191,6 +205,37 @@ fn Pool.depart(edit self, id: Id, now: MonotonicTime) -> Duration? {
   @now = max(@now, now)
   @patience.record_wait(@now - party.arrived_at, @now)
   @now - party.arrived_at
+}
+
+// Keeps two ids apart for a span from the pool's time, or for good if the span is none. Neither has
+// to be waiting. If they're already blocked, the later end stands.
+pub fn Pool.block(edit self, a: Id, b: Id, span: Duration?, now: MonotonicTime) fails BadBlock {
+  claim never panics
+  claim terminates
+
+  if a == b { fail :same_id }
+  if span is some(length) and length <= 0s { fail :span_not_positive }
+  @now = max(@now, now)
+  @blocks.add(a, b, span, @now)
+}
+
+// Ends a block. Returns false, and changes nothing, if none is in force by then.
+pub fn Pool.unblock(edit self, a: Id, b: Id, now: MonotonicTime) -> Bool {
+  claim never panics
+  claim terminates
+
+  if not @blocks.has(a, b, max(@now, now)) { return false }
+  @now = max(@now, now)
+  @blocks.remove(a, b)
+  true
+}
+
+// Returns whether a block between two ids is in force at the pool's time.
+pub fn Pool.is_blocked(self, a: Id, b: Id) -> Bool {
+  claim never panics
+  claim terminates
+
+  @blocks.has(a, b, @now)
 }
 
 // Revises the schedules if that's due, widens tolerances, and makes every pair that they allow.

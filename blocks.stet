@@ -1,0 +1,27 @@
+// Which ids are to be kept apart, and for how long.
+
+pub type Blocks<Id: Key + Copy + Owned> {
+  // The last instant at which each block is in force. Unlike its end, that can be cut to the last
+  // time there is without changing any answer. Ids have no order, so a block is here both ways.
+  last_instants: Map<(Id, Id), MonotonicTime>,
+}
+
+pub fn Blocks.new() -> Blocks<Id> { Blocks { last_instants: Map() } }
+
+// Blocks two ids for a span from now, or for good, unless they're already blocked for longer.
+pub fn Blocks.add(edit self, a: Id, b: Id, span: Duration?, now: MonotonicTime) {
+  var last = span.map(length => now + (length - 1us)) else MonotonicTime.distant_future()
+  if @last_instants.get((a, b)) is some(standing) { last = max(last, standing) }
+  @last_instants[(a, b)] = last
+  @last_instants[(b, a)] = last
+}
+
+pub fn Blocks.remove(edit self, a: Id, b: Id) {
+  @last_instants.swap_remove((a, b))
+  @last_instants.swap_remove((b, a))
+}
+
+// Whether a block between two ids is in force.
+pub fn Blocks.has(self, a: Id, b: Id, now: MonotonicTime) -> Bool {
+  @last_instants.get((a, b)) is some(last) and now <= last
+}
