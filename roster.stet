@@ -6,6 +6,7 @@
 part proofs/roster
 
 import sorted { Entry, Iter, SortedMap }
+import ./blocks { Blocks }
 
 // The bounds only keep sums and differences of positions from overflowing.
 pub const farthest = 1_000_000_000_000_000_000
@@ -99,13 +100,23 @@ pub fn Roster.widen(edit self, proposed: fn(Party) -> Int) {
   }
 }
 
-// Pairs the parties who accept each other, and then the overdue ones who are left.
-pub fn Roster.make_pairs(edit self, long_wait: Duration, now: MonotonicTime) -> List<Pair<Id>> {
+// Pairs the parties who accept each other, and then the overdue ones who are left. Each party
+// passes over anyone that it's blocked from.
+pub fn Roster.make_pairs(
+  edit self,
+  blocks: Blocks<Id>,
+  long_wait: Duration,
+  now: MonotonicTime,
+) -> List<Pair<Id>> {
   claim every pair in result {
     is_allowed(pair, old @waiting, now) or is_forced(pair, old @waiting, long_wait, now)
   }
 
-  claim every at, pair in result { is_in_turn(pair, result[..at], old @waiting, long_wait, now) }
+  claim every pair in result { not blocks.has(pair.first.id, pair.second.id, now) }
+  claim every at, pair in result {
+    is_in_turn(pair, result[..at], old @waiting, blocks, long_wait, now)
+  }
+
   claim every id: Id {
     Int(@waiting.has(id)) + places(id, result) == Int((old @waiting).has(id))
   }
@@ -113,17 +124,19 @@ pub fn Roster.make_pairs(edit self, long_wait: Duration, now: MonotonicTime) -> 
   claim every id, party in @waiting { (old @waiting).get(id) == party }
   claim every a, one in @waiting {
     every b, other in @waiting {
-      a == b or not (suit(one, other) or insists_on(one, other, long_wait, now))
+      a == b
+        or blocks.has(a, b, now)
+        or not (suit(one, other) or insists_on(one, other, long_wait, now))
     }
   }
 
   claim @matched == old @matched + 2 * result.size
   claim @arrived == old @arrived and @departed == old @departed
 
-  ordinary = @pair_up(now)
+  ordinary = @pair_up(blocks, now)
   spec left = @waiting
-  forced = @pair_overdue(long_wait, now)
-  proof turns_follow_on(ordinary, forced, old @waiting, left, long_wait, now)
+  forced = @pair_overdue(blocks, long_wait, now)
+  proof turns_follow_on(ordinary, forced, old @waiting, left, blocks, long_wait, now)
   ordinary + forced
 }
 
@@ -132,8 +145,9 @@ type Lineup<Id> = SortedMap<(Int, Int), Id>
 
 // Makes every pair that the present tolerances allow. Parties choose in order of arrival, so that
 // a newcomer can't take the partner that someone else has been waiting for.
-fn Roster.pair_up(edit self, now: MonotonicTime) -> List<Pair<Id>> {
+fn Roster.pair_up(edit self, blocks: Blocks<Id>, now: MonotonicTime) -> List<Pair<Id>> {
   claim every pair in result { is_allowed(pair, old @waiting, now) }
+  claim every pair in result { not blocks.has(pair.first.id, pair.second.id, now) }
 
   // Each party either goes on waiting as it was, or is in exactly one pair.
   claim every id: Id {
@@ -142,11 +156,11 @@ fn Roster.pair_up(edit self, now: MonotonicTime) -> List<Pair<Id>> {
 
   claim every id, party in @waiting { (old @waiting).get(id) == party }
 
-  claim every at, pair in result { is_next(pair, result[..at], old @waiting) }
+  claim every at, pair in result { is_next(pair, result[..at], old @waiting, blocks, now) }
 
-  // No two parties who accept each other are left.
+  // No two parties who accept each other are left, unless they're blocked.
   claim every a, one in @waiting {
-    every b, other in @waiting { a == b or not suit(one, other) }
+    every b, other in @waiting { a == b or blocks.has(a, b, now) or not suit(one, other) }
   }
 
   claim @matched == old @matched + 2 * result.size
@@ -158,33 +172,37 @@ fn Roster.pair_up(edit self, now: MonotonicTime) -> List<Pair<Id>> {
     invariant every other, party in @waiting { (old @waiting).get(other) == party }
 
     // Whoever suits anyone is in the lineup, and has a turn to come. So at the end, nobody does.
-    invariant @is_lineup(lineup)
+    invariant @is_lineup(lineup, blocks, now)
     invariant every entry in lineup.entries() {
       any later in at..turns.size { turns[later].1 == entry.value }
     }
 
     invariant every pair in pairs { is_allowed(pair, old @waiting, now) }
+    invariant every pair in pairs { not blocks.has(pair.first.id, pair.second.id, now) }
     invariant every other: Id {
       Int(@waiting.has(other)) + places(other, pairs) == Int((old @waiting).has(other))
     }
 
-    invariant every made, pair in pairs { is_next(pair, pairs[..made], old @waiting) }
+    invariant every made, pair in pairs { is_next(pair, pairs[..made], old @waiting, blocks, now) }
     invariant @matched == old @matched + 2 * pairs.size
 
     prove every entry in lineup.entries() { (old @waiting)[id].number <= entry.key.1 }
     spec free = @waiting
     prove every a, one in free {
       every b, other in free {
-        a == b or not suit(one, other) or (old @waiting)[id].number <= one.number
+        a == b
+          or blocks.has(a, b, now)
+          or not suit(one, other)
+          or (old @waiting)[id].number <= one.number
       }
     }
 
-    pair = @take_turn(id, edit lineup, now) else continue
+    pair = @take_turn(id, edit lineup, blocks, now) else continue
     prove every other, party in old @waiting {
       places(other, pairs) > 0 or free.get(other) == party
     }
 
-    prove is_next(pair, pairs, old @waiting)
+    prove is_next(pair, pairs, old @waiting, blocks, now)
     spec earlier = pairs
     pairs.push(pair)
     prove every made in 0..=earlier.size { identical(pairs[..made], earlier[..made]) }
@@ -235,16 +253,23 @@ fn line_up<Id: Key + Copy + Owned>(edit lineup: Lineup<Id>, id: Id, party: Party
 }
 
 // Takes a party out of the lineup, and pairs it if it's still waiting and anyone suits it.
-fn Roster.take_turn(edit self, id: Id, edit lineup: Lineup<Id>, now: MonotonicTime) -> Pair<Id>? {
-  proved require @is_lineup(lineup)
+fn Roster.take_turn(
+  edit self,
+  id: Id,
+  edit lineup: Lineup<Id>,
+  blocks: Blocks<Id>,
+  now: MonotonicTime,
+) -> Pair<Id>? {
+  proved require @is_lineup(lineup, blocks, now)
 
-  claim @is_lineup(lineup)
+  claim @is_lineup(lineup, blocks, now)
   claim every entry in lineup.entries() {
     entry.value != id and any earlier in (old lineup).entries() { earlier.value == entry.value }
   }
 
   claim if result is none { identical(self, old self) }
   claim if result is some(pair) { pair.first.id == id and is_allowed(pair, old @waiting, now) }
+  claim if result is some(pair) { not blocks.has(id, pair.second.id, now) }
   claim if result is some(pair) {
     every other: Id {
       @waiting.get(other)
@@ -255,6 +280,7 @@ fn Roster.take_turn(edit self, id: Id, edit lineup: Lineup<Id>, now: MonotonicTi
   claim if result is some(pair) {
     every other, party in old @waiting {
       other == id
+        or blocks.has(id, other, now)
         or not suit((old @waiting)[id], party)
         or likes_as_well((old @waiting)[id], (old @waiting)[pair.second.id], party)
     }
@@ -265,19 +291,26 @@ fn Roster.take_turn(edit self, id: Id, edit lineup: Lineup<Id>, now: MonotonicTi
 
   party = try @waiting.get(id)
 
-  // Acceptance is mutual, so if this party finds nobody then nobody later would find it.
+  // Acceptance and blocks are mutual, so if this party finds nobody then nobody later would find
+  // it.
   _ = lineup.remove((party.position, party.number))
   prove are_waiting(lineup.entries(), @waiting)
   prove every entry in lineup.entries() { entry.value != id }
   prove every b, other in @waiting {
-    b == id or not suit(party, other) or lineup.has((other.position, other.number))
+    b == id
+      or blocks.has(id, b, now)
+      or not suit(party, other)
+      or lineup.has((other.position, other.number))
   }
 
   prove every b, other in @waiting {
-    b == id or not suit(party, other) or any entry in lineup.entries() { entry.value == b }
+    b == id
+      or blocks.has(id, b, now)
+      or not suit(party, other)
+      or any entry in lineup.entries() { entry.value == b }
   }
 
-  partner_id = try @nearest_partner(party, lineup)
+  partner_id = try @nearest_partner(Seeker { id, party, blocks, now }, lineup)
   partner = @waiting[partner_id]
   _ = lineup.remove((partner.position, partner.number))
   prove every entry in lineup.entries() { entry.value != id and entry.value != partner_id }
@@ -314,22 +347,36 @@ fn Roster.remove_pair(edit self, id: Id, partner_id: Id, now: MonotonicTime) -> 
   pair
 }
 
-// Returns the nearest party that accepts this one and is accepted by it. Of several that are
-// equally near, it's the one that arrived first.
-fn Roster.nearest_partner(self, party: Party, lineup: Lineup<Id>) -> Id? {
+// The party that's choosing, and what says whom it has to pass over.
+type Seeker<Id: Key + Copy + Owned> {
+  id: read Id,
+  party: Party,
+  blocks: read Blocks<Id>,
+  now: MonotonicTime,
+}
+
+fn Seeker.is_blocked_from(self, other: Id) -> Bool { @blocks.has(@id, other, @now) }
+
+// Returns the nearest party that accepts this one, is accepted by it and isn't blocked from it. Of
+// several that are equally near, it's the one that arrived first.
+fn Roster.nearest_partner(self, seeker: Seeker<Id>, lineup: Lineup<Id>) -> Id? {
   proved require lineup.is_valid() and are_waiting(lineup.entries(), @waiting)
 
   claim if result is some(found) {
     any entry in lineup.entries() { entry.value == found }
   }
 
-  claim if result is some(found) { @waiting.get(found) is some(other) and suit(party, other) }
+  claim if result is some(found) {
+    @waiting.get(found) is some(other) and seeker.may_take(found, other)
+  }
+
   claim every entry in lineup.entries() {
-    if suit(party, @waiting[entry.value]) {
-      result is some(found) and likes_as_well(party, @waiting[found], @waiting[entry.value])
+    if seeker.may_take(entry.value, @waiting[entry.value]) {
+      result is some(found) and likes_as_well(seeker.party, @waiting[found], @waiting[entry.value])
     }
   }
 
+  party = seeker.party
   here = (party.position, 0)
   var best = Choice<Id> { id: none, gap: party.tolerance, number: Int.max_value() }
   var above = lineup.iter().at_least(here)
@@ -358,19 +405,19 @@ fn Roster.nearest_partner(self, party: Party, lineup: Lineup<Id>) -> Id? {
     invariant identical(above.remaining(), higher[min(done, higher.size)..])
     invariant identical(below.remaining(), lower[min(done, lower.size)..])
     invariant every at, entry in higher {
-      (is_open and at >= done) or best.is_as_good_as(party, @waiting[entry.value])
+      (is_open and at >= done) or best.is_as_good_as(seeker, entry.value, @waiting[entry.value])
     }
 
     invariant every at, entry in lower {
-      (is_open and at >= done) or best.is_as_good_as(party, @waiting[entry.value])
+      (is_open and at >= done) or best.is_as_good_as(seeker, entry.value, @waiting[entry.value])
     }
 
     invariant (best.id is none and best.gap == party.tolerance and best.number == Int.max_value())
-      or any entry in lineup.entries() { best.is_of(entry.value, party, @waiting) }
+      or any entry in lineup.entries() { best.is_of(entry.value, seeker, @waiting) }
     decreases higher.size + lower.size - done
 
-    is_open_above = @try_next(party, edit above, edit best)
-    is_open_below = @try_next(party, edit below, edit best)
+    is_open_above = @try_next(seeker, edit above, edit best)
+    is_open_below = @try_next(seeker, edit below, edit best)
     is_open = is_open_above or is_open_below
     spec done += 1
   }
@@ -385,28 +432,29 @@ type Choice<Id> { id: Id?, gap: Gap, number: Int }
 // the party that's choosing. Returns false if nobody farther along that side could improve it.
 fn Roster.try_next(
   self,
-  party: Party,
+  seeker: Seeker<Id>,
   edit side: Iter<(Int, Int), Id>,
   edit best: Choice<Id>,
 ) -> Bool {
   spec entries = (old side).remaining()
   proved require side.is_valid()
     and are_waiting(side.remaining(), @waiting)
-    and leads_away(side.remaining(), party.position)
+    and leads_away(side.remaining(), seeker.party.position)
 
   claim side.is_valid() and identical(side.remaining(), entries[min(1, entries.size)..])
   claim (best.gap, best.number) <= (old best.gap, old best.number)
   claim identical(best, old best)
-    or (entries.size > 0 and best.is_of(entries[0].value, party, @waiting))
+    or (entries.size > 0 and best.is_of(entries[0].value, seeker, @waiting))
   claim if result { entries.size > 0 }
   claim every at, entry in entries {
-    (result and at > 0) or best.is_as_good_as(party, @waiting[entry.value])
+    (result and at > 0) or best.is_as_good_as(seeker, entry.value, @waiting[entry.value])
   }
 
   entry = side.next() else return false
   other = @waiting[entry.value]
-  gap = party.gap_to(other)
-  if party.can_pair_with(other) and (gap, other.number) < (best.gap, best.number) {
+  gap = seeker.party.gap_to(other)
+  if seeker.party.can_pair_with(other) and (gap, other.number) < (best.gap, best.number) {
+    if seeker.is_blocked_from(entry.value) { return true }
     best = Choice { id: entry.value, gap, number: other.number }
   }
 
@@ -417,32 +465,40 @@ fn Roster.try_next(
 // An overdue party's bid for a partner that it accepts. The lowest rank is served first.
 type Bid<Id> { id: Id, partner_id: Id, rank: (Int, Gap, Int) }
 
-// Gives each overdue party, in order of arrival, the nearest party that it accepts, and raises that
-// one's tolerance to the gap. It's for those whom `pair_up` has left.
-fn Roster.pair_overdue(edit self, long_wait: Duration, now: MonotonicTime) -> List<Pair<Id>> {
+// Gives each overdue party, in order of arrival, the nearest party that it accepts and isn't
+// blocked from, and raises that one's tolerance to the gap. It's for those whom `pair_up` has left.
+fn Roster.pair_overdue(
+  edit self,
+  blocks: Blocks<Id>,
+  long_wait: Duration,
+  now: MonotonicTime,
+) -> List<Pair<Id>> {
   proved require every a, one in @waiting {
-    every b, other in @waiting { a == b or not suit(one, other) }
+    every b, other in @waiting { a == b or blocks.has(a, b, now) or not suit(one, other) }
   }
 
   claim every pair in result { is_forced(pair, old @waiting, long_wait, now) }
+  claim every pair in result { not blocks.has(pair.first.id, pair.second.id, now) }
   claim every id: Id {
     Int(@waiting.has(id)) + places(id, result) == Int((old @waiting).has(id))
   }
 
   claim every id, party in @waiting { (old @waiting).get(id) == party }
   claim every at, pair in result {
-    is_next_forced(pair, result[..at], old @waiting, long_wait, now)
+    is_next_forced(pair, result[..at], old @waiting, blocks, long_wait, now)
   }
 
   claim every a, one in @waiting {
-    every b, other in @waiting { a == b or not insists_on(one, other, long_wait, now) }
+    every b, other in @waiting {
+      a == b or blocks.has(a, b, now) or not insists_on(one, other, long_wait, now)
+    }
   }
 
   claim @matched == old @matched + 2 * result.size
   claim @arrived == old @arrived and @departed == old @departed
 
   var pairs = List<Pair<Id>>()
-  bids = @bids(long_wait, now)
+  bids = @bids(blocks, long_wait, now)
   for at, bid in bids {
     invariant every id, party in @waiting { (old @waiting).get(id) == party }
 
@@ -453,7 +509,7 @@ fn Roster.pair_overdue(edit self, long_wait: Duration, now: MonotonicTime) -> Li
 
     // So each pair is the next in order.
     invariant every made, pair in pairs {
-      is_next_forced(pair, pairs[..made], old @waiting, long_wait, now)
+      is_next_forced(pair, pairs[..made], old @waiting, blocks, long_wait, now)
     }
 
     invariant every id: Id {
@@ -462,10 +518,11 @@ fn Roster.pair_overdue(edit self, long_wait: Duration, now: MonotonicTime) -> Li
 
     if not (@waiting.has(bid.id) and @waiting.has(bid.partner_id)) { continue }
     spec free = @waiting
-    prove bid.is_true(old @waiting, long_wait, now)
+    prove bid.is_true(old @waiting, blocks, long_wait, now)
     prove every a, one in free {
       every b, other in free {
         a == b
+          or blocks.has(a, b, now)
           or not insists_on(one, other, long_wait, now)
           or bid.rank <= (one.number, gap_between(one, other), other.number)
       }
@@ -475,7 +532,7 @@ fn Roster.pair_overdue(edit self, long_wait: Duration, now: MonotonicTime) -> Li
     @waiting[bid.partner_id].tolerance = bid.rank.1
     pair = @remove_pair(bid.id, bid.partner_id, now)
     prove is_forced(pair, old @waiting, long_wait, now)
-    prove is_next_forced(pair, pairs, old @waiting, long_wait, now)
+    prove is_next_forced(pair, pairs, old @waiting, blocks, long_wait, now)
     pairs.push(pair)
   }
 
@@ -483,12 +540,15 @@ fn Roster.pair_overdue(edit self, long_wait: Duration, now: MonotonicTime) -> Li
 }
 
 // Returns every bid, in order. Overdue parties that are still waiting are out of each other's
-// reach, so nobody gets more than two bids.
-fn Roster.bids(self, long_wait: Duration, now: MonotonicTime) -> List<Bid<Id>> {
-  claim every bid in result { bid.is_true(@waiting, long_wait, now) }
+// reach or blocked, so nobody gets more than two bids, and one for each block of those two.
+fn Roster.bids(self, blocks: Blocks<Id>, long_wait: Duration, now: MonotonicTime) -> List<Bid<Id>> {
+  claim every bid in result { bid.is_true(@waiting, blocks, long_wait, now) }
   claim every a, one in @waiting {
     every b, other in @waiting {
-      a == b or not insists_on(one, other, long_wait, now) or has_bid(result, a, b)
+      suit(one, other)
+        or blocks.has(a, b, now)
+        or not insists_on(one, other, long_wait, now)
+        or has_bid(result, a, b)
     }
   }
 
@@ -504,13 +564,14 @@ fn Roster.bids(self, long_wait: Duration, now: MonotonicTime) -> List<Bid<Id>> {
   for at, (_, party) in row {
     invariant every one in row[..at] {
       every other in row {
-        one.0 == other.0
+        suit(one.1, other.1)
+          or blocks.has(one.0, other.0, now)
           or not insists_on(one.1, other.1, long_wait, now)
           or has_bid(bids, one.0, other.0)
       }
     }
 
-    if party.is_overdue(long_wait, now) { bids.append(bids_from(row, at)) }
+    if party.is_overdue(long_wait, now) { bids.append(bids_from(row, at, blocks, now)) }
   }
 
   bids.sort_by(bid => bid.rank)
@@ -530,16 +591,25 @@ fn Roster.by_position(self) -> List<(Id, Party)> {
   row
 }
 
-// Returns one party's bids, for each of the others in the row that's within its tolerance.
-fn bids_from<Id: Key + Copy + Owned>(row: [(Id, Party)], at: Int) -> List<Bid<Id>> {
+// Returns one party's bids, for each party in the row that it accepts and isn't blocked from, but
+// that doesn't accept it. If `pair_up` left one that does, they're blocked, so that needs no
+// lookup.
+fn bids_from<Id: Key + Copy + Owned>(
+  row: [(Id, Party)],
+  at: Int,
+  blocks: Blocks<Id>,
+  now: MonotonicTime,
+) -> List<Bid<Id>> {
   proved require 0 <= at < row.size and is_by_position(row)
 
   claim every bid in result {
     any other in row { bid.is_from(row[at].0, row[at].1, other.0, other.1) }
   }
 
+  claim every bid in result { not blocks.has(bid.id, bid.partner_id, now) }
   claim every other in row {
-    other.0 == row[at].0
+    suit(row[at].1, other.1)
+      or blocks.has(row[at].0, other.0, now)
       or gap_between(row[at].1, other.1) > row[at].1.tolerance
       or has_bid(result, row[at].0, other.0)
   }
@@ -551,7 +621,7 @@ fn bids_from<Id: Key + Copy + Owned>(row: [(Id, Party)], at: Int) -> List<Bid<Id
     (partner_id, partner) = row[next]
     gap = party.gap_to(partner)
     if gap > party.tolerance { break }
-    if partner_id != id {
+    if gap > partner.tolerance and not blocks.has(id, partner_id, now) {
       bids.push(Bid { id, partner_id, rank: (party.number, gap, partner.number) })
     }
   }
@@ -604,17 +674,24 @@ pub spec fn is_allowed<Id: Key + Copy + Owned>(
 
 // Whether a pair is the one to make after the `earlier` ones. Of the parties that those leave, its
 // first is the earliest who suits anyone, and its second is the one which that party likes best.
+// Two who are blocked don't count.
 pub spec fn is_next<Id: Key + Copy + Owned>(
   pair: Pair<Id>,
   earlier: [Pair<Id>],
   waiting: Map<Id, Party>,
+  blocks: Blocks<Id>,
+  now: MonotonicTime,
 ) -> Bool {
   waiting.get(pair.first.id) is some(first)
     and waiting.get(pair.second.id) is some(second)
     and first.number < second.number
     and every a, one in waiting {
       every b, other in waiting {
-        if a != b and places(a, earlier) == 0 and places(b, earlier) == 0 and suit(one, other) {
+        if a != b
+            and not blocks.has(a, b, now)
+            and places(a, earlier) == 0
+            and places(b, earlier) == 0
+            and suit(one, other) {
           first.number <= one.number and (a != pair.first.id or likes_as_well(first, second, other))
         }
       }
@@ -650,6 +727,7 @@ pub spec fn is_next_forced<Id: Key + Copy + Owned>(
   pair: Pair<Id>,
   earlier: [Pair<Id>],
   waiting: Map<Id, Party>,
+  blocks: Blocks<Id>,
   long_wait: Duration,
   now: MonotonicTime,
 ) -> Bool {
@@ -657,7 +735,10 @@ pub spec fn is_next_forced<Id: Key + Copy + Owned>(
     and waiting.get(pair.second.id) is some(second)
     and every a, one in waiting {
       every b, other in waiting {
-        if a != b and places(a, earlier) == 0 and places(b, earlier) == 0 {
+        if a != b
+            and not blocks.has(a, b, now)
+            and places(a, earlier) == 0
+            and places(b, earlier) == 0 {
           not suit(one, other)
             and if insists_on(one, other, long_wait, now) {
               first.number <= one.number
@@ -673,14 +754,15 @@ pub spec fn is_in_turn<Id: Key + Copy + Owned>(
   pair: Pair<Id>,
   earlier: [Pair<Id>],
   waiting: Map<Id, Party>,
+  blocks: Blocks<Id>,
   long_wait: Duration,
   now: MonotonicTime,
 ) -> Bool {
   opaque
 
-  (is_allowed(pair, waiting, now) and is_next(pair, earlier, waiting))
+  (is_allowed(pair, waiting, now) and is_next(pair, earlier, waiting, blocks, now))
     or (is_forced(pair, waiting, long_wait, now)
-      and is_next_forced(pair, earlier, waiting, long_wait, now))
+      and is_next_forced(pair, earlier, waiting, blocks, long_wait, now))
 }
 
 spec fn describes<Id: Key + Copy + Owned>(

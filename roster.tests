@@ -19,12 +19,18 @@ test "a tolerance follows proposals upward only, and stops at the hard limit" {
   }
 }
 
+fn blocks_between(blocked: [(Int, Int)]) -> Blocks<Int> {
+  var blocks = Blocks<Int>.new()
+  for (a, b) in blocked { blocks.add(a, b, none, start) }
+  blocks
+}
+
 // Admits parties with these positions and tolerances, and returns the numbers of those it pairs.
-fn pairs_among(parties: [(Int, Int)]) -> List<(Int, Int)> {
+fn pairs_among(parties: [(Int, Int)], blocked: [(Int, Int)] = []) -> List<(Int, Int)> {
   var roster = Roster<Int>.new(100)
   for number, (position, _) in parties { _ = roster.admit(number, position, start) }
   roster.widen(party => parties[party.number].1)
-  roster.pair_up(start).map(pair => (pair.first.id, pair.second.id))
+  roster.pair_up(blocks_between(blocked), start).map(pair => (pair.first.id, pair.second.id))
 }
 
 test "a gap has to suit both parties, and may equal their tolerances" {
@@ -47,7 +53,7 @@ test "the two ends of the widest scale can be paired" {
   var roster = Roster<Text>.new(2 * farthest)
   expect roster.admit("low", -farthest, start) and roster.admit("high", farthest, start + 1s)
   roster.widen(_ => Int.max_value())
-  expect roster.pair_up(start + 3s) == [
+  expect roster.pair_up(Blocks.new(), start + 3s) == [
     Pair {
       first: Member { id: "low", position: -farthest, tolerance: 2 * farthest, waited: 3s },
       second: Member { id: "high", position: farthest, tolerance: 2 * farthest, waited: 2s },
@@ -65,7 +71,7 @@ fn overdue_pairs_among(parties: [(Int, Int)], overdue: Int) -> List<(Int, Int, I
   }
 
   roster.widen(party => parties[party.number].1)
-  pairs = roster.pair_overdue(1m, start + 1m)
+  pairs = roster.pair_overdue(Blocks.new(), 1m, start + 1m)
   pairs.map(pair => (pair.first.id, pair.second.id, pair.second.tolerance))
 }
 
@@ -81,12 +87,13 @@ test "an overdue party whose nearest has been taken gets its next best" {
 }
 
 // Tries every possible partner for each party in turn.
-fn plain_pairs_among(parties: [(Int, Int)]) -> List<(Int, Int)> {
+fn plain_pairs_among(parties: [(Int, Int)], blocked: [(Int, Int)] = []) -> List<(Int, Int)> {
   var pairs = List<(Int, Int)>(), taken = Set<Int>()
   for a, (position, tolerance) in parties {
     if taken.has(a) { continue }
     var options = List<(Int, Int)>()
     for b, (other_position, other_tolerance) in parties {
+      if blocked.has((a, b)) or blocked.has((b, a)) { continue }
       gap = (position - other_position).abs()
       if b != a and not taken.has(b) and gap <= tolerance and gap <= other_tolerance {
         options.push((gap, b))
@@ -104,4 +111,14 @@ fn plain_pairs_among(parties: [(Int, Int)]) -> List<(Int, Int)> {
 test "pairing agrees with a plain search" (drawn: List<(u8, u8)>) {
   parties = drawn.map(((position, tolerance)) => (Int(position) % 16 - 8, Int(tolerance) % 7))
   expect pairs_among(parties) == plain_pairs_among(parties)
+}
+
+// Few parties and positions make ties and blocks meet.
+test "pairing agrees with a plain search, whoever is blocked" (
+  drawn: [(u8, u8); 8],
+  edges: List<u8>,
+) {
+  parties = drawn.map(((position, tolerance)) => (Int(position) % 4, Int(tolerance) % 4))
+  blocked = edges.map(edge => (Int(edge) % 8, Int(edge) / 8 % 8)).filter(((a, b)) => a != b)
+  expect pairs_among(parties, blocked) == plain_pairs_among(parties, blocked)
 }

@@ -240,7 +240,8 @@ pub fn Pool.is_blocked(self, a: Id, b: Id) -> Bool {
 
 // Revises the schedules if that's due, widens tolerances, and makes every pair that they allow.
 // Then each overdue party, which has waited the long wait, takes the nearest party that's left
-// within the hard limit, whose tolerance is raised to the gap.
+// within the hard limit, whose tolerance is raised to the gap. Every party passes over anyone that
+// it's blocked from.
 //
 // Call it on a timer, and after each arrival too if parties should be paired at once.
 pub fn Pool.advance(edit self, now: MonotonicTime) -> Round<Id> {
@@ -261,6 +262,12 @@ pub fn Pool.advance(edit self, now: MonotonicTime) -> Round<Id> {
   // However wrong the schedules may be, nobody gets a match that's beyond the hard limit.
   claim every pair in result.pairs { pair.gap <= @settings.hard_limit }
 
+  // However long they have waited, two who are blocked aren't paired.
+  claim every pair in result.pairs {
+    not @is_blocked(pair.first.id, pair.second.id)
+      and not @is_blocked(pair.second.id, pair.first.id)
+  }
+
   // Nobody is made to accept more than their schedule does, except for an overdue party's sake.
   claim every pair in result.pairs {
     pair.second.tolerance == @present_tolerance(before, pair.second.id)
@@ -271,15 +278,18 @@ pub fn Pool.advance(edit self, now: MonotonicTime) -> Round<Id> {
   claim every pair in result.pairs { pair.first.waited >= pair.second.waited }
   claim every at, pair in result.pairs { @is_in_turn(before, pair, result.pairs[..at]) }
 
-  // No two parties who accept each other are left waiting.
+  // No two parties who accept each other are left waiting, unless they're blocked.
   claim every a: Id {
-    every b: Id { a == b or not (@accepts(a, b) and @accepts(b, a)) }
+    every b: Id {
+      a == b or @is_blocked(a, b) or not (@accepts(a, b) and @accepts(b, a))
+    }
   }
 
-  // Nobody is stranded. Whoever has waited the long wait has no one left within the hard limit.
+  // Nobody is stranded. Whoever is overdue is blocked from all who are left within the hard limit.
   claim every a, one in @roster.waiting {
     every b, other in @roster.waiting {
       a == b
+        or @is_blocked(a, b)
         or @time() - one.arrived_at < @settings.long_wait
         or roster.gap_between(one, other) > @settings.hard_limit
     }
@@ -325,7 +335,7 @@ pub fn Pool.advance(edit self, now: MonotonicTime) -> Round<Id> {
 
   proof @widens_overdue_fully(before, widened)
 
-  pairs = @roster.make_pairs(@settings.long_wait, @now)
+  pairs = @roster.make_pairs(@blocks, @settings.long_wait, @now)
   @considered = @roster.arrived
   for pair in pairs {
     @patience.record_wait(pair.first.waited, @now)
@@ -595,6 +605,7 @@ spec fn Pool.is_in_turn(self, before: Pool<Id>, pair: Pair<Id>, earlier: [Pair<I
 
 // The rule for a pair that raises no tolerance. Of the parties that the earlier pairs leave, its
 // first is the earliest who suits anyone, and its second is the one which that party likes best.
+// Here and below, two who are blocked don't count.
 spec fn Pool.is_next_pair(self, before: Pool<Id>, pair: Pair<Id>, earlier: [Pair<Id>]) -> Bool {
   opaque
 
@@ -604,6 +615,7 @@ spec fn Pool.is_next_pair(self, before: Pool<Id>, pair: Pair<Id>, earlier: [Pair
     and every a, one in before.roster.waiting {
       every b, other in before.roster.waiting {
         if a != b
+            and not @is_blocked(a, b)
             and roster.places(a, earlier) == 0
             and roster.places(b, earlier) == 0
             and roster.gap_between(one, other)
@@ -631,7 +643,10 @@ spec fn Pool.is_next_overdue_pair(
     and first.number < second.number
     and every a, one in before.roster.waiting {
       every b, other in before.roster.waiting {
-        if a != b and roster.places(a, earlier) == 0 and roster.places(b, earlier) == 0 {
+        if a != b
+            and not @is_blocked(a, b)
+            and roster.places(a, earlier) == 0
+            and roster.places(b, earlier) == 0 {
           gap = roster.gap_between(one, other)
           gap > min(@present_tolerance(before, a), @present_tolerance(before, b))
             and if @time() - one.arrived_at >= @settings.long_wait and gap <= @settings.hard_limit {

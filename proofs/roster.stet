@@ -2,11 +2,14 @@
 
 part of roster
 
-// Whether a lineup has only waiting parties, and has all of them who suit anyone.
-spec fn Roster.is_lineup(self, lineup: Lineup<Id>) -> Bool {
+// Whether a lineup has only waiting parties, and has all of them who suit anyone unblocked.
+spec fn Roster.is_lineup(self, lineup: Lineup<Id>, blocks: Blocks<Id>, now: MonotonicTime) -> Bool {
   lineup.is_valid() and are_waiting(lineup.entries(), @waiting) and every a, one in @waiting {
     every b, other in @waiting {
-      a == b or not suit(one, other) or lineup.has((one.position, one.number))
+      a == b
+        or blocks.has(a, b, now)
+        or not suit(one, other)
+        or lineup.has((one.position, one.number))
     }
   }
 }
@@ -36,24 +39,33 @@ spec fn leads_away<Id: Key + Copy + Owned>(
   }
 }
 
-// Whether a choice is of this waiting party, which suits the one that's choosing.
+spec fn Seeker.may_take(self, id: Id, other: Party) -> Bool {
+  suit(@party, other) and not @blocks.has(@id, id, @now)
+}
+
+// Whether a choice is of this waiting party, which the one that's choosing may take.
 spec fn Choice.is_of<Id: Key + Copy + Owned>(
   self,
   id: Id,
-  party: Party,
+  seeker: Seeker<Id>,
   waiting: Map<Id, Party>,
 ) -> Bool {
   @id == id
     and waiting.get(id) is some(other)
-    and suit(party, other)
-    and @gap == gap_between(party, other)
+    and seeker.may_take(id, other)
+    and @gap == gap_between(seeker.party, other)
     and @number == other.number
 }
 
-spec fn Choice.is_as_good_as(self, party: Party, other: Party) -> Bool {
-  not suit(party, other)
-    or @gap < gap_between(party, other)
-    or (@gap == gap_between(party, other) and @number <= other.number)
+spec fn Choice.is_as_good_as<Id: Key + Copy + Owned>(
+  self,
+  seeker: Seeker<Id>,
+  id: Id,
+  other: Party,
+) -> Bool {
+  not seeker.may_take(id, other)
+    or @gap < gap_between(seeker.party, other)
+    or (@gap == gap_between(seeker.party, other) and @number <= other.number)
 }
 
 spec fn is_by_position<Id: Key + Copy + Owned>(row: [(Id, Party)]) -> Bool {
@@ -62,7 +74,7 @@ spec fn is_by_position<Id: Key + Copy + Owned>(row: [(Id, Party)]) -> Bool {
   }
 }
 
-// Whether a bid is from one party, for another that it accepts.
+// Whether a bid is from one party, for another that it accepts but isn't accepted by.
 spec fn Bid.is_from<Id: Key + Copy + Owned>(
   self,
   id: Id,
@@ -72,16 +84,17 @@ spec fn Bid.is_from<Id: Key + Copy + Owned>(
 ) -> Bool {
   @id == id
     and @partner_id == partner_id
-    and id != partner_id
+    and partner.tolerance < gap_between(party, partner)
     and @rank.0 == party.number
     and @rank.1 == gap_between(party, partner) <= party.tolerance
     and @rank.2 == partner.number
 }
 
-// Whether a bid is from an overdue party that's waiting, for another that it accepts.
+// Whether a bid is from an overdue party that's waiting, for another that it isn't blocked from.
 spec fn Bid.is_true<Id: Key + Copy + Owned>(
   self,
   waiting: Map<Id, Party>,
+  blocks: Blocks<Id>,
   long_wait: Duration,
   now: MonotonicTime,
 ) -> Bool {
@@ -89,6 +102,7 @@ spec fn Bid.is_true<Id: Key + Copy + Owned>(
     and waiting.get(@partner_id) is some(partner)
     and @is_from(@id, party, @partner_id, partner)
     and now - party.arrived_at >= long_wait
+    and not blocks.has(@id, @partner_id, now)
 }
 
 spec fn has_bid<Id: Key + Copy + Owned>(bids: [Bid<Id>], id: Id, partner_id: Id) -> Bool {
@@ -101,6 +115,7 @@ proof fn turns_follow_on<Id: Key + Copy + Owned>(
   forced: [Pair<Id>],
   waiting: Map<Id, Party>,
   left: Map<Id, Party>,
+  blocks: Blocks<Id>,
   long_wait: Duration,
   now: MonotonicTime,
 ) {
@@ -110,21 +125,24 @@ proof fn turns_follow_on<Id: Key + Copy + Owned>(
 
   require every id, party in left { waiting.get(id) == party }
   require every at, pair in ordinary {
-    is_allowed(pair, waiting, now) and is_next(pair, ordinary[..at], waiting)
+    is_allowed(pair, waiting, now) and is_next(pair, ordinary[..at], waiting, blocks, now)
   }
 
   require every at, pair in forced {
     is_forced(pair, left, long_wait, now)
-      and is_next_forced(pair, forced[..at], left, long_wait, now)
+      and is_next_forced(pair, forced[..at], left, blocks, long_wait, now)
   }
 
   spec all = ordinary + forced
-  claim every at, pair in all { is_in_turn(pair, all[..at], waiting, long_wait, now) }
+  claim every at, pair in all { is_in_turn(pair, all[..at], waiting, blocks, long_wait, now) }
 
   prove every at in 0..ordinary.size { identical(all[..at], ordinary[..at]) }
-  prove every at in 0..ordinary.size { is_in_turn(all[at], all[..at], waiting, long_wait, now) }
+  prove every at in 0..ordinary.size {
+    is_in_turn(all[at], all[..at], waiting, blocks, long_wait, now)
+  }
+
   prove every at in ordinary.size..all.size {
-    is_in_turn(all[at], all[..at], waiting, long_wait, now)
+    is_in_turn(all[at], all[..at], waiting, blocks, long_wait, now)
   } by {
     spec earlier = forced[..at - ordinary.size]
     prove identical(all[..at], ordinary + earlier)
@@ -138,6 +156,6 @@ proof fn turns_follow_on<Id: Key + Copy + Owned>(
     }
 
     prove is_forced(all[at], waiting, long_wait, now)
-    prove is_next_forced(all[at], all[..at], waiting, long_wait, now)
+    prove is_next_forced(all[at], all[..at], waiting, blocks, long_wait, now)
   }
 }

@@ -11,7 +11,7 @@ proof fn Pool.pairs_as_roster_does(
   earlier: [Pair<Id>],
 ) {
   require identical(@settings, before.settings)
-  require roster.is_in_turn(pair, earlier, widened, @settings.long_wait, @now)
+  require roster.is_in_turn(pair, earlier, widened, @blocks, @settings.long_wait, @now)
   require every id, _ in widened { before.is_waiting(id) }
   require every id, party in before.roster.waiting {
     widened.get(id) == Party { ..party, tolerance: @present_tolerance(before, id) }
@@ -36,7 +36,7 @@ proof fn Pool.pairs_as_roster_does(
     @is_next_overdue_pair(before, pair, earlier)
   } by {
     prove roster.is_forced(pair, widened, @settings.long_wait, @now)
-    prove roster.is_next_forced(pair, earlier, widened, @settings.long_wait, @now)
+    prove roster.is_next_forced(pair, earlier, widened, @blocks, @settings.long_wait, @now)
     prove widened[pair.first.id].number < widened[pair.second.id].number
   }
 }

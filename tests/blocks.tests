@@ -6,6 +6,13 @@ const start = MonotonicTime.distant_past()
 const ratings = Settings { lowest: 0, highest: 3000, hard_limit: 300, long_wait: 1m }
 const longest_span = Duration.from_seconds(Int.max_value())
 
+// Advances to a second, and returns the ids of each pair and how long each had waited.
+fn pairs_at(edit pool: Pool<Text>, second: Int) -> List<Text> {
+  pool.advance(start + 1s * second).pairs.map(pair => {
+    "{pair.first.id} {pair.first.waited.seconds()}, {pair.second.id} {pair.second.waited.seconds()}"
+  })
+}
+
 test "a block is mutual, and is over at exactly the end of its span from the pool's time" {
   var pool = Pool<Text>.new(ratings, start + 5s)
   pool.block("A", "B", 10s, start)
@@ -54,4 +61,49 @@ test "a refused block changes nothing, and the ids are judged before the span" {
   expect pool == before
   expect "{BadBlock.same_id}" == "an id can't be blocked from itself"
   expect "{BadBlock.span_not_positive}" == "a block's span has to be above zero"
+}
+
+test "a party passes over one that it was blocked from before they arrived" {
+  var pool = Pool<Text>.new(ratings, start)
+  pool.block("B", "A", none, start)
+  expect pool.is_blocked("A", "B")
+  for id in ["A", "B", "C"] { pool.arrive(id, 1500, start + 1s) }
+  expect pairs_at(edit pool, 1) == ["A 0, C 0"]
+  pool.arrive("D", 1500, start + 2s)
+  expect pairs_at(edit pool, 2) == ["B 1, D 0"]
+}
+
+test "overdue parties stay apart until just when their block is over" {
+  var pool = Pool<Text>.new(ratings, start)
+  for id in ["A", "B"] { pool.arrive(id, 1500, start) }
+  pool.block("A", "B", 90s, start)
+  pool.block("B", "A", 10s, start + 5s)
+  for second in [60, 89] {
+    expect pairs_at(edit pool, second) == []
+    expect pool.tolerance("A") == 300 and pool.tolerance("B") == 300
+  }
+
+  expect pairs_at(edit pool, 90) == ["A 90, B 90"] and not pool.is_blocked("A", "B")
+}
+
+test "a block lasts through leaving and arriving again, until it's ended" {
+  var pool = Pool<Text>.new(ratings, start)
+  for id in ["A", "B"] { pool.arrive(id, 1500, start) }
+  pool.block("A", "B", none, start)
+  expect pool.withdraw("A", start + 10s)
+  pool.arrive("A", 1500, start + 20s)
+  expect pairs_at(edit pool, 600) == []
+  expect pool.unblock("B", "A", start + 600s) and not pool.unblock("B", "A", start + 600s)
+  expect pairs_at(edit pool, 600) == ["B 600, A 580"]
+}
+
+test "two who are blocked each take their next best" {
+  var pool = Pool<Text>.new(ratings, start)
+  for (id, position) in [("A", 1500), ("B", 1510), ("C", 1700), ("D", 1290)] {
+    pool.arrive(id, position, start)
+  }
+
+  pool.block("A", "B", longest_span, start)
+  expect pool.advance(start + 1m).pairs.map(pair => (pair.first.id, pair.second.id, pair.gap))
+    == [("A", "C", 200), ("B", "D", 220)]
 }

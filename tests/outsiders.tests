@@ -103,3 +103,22 @@ test "an overdue party's pair teaches as much patience as two withdrawals do" {
   _ = withdrawn.advance(now + 5s)
   expect paired.pool.share_lasting(1m) == withdrawn.share_lasting(1m)
 }
+
+test "an overdue party passes over one that it's blocked from, and raises no tolerance for it" {
+  var lobby = joined([9], 121, [("X", 10)])
+  lobby.pool.block("X", "9 at 181", none, start + 121s)
+  _ = lobby.play_to(180)
+  expect lobby.tick() == [] and lobby.pool.tolerance("9 at 181") == 0
+  expect lobby.tick().map(pair => (pair.first.id, pair.second.id)) == [("9 at 181", "9 at 182")]
+  expect lobby.tick() is [pair]
+    and (pair.first.id, pair.first.waited) == ("X", 62s)
+    and (pair.second.id, pair.second.tolerance) == ("9 at 183", 1)
+}
+
+test "an overdue party that's blocked from the nearest takes the next best" {
+  var lobby = joined([3, 6, 4], 121, [("X", 5)])
+  for id in ["6 at 181", "4 at 181"] { lobby.pool.block(id, "X", 61s, start + 121s) }
+  _ = lobby.play_to(180)
+  expect lobby.tick().map(pair => (pair.first.id, pair.second.id, pair.second.tolerance))
+    == [("X", "3 at 181", 2)]
+}
