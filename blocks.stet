@@ -4,6 +4,7 @@ pub type Blocks<Id: Key + Copy + Owned> {
   // The last instant at which each block is in force. Unlike its end, that can be cut to the last
   // time there is without changing any answer. Ids have no order, so a block is here both ways.
   last_instants: Map<(Id, Id), MonotonicTime>,
+  sweep_size: Int = 0,  // Those that are over are dropped when the map outgrows this.
 }
 
 pub fn Blocks.new() -> Blocks<Id> { Blocks { last_instants: Map() } }
@@ -14,6 +15,13 @@ pub fn Blocks.add(edit self, a: Id, b: Id, span: Duration?, now: MonotonicTime) 
   if @last_instants.get((a, b)) is some(standing) { last = max(last, standing) }
   @last_instants[(a, b)] = last
   @last_instants[(b, a)] = last
+
+  // Waiting for the map to double spreads a sweep's cost over as many blocks, and none on
+  // `advance`.
+  if @last_instants.size > @sweep_size {
+    @last_instants.retain((_, instant) => now <= instant)
+    @sweep_size = 2 * @last_instants.size
+  }
 }
 
 pub fn Blocks.remove(edit self, a: Id, b: Id) {
