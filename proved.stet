@@ -29,6 +29,7 @@ fn make_each_call<Id: Key + Copy + Owned>(
   _ = pool.advance(now)
   _ = (pool.tolerance(id), pool.position(id), pool.forecast(id), pool.forecast_at(0))
   _ = (pool.counts(), pool.arrival_rate(0), pool.share_lasting(1s))
+  _ = pool.decline(id, now)
   _ = pool.give_up(id, now)
   _ = pool.withdraw(id, now)
   pool.block(id, other, 1s, now)

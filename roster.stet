@@ -26,9 +26,13 @@ pub data Member<Id> { id: Id, position: Int, tolerance: Int, waited: Duration }
 // `first` is the party that arrived first. An overdue one may have raised `second`'s tolerance.
 pub data Pair<Id> { first: Member<Id>, second: Member<Id>, gap: Int }
 
+// What's kept of a party that has been paired, in case the pair is declined.
+pub data Match<Id> { party: Party, partner_id: Id, made_at: MonotonicTime }
+
 pub type Roster<Id: Key + Copy + Owned> {
   pub readonly hard_limit: Gap,
   pub readonly waiting: Map<Id, Party>,
+  pub readonly matches: Map<Id, Match<Id>>,  // Each id's latest, unless it has waited again since.
   pub readonly arrived: Int = 0,
   pub readonly matched: Int = 0,
   pub readonly departed: Int = 0,
@@ -45,7 +49,7 @@ pub fn Roster.new(hard_limit: Gap) -> Roster<Id> {
   claim result.hard_limit == hard_limit and result.waiting.is_empty()
   claim result.arrived == 0 and result.matched == 0 and result.departed == 0
 
-  Roster { hard_limit, waiting: Map() }
+  Roster { hard_limit, waiting: Map(), matches: Map() }
 }
 
 // Adds a party with no tolerance yet. Returns false if that id is already waiting.
@@ -64,6 +68,7 @@ pub fn Roster.admit(edit self, id: Id, position: Position, now: MonotonicTime) -
 
   if @waiting.has(id) { return false }
   @waiting[id] = Party { number: @arrived, position, arrived_at: now, tolerance: 0 }
+  @matches.swap_remove(id)
   @arrived += 1
   true
 }
@@ -82,6 +87,22 @@ pub fn Roster.depart(edit self, id: Id) -> Party? {
   @waiting.swap_remove(id)
   @departed += 1
   party
+}
+
+// Counts a matched party as departed, and has its partner wait again just as it was when they were
+// paired. Returns the partner's id, or none if the pair can't be declined.
+pub fn Roster.decline(edit self, id: Id, long_wait: Duration, now: MonotonicTime) -> Id? {
+  partner_id = (try @matches.get(id)).partner_id
+  theirs = try @matches.get(partner_id)
+
+  // A partner that has arrived again may be in another pair by now.
+  if theirs.partner_id != id or now - theirs.made_at >= long_wait { return none }
+  @waiting[partner_id] = theirs.party
+  @matches.swap_remove(id)
+  @matches.swap_remove(partner_id)
+  @matched -= 2
+  @departed += 1
+  partner_id
 }
 
 // Raises each party's tolerance to what `proposed` gives for it, as far as the hard limit.
@@ -343,6 +364,8 @@ fn Roster.remove_pair(edit self, id: Id, partner_id: Id, now: MonotonicTime) -> 
 
   @waiting.swap_remove(id)
   @waiting.swap_remove(partner_id)
+  @matches[id] = Match { party, partner_id, made_at: now }
+  @matches[partner_id] = Match { party: partner, partner_id: id, made_at: now }
   @matched += 2
   pair
 }

@@ -207,6 +207,22 @@ fn Pool.depart(edit self, id: Id, now: MonotonicTime) -> Duration? {
   @now - party.arrived_at
 }
 
+// Reports that a matched party turned its match down, or never showed up, and returns its partner's
+// id. The partner waits again with the wait, place and tolerance that it had, and the two are
+// blocked for one long wait.
+//
+// Returns none, and changes nothing, unless the pair is less than a long wait old, hasn't been
+// declined yet, and neither of its ids has arrived again.
+pub fn Pool.decline(edit self, id: Id, now: MonotonicTime) -> Id? {
+  claim never panics
+  claim terminates
+
+  partner_id = try @roster.decline(id, @settings.long_wait, max(@now, now))
+  @now = max(@now, now)
+  @blocks.add(id, partner_id, @settings.long_wait, @now)
+  partner_id
+}
+
 // Keeps two ids apart for a span from the pool's time, or for good if the span is none. Neither has
 // to be waiting. If they're already blocked, the later end stands.
 pub fn Pool.block(edit self, a: Id, b: Id, span: Duration?, now: MonotonicTime) fails BadBlock {

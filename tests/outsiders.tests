@@ -113,6 +113,10 @@ test "an overdue party passes over one that it's blocked from, and raises no tol
   expect lobby.tick() is [pair]
     and (pair.first.id, pair.first.waited) == ("X", 62s)
     and (pair.second.id, pair.second.tolerance) == ("9 at 183", 1)
+
+  // A party that's put back keeps a tolerance that was raised.
+  expect lobby.pool.decline("X", start + 183s) == "9 at 183"
+  expect lobby.pool.tolerance("9 at 183") == 1
 }
 
 test "an overdue party that's blocked from the nearest takes the next best" {

@@ -1,0 +1,95 @@
+// Follows pairs that fall through at the ready check.
+
+import widening { Counts, Pool, Settings }
+
+const start = MonotonicTime.distant_past()
+const ratings = Settings { lowest: 0, highest: 3000, hard_limit: 300, long_wait: 1m }
+
+// Advances to a second, and returns the ids of each pair and how long each had waited.
+fn pairs_at(edit pool: Pool<Text>, second: Int) -> List<Text> {
+  pool.advance(start + 1s * second).pairs.map(pair => {
+    "{pair.first.id} {pair.first.waited.seconds()}, {pair.second.id} {pair.second.waited.seconds()}"
+  })
+}
+
+// A pool where A and B arrived at 0s, and were paired at 1s.
+fn paired() -> Pool<Text> {
+  var pool = Pool<Text>.new(ratings, start)
+  for id in ["A", "B"] { pool.arrive(id, 1500, start) }
+  expect pairs_at(edit pool, 1) == ["A 1, B 1"]
+  pool
+}
+
+test "a partner is put back in its old place, as often as it's declined" {
+  var pool = paired()
+  for id in ["C", "D"] { pool.arrive(id, 1500, start + 5s) }
+  var plain = copy pool
+  expect pool.decline("B", start + 10s) == "A"
+  expect pool.counts() == Counts { arrived: 4, waiting: 3, matched: 0, departed: 1 }
+  expect pairs_at(edit pool, 10) == ["A 10, C 5"]
+  expect pool.decline("C", start + 12s) == "A"
+  expect pairs_at(edit pool, 15) == ["A 15, D 10"]
+  expect pool.counts() == Counts { arrived: 4, waiting: 0, matched: 2, departed: 2 }
+
+  for second in [10, 15] { _ = pairs_at(edit plain, second) }
+  expect pool.arrival_rate(1500) == plain.arrival_rate(1500)
+}
+
+test "a declined pair is blocked for one long wait from the decline" {
+  var pool = paired()
+  expect pool.decline("B", start + 10s) == "A"
+  pool.arrive("B", 1500, start + 10s)
+  expect pairs_at(edit pool, 69) == []
+  expect pairs_at(edit pool, 70) == ["A 70, B 60"]
+}
+
+test "a block doesn't undo a pair, and a decline doesn't shorten a block" {
+  var pool = paired()
+  pool.block("A", "B", none, start + 2s)
+  expect pool.counts().matched == 2 and pool.decline("B", start + 10s) == "A"
+  expect pairs_at(edit pool, 1000) == [] and pool.is_blocked("A", "B")
+}
+
+test "a pair can be declined once, until it's a long wait old" {
+  var pool = paired()
+  expect pool.decline("A", start + 60.999s) == "B"
+  expect pool.decline(each("A", "B"), start + 60.999s) is none
+}
+
+test "a decline that's too late leaves the pool's time as it was" {
+  var pool = paired()
+  expect pool.decline("A", start + 61s) is none
+  expect pool.decline("A", start + 2s) == "B"
+}
+
+test "a pair can't be declined once either id has arrived again" {
+  var pool = paired()
+  pool.arrive("A", 1500, start + 2s)
+  expect pool.withdraw("A", start + 3s)
+  expect pool.decline("A", start + 4s) is none and pool.decline("B", start + 4s) is none
+}
+
+test "a party can't decline its old partner's new pair" {
+  var pool = paired()
+  for id in ["A", "C"] { pool.arrive(id, 1500, start + 2s) }
+  expect pairs_at(edit pool, 3) == ["A 1, C 1"]
+  expect pool.decline("B", start + 4s) is none and pool.decline("A", start + 4s) == "C"
+}
+
+test "a refused arrival doesn't keep a pair from being declined" {
+  var pool = paired()
+  expect pool.arrive("A", 3001, start + 2s) fails :off_scale
+  expect pool.decline("B", start + 4s) == "A"
+}
+
+test "refused calls leave the pool just as it was" {
+  var pool = paired()
+  now = start + 1000s
+  expect pool.decline(each("Z", "A"), now) is none and not pool.unblock("A", "B", now)
+  expect pool.block("A", "A", none, now) fails :same_id
+  for span in [0s, -1s] {
+    expect pool.block("A", "B", span, now) fails :span_not_positive
+  }
+
+  expect pool == paired()
+}
