@@ -26,10 +26,16 @@ pub fn Patience.new(stages: Stages, now: MonotonicTime) -> Patience {
   Patience { walkout_rates: estimate(tallies, stages), tallies, stages, revised_at: now }
 }
 
-// Counts the part of a party's wait that has passed since the last revision. Call it when a party
-// leaves for any reason, and for each waiting party just before a revision.
-pub fn Patience.record_wait(edit self, waited: Duration, now: MonotonicTime) {
-  var from = max(waited - (now - @revised_at), 0s)
+// Counts the part of a party's wait that has passed since the last revision, or since it was put
+// back if that was later. Call it when a party leaves for any reason, and for each waiting party
+// just before a revision.
+pub fn Patience.record_wait(
+  edit self,
+  waited: Duration,
+  now: MonotonicTime,
+  put_back_at: MonotonicTime? = none,
+) {
+  var from = max(waited - (now - (put_back_at else @revised_at)), 0s)
   for stage in @stages.after(from)..=@stages.after(waited) {
     to = if stage == last_stage { waited } else { min(waited, @stages.start(stage + 1)) }
     @tallies[stage].seconds += (to - from).float_seconds()

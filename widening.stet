@@ -77,6 +77,9 @@ pub type Pool<Id: Key + Copy + Owned> {
   blocks: Blocks<Id>,
   arrivals: Arrivals,
   patience: Patience,
+  // Who has been put back since the last revision. Their waits up to their pairs are learned
+  // already.
+  put_back_at: Map<Id, MonotonicTime>,
   plans: List<Plan>,    // By region.
   considered: Int = 0,  // How many parties had arrived by the last `advance`.
   now: MonotonicTime,
@@ -146,6 +149,7 @@ pub fn Pool.new(settings: Settings, now: MonotonicTime) -> Pool<Id> fails BadSet
     blocks: Blocks.new(),
     arrivals: Arrivals.new(scale.region_count(), settings.long_wait, now),
     patience: Patience.new(stages, now),
+    put_back_at: Map(),
     now,
   }
 }
@@ -203,7 +207,7 @@ pub fn Pool.withdraw(edit self, id: Id, now: MonotonicTime) -> Bool {
 fn Pool.depart(edit self, id: Id, now: MonotonicTime) -> Duration? {
   party = try @roster.depart(id)
   @now = max(@now, now)
-  @patience.record_wait(@now - party.arrived_at, @now)
+  @patience.record_wait(@now - party.arrived_at, @now, @put_back_at.get(id))
   @now - party.arrived_at
 }
 
@@ -220,6 +224,7 @@ pub fn Pool.decline(edit self, id: Id, now: MonotonicTime) -> Id? {
   partner_id = try @roster.decline(id, @settings.long_wait, max(@now, now))
   @now = max(@now, now)
   @blocks.add(id, partner_id, @settings.long_wait, @now)
+  @put_back_at[partner_id] = @now
   partner_id
 }
 
@@ -354,8 +359,8 @@ pub fn Pool.advance(edit self, now: MonotonicTime) -> Round<Id> {
   pairs = @roster.make_pairs(@blocks, @settings.long_wait, @now)
   @considered = @roster.arrived
   for pair in pairs {
-    @patience.record_wait(pair.first.waited, @now)
-    @patience.record_wait(pair.second.waited, @now)
+    @patience.record_wait(pair.first.waited, @now, @put_back_at.get(pair.first.id))
+    @patience.record_wait(pair.second.waited, @now, @put_back_at.get(pair.second.id))
   }
 
   prove every at, pair in pairs { @is_in_turn(before, pair, pairs[..at]) } by {
@@ -378,7 +383,11 @@ fn Pool.revise(edit self) -> List<Region> {
   claim identical(@roster, old @roster) and identical(@settings, old @settings) and @now == old @now
   claim lists_changes(result, old @regions, @regions)
 
-  for _, party in @roster.waiting { @patience.record_wait(@now - party.arrived_at, @now) }
+  for id, party in @roster.waiting {
+    @patience.record_wait(@now - party.arrived_at, @now, @put_back_at.get(id))
+  }
+
+  @put_back_at = Map()
   @patience.revise(@now)
   @arrivals.revise(@now)
   @plans = planner.plan(@conditions())

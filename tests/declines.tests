@@ -93,3 +93,53 @@ test "refused calls leave the pool just as it was" {
 
   expect pool == paired()
 }
+
+type Ending = gives_up | withdraws | is_matched | stays
+
+// In the second pool, a block makes the same two wait, and one withdraws in place of declining.
+test "a decline teaches as much patience as a withdrawal, however the partner's wait ends" {
+  (ending, ended_at) = (each(Ending.all), start + each(2.5s, 20s))
+  var pools = List<Pool<Text>>()
+  for declines in [true, false] {
+    var pool = Pool<Text>.new(ratings, start)
+    for id in ["A", "B"] { pool.arrive(id, 1500, start) }
+    pool.block("A", "B", if declines { 2s } else { 1m }, start)
+    _ = pairs_at(edit pool, 1)
+    expect pairs_at(edit pool, 2).size == Int(declines)
+    expect if declines {
+      pool.decline("B", start + 2s) == "A"
+    } else {
+      pool.withdraw("B", start + 2s)
+    }
+
+    // The earlier ending comes before the next revision, and the later one after it.
+    _ = pool.advance(ended_at - 100ms)
+    match ending {
+      :gives_up => expect pool.give_up("A", ended_at)
+      :withdraws => expect pool.withdraw("A", ended_at)
+      :is_matched => pool.arrive("C", 1500, ended_at)
+      :stays => {}
+    }
+
+    _ = pool.advance(ended_at)
+    _ = pairs_at(edit pool, 30)
+    pools.push(pool)
+  }
+
+  for span in [1s, 2s, 3s, 10s, 25s, 1m] {
+    expect (pools[0].share_lasting(span) - pools[1].share_lasting(span)).abs() < 1e-12
+  }
+}
+
+test "the ready check teaches nothing about patience" {
+  var declined = paired(), kept = paired()
+  if each(false, true) {
+    _ = pairs_at(edit declined, 20)
+    _ = pairs_at(edit kept, 20)
+  }
+
+  expect declined.decline("B", start + 21s) == "A" and declined.withdraw("A", start + 21s)
+  _ = pairs_at(edit declined, 30)
+  _ = pairs_at(edit kept, 30)
+  expect declined.share_lasting(1m) == kept.share_lasting(1m)
+}
