@@ -105,6 +105,12 @@ pub fn Roster.decline(edit self, id: Id, long_wait: Duration, now: MonotonicTime
   partner_id
 }
 
+// Drops the pairs that are too old to decline.
+pub fn Roster.forget_old_matches(edit self, long_wait: Duration, now: MonotonicTime) {
+  @matches.retain((_, kept) => now - kept.made_at < long_wait)
+  @matches.shrink_to_fit()
+}
+
 // Raises each party's tolerance to what `proposed` gives for it, as far as the hard limit.
 pub fn Roster.widen(edit self, proposed: fn(Party) -> Int) {
   claim every id: Id { @waiting.has(id) == (old @waiting).has(id) }

@@ -80,8 +80,9 @@ pub type Pool<Id: Key + Copy + Owned> {
   // Who has been put back since the last revision. Their waits up to their pairs are learned
   // already.
   put_back_at: Map<Id, MonotonicTime>,
-  plans: List<Plan>,    // By region.
-  considered: Int = 0,  // How many parties had arrived by the last `advance`.
+  plans: List<Plan>,        // By region.
+  considered: Int = 0,      // How many parties had arrived by the last `advance`.
+  swept_at: MonotonicTime,  // When the roster last forgot its old matches.
   now: MonotonicTime,
 }
   where regions.size == scale.region_count()
@@ -150,6 +151,7 @@ pub fn Pool.new(settings: Settings, now: MonotonicTime) -> Pool<Id> fails BadSet
     arrivals: Arrivals.new(scale.region_count(), settings.long_wait, now),
     patience: Patience.new(stages, now),
     put_back_at: Map(),
+    swept_at: now,
     now,
   }
 }
@@ -346,6 +348,11 @@ pub fn Pool.advance(edit self, now: MonotonicTime) -> Round<Id> {
   claim @has_counted(before, 0, 2 * result.pairs.size, 0)
 
   @now = max(@now, now)
+  if @now - @swept_at >= @settings.long_wait {
+    @roster.forget_old_matches(@settings.long_wait, @now)
+    @swept_at = @now
+  }
+
   revised: List<Region> = if @arrivals.is_revision_due(@now) { @revise() } else { [] }
   timetable = Timetable { scale: @scale, regions: @regions }
   @roster.widen(party => timetable.tolerance(party, @now))

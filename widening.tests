@@ -547,3 +547,21 @@ test "nobody in reach of any crowd is told more than the long wait and then one 
       and (wait - small.long_wait).float_seconds() <= 1.0 / rate
   }
 }
+
+test "a lobby that runs on keeps only its recent pairs and declines" {
+  var pool = Pool<Int>.new(small, start)
+  for second in 0..300 {
+    now = start + 1s * second
+    for at in 0..4 { pool.arrive(4 * second + at, 100, now) }
+    expect pool.advance(now).pairs.size == 2
+
+    // This pair is almost a long wait old, so it mustn't have been forgotten.
+    if second < 9 { continue }
+    late = 4 * (second - 9)
+    expect pool.decline(late, now + 999ms) == late + 1 and pool.withdraw(late + 1, now)
+    expect pool.roster.matches.size <= 4 * 20 and pool.put_back_at.size == 1
+  }
+
+  _ = pool.advance(start + 1h)
+  expect pool.roster.matches.is_empty() and pool.put_back_at.is_empty()
+}
