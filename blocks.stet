@@ -6,11 +6,18 @@ pub type Blocks<Id: Key + Copy + Owned> {
   last_instants: Map<(Id, Id), MonotonicTime>,
   sweep_size: Int = 0,  // Those that are over are dropped when the map outgrows this.
 }
+  claim every a: Id {
+    every b: Id { @last_instants.get((a, b)) == @last_instants.get((b, a)) }
+  }
 
 pub fn Blocks.new() -> Blocks<Id> { Blocks { last_instants: Map() } }
 
 // Blocks two ids for a span from now, or for good, unless they're already blocked for longer.
 pub fn Blocks.add(edit self, a: Id, b: Id, span: Duration?, now: MonotonicTime) {
+  proved require if span is some(length) { length > 0s }
+
+  claim @has_added(old self, a, b, span, now)
+
   var last = span.map(length => now + (length - 1us)) else MonotonicTime.distant_future()
   if @last_instants.get((a, b)) is some(standing) { last = max(last, standing) }
   @last_instants[(a, b)] = last
@@ -25,6 +32,8 @@ pub fn Blocks.add(edit self, a: Id, b: Id, span: Duration?, now: MonotonicTime) 
 }
 
 pub fn Blocks.remove(edit self, a: Id, b: Id) {
+  claim @has_removed(old self, a, b)
+
   @last_instants.swap_remove((a, b))
   @last_instants.swap_remove((b, a))
 }
@@ -32,4 +41,37 @@ pub fn Blocks.remove(edit self, a: Id, b: Id) {
 // Whether a block between two ids is in force.
 pub fn Blocks.has(self, a: Id, b: Id, now: MonotonicTime) -> Bool {
   @last_instants.get((a, b)) is some(last) and now <= last
+}
+
+// Whether, at every time from now on, just those are blocked who would have been before, and the
+// two ids too while the span lasts.
+pub spec fn Blocks.has_added(
+  self,
+  before: Blocks<Id>,
+  a: Id,
+  b: Id,
+  span: Duration?,
+  now: MonotonicTime,
+) -> Bool {
+  every time: MonotonicTime {
+    every x: Id {
+      every y: Id {
+        is_covered = ((x == a and y == b) or (x == b and y == a))
+          and if span is some(length) { time - now < length }
+        time < now or @has(x, y, time) == (before.has(x, y, time) or is_covered)
+      }
+    }
+  }
+}
+
+// Whether the two ids are free of each other at every time, and all others are as they were.
+pub spec fn Blocks.has_removed(self, before: Blocks<Id>, a: Id, b: Id) -> Bool {
+  every time: MonotonicTime {
+    every x: Id {
+      every y: Id {
+        @has(x, y, time)
+          == (before.has(x, y, time) and not ((x == a and y == b) or (x == b and y == a)))
+      }
+    }
+  }
 }

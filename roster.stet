@@ -44,9 +44,26 @@ pub type Roster<Id: Key + Copy + Owned> {
   claim every a, one in @waiting {
     every b, other in @waiting { a == b or one.number != other.number }
   }
+  // So a party that's put back keeps the rules above.
+  claim @matches.size <= @matched
+  claim every id, kept in @matches {
+    not @waiting.has(id)
+      and kept.partner_id != id
+      and kept.party.tolerance <= @hard_limit
+      and 0 <= kept.party.number < @arrived
+  }
+  claim every _, kept in @matches {
+    every _, party in @waiting { kept.party.number != party.number }
+  }
+  claim every a, one in @matches {
+    every b, other in @matches {
+      (a == b or one.party.number != other.party.number)
+        and (one.partner_id != b or other.partner_id != a or one.made_at == other.made_at)
+    }
+  }
 
 pub fn Roster.new(hard_limit: Gap) -> Roster<Id> {
-  claim result.hard_limit == hard_limit and result.waiting.is_empty()
+  claim result.hard_limit == hard_limit and result.waiting.is_empty() and result.matches.is_empty()
   claim result.arrived == 0 and result.matched == 0 and result.departed == 0
 
   Roster { hard_limit, waiting: Map(), matches: Map() }
@@ -62,6 +79,10 @@ pub fn Roster.admit(edit self, id: Id, position: Position, now: MonotonicTime) -
 
   claim every other: Id {
     other == id or @waiting.get(other) == (old @waiting).get(other)
+  }
+
+  claim every other: Id {
+    other == id or @matches.get(other) == (old @matches).get(other)
   }
 
   claim @matched == old @matched and @departed == old @departed
@@ -92,6 +113,27 @@ pub fn Roster.depart(edit self, id: Id) -> Party? {
 // Counts a matched party as departed, and has its partner wait again just as it was when they were
 // paired. Returns the partner's id, or none if the pair can't be declined.
 pub fn Roster.decline(edit self, id: Id, long_wait: Duration, now: MonotonicTime) -> Id? {
+  claim result == (old self).partner_of(id, long_wait, now)
+  claim if result is none { identical(self, old self) }
+  claim if result is some(partner_id) {
+    every other: Id {
+      @waiting.get(other)
+          == (if other == partner_id {
+            (old @matches).get(other)?.party
+          } else {
+            (old @waiting).get(other)
+          })
+        and @matches.get(other)
+          == if other == id or other == partner_id { none } else { (old @matches).get(other) }
+    }
+  }
+
+  claim if result is not none {
+    @matched == old @matched - 2 and @departed == old @departed + 1
+  }
+
+  claim @arrived == old @arrived
+
   partner_id = (try @matches.get(id)).partner_id
   theirs = try @matches.get(partner_id)
 
@@ -107,6 +149,9 @@ pub fn Roster.decline(edit self, id: Id, long_wait: Duration, now: MonotonicTime
 
 // Drops the pairs that are too old to decline.
 pub fn Roster.forget_old_matches(edit self, long_wait: Duration, now: MonotonicTime) {
+  claim every id, kept in @matches { (old @matches).get(id) == kept }
+  claim every id, kept in old @matches { @matches.has(id) == (now - kept.made_at < long_wait) }
+
   @matches.retain((_, kept) => now - kept.made_at < long_wait)
   @matches.shrink_to_fit()
 }
@@ -140,6 +185,7 @@ pub fn Roster.make_pairs(
   }
 
   claim every pair in result { not blocks.has(pair.first.id, pair.second.id, now) }
+  claim @keeps_matches(old self, result, now)
   claim every at, pair in result {
     is_in_turn(pair, result[..at], old @waiting, blocks, long_wait, now)
   }
@@ -174,6 +220,7 @@ type Lineup<Id> = SortedMap<(Int, Int), Id>
 // a newcomer can't take the partner that someone else has been waiting for.
 fn Roster.pair_up(edit self, blocks: Blocks<Id>, now: MonotonicTime) -> List<Pair<Id>> {
   claim every pair in result { is_allowed(pair, old @waiting, now) }
+  claim @keeps_matches(old self, result, now)
   claim every pair in result { not blocks.has(pair.first.id, pair.second.id, now) }
 
   // Each party either goes on waiting as it was, or is in exactly one pair.
@@ -212,6 +259,7 @@ fn Roster.pair_up(edit self, blocks: Blocks<Id>, now: MonotonicTime) -> List<Pai
 
     invariant every made, pair in pairs { is_next(pair, pairs[..made], old @waiting, blocks, now) }
     invariant @matched == old @matched + 2 * pairs.size
+    invariant @keeps_matches(old self, pairs, now)
 
     prove every entry in lineup.entries() { (old @waiting)[id].number <= entry.key.1 }
     spec free = @waiting
@@ -224,7 +272,9 @@ fn Roster.pair_up(edit self, blocks: Blocks<Id>, now: MonotonicTime) -> List<Pai
       }
     }
 
+    spec middle = self
     pair = @take_turn(id, edit lineup, blocks, now) else continue
+    proof @matches_follow_on(old self, middle, pairs, pair, now)
     prove every other, party in old @waiting {
       places(other, pairs) > 0 or free.get(other) == party
     }
@@ -313,6 +363,7 @@ fn Roster.take_turn(
     }
   }
 
+  claim if result is some(pair) { @keeps_matches(old self, [pair], now) }
   claim if result is not none { @matched == old @matched + 2 }
   claim @arrived == old @arrived and @departed == old @departed and @hard_limit == old @hard_limit
 
@@ -507,6 +558,7 @@ fn Roster.pair_overdue(
   }
 
   claim every pair in result { is_forced(pair, old @waiting, long_wait, now) }
+  claim @keeps_matches(old self, result, now)
   claim every pair in result { not blocks.has(pair.first.id, pair.second.id, now) }
   claim every id: Id {
     Int(@waiting.has(id)) + places(id, result) == Int((old @waiting).has(id))
@@ -530,6 +582,8 @@ fn Roster.pair_overdue(
   bids = @bids(blocks, long_wait, now)
   for at, bid in bids {
     invariant every id, party in @waiting { (old @waiting).get(id) == party }
+
+    invariant @keeps_matches(old self, pairs, now)
 
     // Each earlier bid has lost a party, so this one is the best of those that could be served.
     invariant every served in bids[..at] {
@@ -558,8 +612,10 @@ fn Roster.pair_overdue(
     }
 
     prove every id, party in old @waiting { places(id, pairs) > 0 or free.get(id) == party }
+    spec middle = self
     @waiting[bid.partner_id].tolerance = bid.rank.1
     pair = @remove_pair(bid.id, bid.partner_id, now)
+    proof @matches_follow_on(old self, middle, pairs, pair, now)
     prove is_forced(pair, old @waiting, long_wait, now)
     prove is_next_forced(pair, pairs, old @waiting, blocks, long_wait, now)
     pairs.push(pair)
@@ -675,6 +731,51 @@ fn Party.as_member<Id: Copy + Owned>(self, id: Id, now: MonotonicTime) -> Member
 // The claims above are written in these terms, which share no code with the search.
 
 pub spec fn gap_between(a: Party, b: Party) -> Int { (a.position - b.position).abs() }
+
+// The other party of an id's pair, if that can be declined at this time.
+pub spec fn Roster.partner_of(self, id: Id, long_wait: Duration, time: MonotonicTime) -> Id? {
+  own = try @matches.get(id)
+  is_open = @matches.get(own.partner_id)?.partner_id == id and time - own.made_at < long_wait
+  if is_open { own.partner_id } else { none }
+}
+
+// Whether both parties of each pair are kept as the pair reports them, and all others as before.
+pub spec fn Roster.keeps_matches(
+  self,
+  before: Roster<Id>,
+  pairs: [Pair<Id>],
+  now: MonotonicTime,
+) -> Bool {
+  opaque
+
+  (every pair in pairs {
+    @keeps(before, pair.first, pair.second.id, now)
+      and @keeps(before, pair.second, pair.first.id, now)
+  })
+    and (every id, kept in before.matches { @matches.get(id) == kept })
+    and every id, kept in @matches {
+      before.matches.has(id)
+        or (before.waiting.has(kept.partner_id)
+          and before.waiting.get(id) is some(party)
+          and kept.party.number == party.number
+          and kept.party.arrived_at == party.arrived_at)
+    }
+}
+
+pub spec fn Roster.keeps(
+  self,
+  before: Roster<Id>,
+  member: Member<Id>,
+  partner_id: Id,
+  now: MonotonicTime,
+) -> Bool {
+  @matches.get(member.id) is some(kept)
+    and before.waiting.get(member.id) is some(party)
+    and kept.party == Party { ..party, tolerance: kept.party.tolerance }
+    and kept.party.tolerance == member.tolerance
+    and kept.partner_id == partner_id
+    and kept.made_at == now
+}
 
 // Whether two parties accept each other.
 pub spec fn suit(a: Party, b: Party) -> Bool {

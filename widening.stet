@@ -107,11 +107,18 @@ pub type Pool<Id: Key + Copy + Owned> {
       one.number >= other.number or one.arrived_at <= other.arrived_at
     }
   }
+  // Those two also hold of the parties that may be put back.
+  claim are_matches_in_order(@roster, @now)
   claim every pub method {
     identical(@settings, old @settings) and @now >= old @now and @has_only_widened(old self)
   }
   // Only `advance` reports schedules, so a caller would miss a change by any other call.
   claim every pub method except [advance] { identical(@regions, old @regions) }
+  // A block lasts through its ids' leaving, being matched and arriving again.
+  claim every pub method except [block, unblock, decline] { identical(@blocks, old @blocks) }
+  claim every pub method except [arrive, advance, decline] {
+    identical(@roster.matches, old @roster.matches)
+  }
 
 pub fn Pool.new(settings: Settings, now: MonotonicTime) -> Pool<Id> fails BadSetting {
   claim never panics
@@ -129,6 +136,14 @@ pub fn Pool.new(settings: Settings, now: MonotonicTime) -> Pool<Id> fails BadSet
 
   claim if succeeds {
     every region in result.regions { region.schedule.allows(settings.hard_limit, 0s) }
+  }
+
+  claim if succeeds {
+    result.roster.matches.is_empty() and every time: MonotonicTime {
+      every a: Id {
+        every b: Id { not result.blocks.has(a, b, time) }
+      }
+    }
   }
 
   if settings.problem() is some(problem) { fail problem }
@@ -176,6 +191,7 @@ pub fn Pool.arrive(edit self, id: Id, position: Int, now: MonotonicTime) fails B
   }
 
   claim every other: Id { other == id or @party(other) == before.party(other) }
+  claim if succeeds { @has_closed_pair_of(before, id) }
 
   if not @is_on_scale(position) { fail :off_scale }
   if not @roster.admit(id, position, max(@now, now)) { fail :already_waiting }
@@ -222,6 +238,29 @@ fn Pool.depart(edit self, id: Id, now: MonotonicTime) -> Duration? {
 pub fn Pool.decline(edit self, id: Id, now: MonotonicTime) -> Id? {
   claim never panics
   claim terminates
+  spec before = old self
+
+  claim result == before.partner_of(id, max(before.time(), now))
+  claim if result is none { identical(self, before) }
+  claim if result is some(partner_id) {
+    @has_counted(before, 0, -2, 1)
+      and @time() == max(before.time(), now)
+      and @has_closed_pair_of(before, id)
+      and @blocks.has_added(before.blocks, id, partner_id, @settings.long_wait, @time())
+  }
+
+  // The partner loses nothing, and nobody else starts or stops waiting.
+  claim if result is some(partner_id) {
+    @is_waiting(partner_id) and @party(partner_id) == before.party_when_paired(partner_id)
+  }
+
+  claim every other: Id { result == other or @party(other) == before.party(other) }
+
+  // Whoever declined is gone, and the two can't get each other again at once.
+  claim if result is some(partner_id) { not @is_waiting(id) and @is_blocked(id, partner_id) }
+
+  // It isn't learned from.
+  claim identical(@arrivals, before.arrivals) and identical(@patience, before.patience)
 
   partner_id = try @roster.decline(id, @settings.long_wait, max(@now, now))
   @now = max(@now, now)
@@ -235,6 +274,22 @@ pub fn Pool.decline(edit self, id: Id, now: MonotonicTime) -> Id? {
 pub fn Pool.block(edit self, a: Id, b: Id, span: Duration?, now: MonotonicTime) fails BadBlock {
   claim never panics
   claim terminates
+  spec before = old self
+
+  claim if a == b {
+    fails :same_id
+  } else if span is some(length) and length <= 0s {
+    fails :span_not_positive
+  } else {
+    succeeds
+  }
+
+  claim if fails { identical(self, before) }
+  claim if succeeds {
+    @time() == max(before.time(), now) and @blocks.has_added(before.blocks, a, b, span, @time())
+  }
+
+  claim identical(@roster, before.roster)
 
   if a == b { fail :same_id }
   if span is some(length) and length <= 0s { fail :span_not_positive }
@@ -246,6 +301,16 @@ pub fn Pool.block(edit self, a: Id, b: Id, span: Duration?, now: MonotonicTime) 
 pub fn Pool.unblock(edit self, a: Id, b: Id, now: MonotonicTime) -> Bool {
   claim never panics
   claim terminates
+  spec before = old self
+
+  claim result == before.blocks.has(a, b, max(before.time(), now))
+  claim if result {
+    @time() == max(before.time(), now) and @blocks.has_removed(before.blocks, a, b)
+  } else {
+    identical(self, before)
+  }
+
+  claim identical(@roster, before.roster)
 
   if not @blocks.has(a, b, max(@now, now)) { return false }
   @now = max(@now, now)
@@ -257,6 +322,7 @@ pub fn Pool.unblock(edit self, a: Id, b: Id, now: MonotonicTime) -> Bool {
 pub fn Pool.is_blocked(self, a: Id, b: Id) -> Bool {
   claim never panics
   claim terminates
+  claim result == @blocks.has(a, b, @time()) and result == @blocks.has(b, a, @time())
 
   @blocks.has(a, b, @now)
 }
@@ -344,18 +410,21 @@ pub fn Pool.advance(edit self, now: MonotonicTime) -> Round<Id> {
     }
   }
 
+  // Either party of a new pair can decline it for a long wait, and no older pair is cut short.
+  claim every pair in result.pairs {
+    @can_put_back(before, pair.first, pair.second.id)
+      and @can_put_back(before, pair.second, pair.first.id)
+  }
+
+  claim every id: Id { before.is_waiting(id) or @has_same_pair(before, id) }
+
   claim lists_changes(result.revised, before.regions, @regions)
   claim @has_counted(before, 0, 2 * result.pairs.size, 0)
 
   @now = max(@now, now)
-  if @now - @swept_at >= @settings.long_wait {
-    @roster.forget_old_matches(@settings.long_wait, @now)
-    @swept_at = @now
-  }
-
+  @forget_old_matches()
   revised: List<Region> = if @arrivals.is_revision_due(@now) { @revise() } else { [] }
-  timetable = Timetable { scale: @scale, regions: @regions }
-  @roster.widen(party => timetable.tolerance(party, @now))
+  @widen()
   spec widened = @roster.waiting
   prove every id, party in before.roster.waiting {
     widened.get(id) == Party { ..party, tolerance: @present_tolerance(before, id) }
@@ -363,7 +432,9 @@ pub fn Pool.advance(edit self, now: MonotonicTime) -> Round<Id> {
 
   proof @widens_overdue_fully(before, widened)
 
+  spec unpaired = self
   pairs = @roster.make_pairs(@blocks, @settings.long_wait, @now)
+  proof pairing_keeps_order(unpaired, @roster, pairs)
   @considered = @roster.arrived
   for pair in pairs {
     @patience.record_wait(pair.first.waited, @now, @put_back_at.get(pair.first.id))
@@ -374,20 +445,61 @@ pub fn Pool.advance(edit self, now: MonotonicTime) -> Round<Id> {
     @pairs_as_roster_does(before, widened, pair, pairs[..at])
   }
 
-  prove every _, party in before.roster.waiting {
-    every region in @regions {
-      if region.lowest <= party.position <= region.highest {
-        identical(region, @regions[@scale.region_of(party.position)])
-      }
+  proof @keeps_pairs_open(before, unpaired, pairs)
+
+  proof @follows_own_region(before)
+
+  prove every a, one in @roster.waiting {
+    every b, other in @roster.waiting {
+      a == b or @blocks.has(a, b, @now) or not roster.suit(one, other)
     }
   }
 
+  prove every id: Id {
+    @tolerance(id) == @party(id)?.tolerance and @position(id) == @party(id)?.position
+  }
+
+  prove every a: Id {
+    every b: Id { @is_blocked(a, b) == @blocks.has(a, b, @now) }
+  }
+
+  prove every id, party in before.roster.waiting {
+    widened.get(id) == Party { ..party, tolerance: @present_tolerance(before, id) }
+  }
+
+  proof @reports_truly(before, widened, pairs)
+
   Round { pairs, revised }
+}
+
+// Raises each waiting party's tolerance to what its region's schedule now gives.
+fn Pool.widen(edit self) {
+  claim identical(self, Pool { ..old self, roster: @roster })
+  claim identical(@roster.matches, old @roster.matches) and @has_counted(old self, 0, 0, 0)
+  claim every id: Id { @is_waiting(id) == (old self).is_waiting(id) }
+  claim every id, party in old @roster.waiting {
+    @party(id) == Party { ..party, tolerance: @present_tolerance(old self, id) }
+  }
+
+  timetable = Timetable { scale: @scale, regions: @regions }
+  @roster.widen(party => timetable.tolerance(party, @now))
+}
+
+// Does so only once in a long wait, so that each pair is looked at no more than twice.
+fn Pool.forget_old_matches(edit self) {
+  claim identical(@roster.waiting, old @roster.waiting) and @has_counted(old self, 0, 0, 0)
+  claim identical(self, Pool { ..old self, roster: @roster, swept_at: @swept_at })
+  claim every id: Id { @has_same_pair(old self, id) }
+
+  if @now - @swept_at < @settings.long_wait { return }
+  @roster.forget_old_matches(@settings.long_wait, @now)
+  @swept_at = @now
 }
 
 // Plans again from all that has been seen, and returns the regions whose schedules changed.
 fn Pool.revise(edit self) -> List<Region> {
   claim identical(@roster, old @roster) and identical(@settings, old @settings) and @now == old @now
+  claim identical(@blocks, old @blocks)
   claim lists_changes(result, old @regions, @regions)
 
   for id, party in @roster.waiting {
@@ -538,6 +650,78 @@ pub spec fn Pool.time(self) -> MonotonicTime { @now }
 spec fn Pool.party(self, id: Id) -> Party? { @roster.waiting.get(id) }
 
 pub spec fn Pool.is_waiting(self, id: Id) -> Bool { @party(id) is not none }
+
+// Whom `decline` would put back at a time, if no other call came first.
+pub spec fn Pool.partner_of(self, id: Id, time: MonotonicTime) -> Id? {
+  @roster.partner_of(id, @settings.long_wait, time)
+}
+
+spec fn Pool.party_when_paired(self, id: Id) -> Party? { @roster.matches.get(id)?.party }
+
+// Whether a decline by this id would put a member back for just the next long wait, as it was
+// before but with the tolerance that the pair reports.
+spec fn Pool.can_put_back(self, before: Pool<Id>, member: Member<Id>, decliner: Id) -> Bool {
+  opaque
+
+  before.party(member.id) is some(party)
+    and @party_when_paired(member.id) is some(kept)
+    and kept == Party { ..party, tolerance: kept.tolerance }
+    and kept.tolerance == member.tolerance
+    and every time: MonotonicTime {
+      @partner_of(decliner, time)
+        == if time - @time() < @settings.long_wait { member.id } else { none }
+    }
+}
+
+// Whether a decline by this id would do just what it would have before, at any time from now on.
+spec fn Pool.has_same_pair(self, before: Pool<Id>, id: Id) -> Bool {
+  opaque
+
+  every time: MonotonicTime {
+    if time >= @time() {
+      @partner_of(id, time) == before.partner_of(id, time)
+        and if @partner_of(id, time) is some(partner_id) {
+          @party_when_paired(partner_id) == before.party_when_paired(partner_id)
+        }
+    }
+  }
+}
+
+// Whether neither party of an id's pair can decline it any more, and all other pairs are as before.
+spec fn Pool.has_closed_pair_of(self, before: Pool<Id>, id: Id) -> Bool {
+  every other: Id {
+    if other == id or before.partner_of(other, @time()) == id {
+      every time: MonotonicTime { @partner_of(other, time) is none }
+    } else {
+      @has_same_pair(before, other)
+    }
+  }
+}
+
+// Whether each party that may be put back arrived by now, and in the order of its number.
+spec fn are_matches_in_order<Id: Key + Copy + Owned>(
+  lobby: Roster<Id>,
+  now: MonotonicTime,
+) -> Bool {
+  opaque
+
+  every _, kept in lobby.matches {
+    kept.party.arrived_at <= now
+      and (every _, party in lobby.waiting { are_in_order(kept.party, party) })
+      and every _, other in lobby.matches { are_in_order(kept.party, other.party) }
+  }
+}
+
+// Whether the one with the lower number arrived no later.
+spec fn are_in_order(a: Party, b: Party) -> Bool {
+  if a.number < b.number {
+    a.arrived_at <= b.arrived_at
+  } else if b.number < a.number {
+    b.arrived_at <= a.arrived_at
+  } else {
+    true
+  }
+}
 
 // Whether both are waiting, and their gap is within the first one's tolerance.
 pub spec fn Pool.accepts(self, id: Id, other: Id) -> Bool {
@@ -693,6 +877,8 @@ spec fn Pool.is_next_overdue_pair(
 // What a party's schedule now gives it, but no less than it had and no more than the hard limit.
 pub spec fn Pool.present_tolerance(self, before: Pool<Id>, id: Id) -> Int {
   opaque
+
+  claim 0 <= result <= 2 * roster.farthest
 
   party = before.party(id) else return 0
   scheduled =

@@ -159,3 +159,18 @@ proof fn turns_follow_on<Id: Key + Copy + Owned>(
     prove is_next_forced(all[at], all[..at], waiting, blocks, long_wait, now)
   }
 }
+
+// The matches of `earlier` pairs, which led from `before` to `middle`, are kept through the next.
+proof fn Roster.matches_follow_on(
+  self,
+  before: Roster<Id>,
+  middle: Roster<Id>,
+  earlier: [Pair<Id>],
+  pair: Pair<Id>,
+  now: MonotonicTime,
+) {
+  require middle.keeps_matches(before, earlier, now) and @keeps_matches(middle, [pair], now)
+  require every id, party in middle.waiting { before.waiting.get(id) == party }
+
+  claim @keeps_matches(before, earlier + [pair], now)
+}

@@ -58,3 +58,72 @@ proof fn Pool.widens_overdue_fully(self, before: Pool<Id>, widened: Map<Id, Part
       or @present_tolerance(before, id) == @settings.hard_limit
   }
 }
+
+// A party that's kept in a match has the number and the time of arrival that it had while waiting.
+proof fn pairing_keeps_order<Id: Key + Copy + Owned>(
+  unpaired: Pool<Id>,
+  after: Roster<Id>,
+  pairs: [Pair<Id>],
+) {
+  require after.keeps_matches(unpaired.roster, pairs, unpaired.now)
+  require every id, party in after.waiting { unpaired.roster.waiting.get(id) == party }
+
+  claim are_matches_in_order(after, unpaired.now)
+}
+
+// `unpaired` is the pool just before it made these pairs.
+proof fn Pool.keeps_pairs_open(self, before: Pool<Id>, unpaired: Pool<Id>, pairs: [Pair<Id>]) {
+  require identical(@settings, unpaired.settings) and @now == unpaired.now
+  require @roster.keeps_matches(unpaired.roster, pairs, @now)
+  require every id: Id { unpaired.has_same_pair(before, id) }
+  require every id, _ in unpaired.roster.waiting { before.is_waiting(id) }
+  require unpaired.has_only_widened(before)
+
+  claim every pair in pairs {
+    @can_put_back(before, pair.first, pair.second.id)
+      and @can_put_back(before, pair.second, pair.first.id)
+  }
+
+  claim every id: Id { before.is_waiting(id) or @has_same_pair(before, id) }
+
+  prove every id: Id { before.is_waiting(id) or @has_same_pair(unpaired, id) }
+}
+
+// The roster reports the parties in `widened`, and those are as they were but for their tolerances.
+proof fn Pool.reports_truly(self, before: Pool<Id>, widened: Map<Id, Party>, pairs: [Pair<Id>]) {
+  require @now >= before.now
+  require every pair in pairs {
+    roster.is_allowed(pair, widened, @now)
+      or roster.is_forced(pair, widened, @settings.long_wait, @now)
+  }
+
+  require every id, _ in widened { before.is_waiting(id) }
+  require every id, party in before.roster.waiting {
+    widened.get(id) == Party { ..party, tolerance: @present_tolerance(before, id) }
+  }
+
+  claim every pair in pairs {
+    @is_true_report(before, pair.first, raised_to: 0)
+      and @is_true_report(before, pair.second, raised_to: pair.gap)
+  }
+}
+
+// Only one region holds a position, and its schedule stays within the hard limit.
+proof fn Pool.follows_own_region(self, before: Pool<Id>) {
+  claim every id, party in before.roster.waiting {
+    every region in @regions {
+      if region.lowest <= party.position <= region.highest {
+        @present_tolerance(before, id)
+          == max(party.tolerance, region.schedule.tolerance_after(@now - party.arrived_at))
+      }
+    }
+  }
+
+  prove every _, party in before.roster.waiting {
+    every region in @regions {
+      if region.lowest <= party.position <= region.highest {
+        identical(region, @regions[@scale.region_of(party.position)])
+      }
+    }
+  }
+}
