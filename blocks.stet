@@ -40,7 +40,8 @@ pub fn Blocks.remove(edit self, a: Id, b: Id) {
 
 // Whether a block between two ids is in force.
 pub fn Blocks.has(self, a: Id, b: Id, now: MonotonicTime) -> Bool {
-  @last_instants.get((a, b)) is some(last) and now <= last
+  // The first test spares a pool with no blocks from copying the ids.
+  not @last_instants.is_empty() and @last_instants.get((a, b)) is some(last) and now <= last
 }
 
 // Whether, at every time from now on, just those are blocked who would have been before, and the
