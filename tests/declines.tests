@@ -143,3 +143,20 @@ test "the ready check teaches nothing about patience" {
   _ = pairs_at(edit kept, 30)
   expect declined.share_lasting(1m) == kept.share_lasting(1m)
 }
+
+test "a late decline, block or unblock does just what it would at the latest time" {
+  pools = [start, start + 30s].map(now => {
+    var pool = paired()
+    pool.arrive("C", 0, start + 30s)
+    expect pool.decline("B", now) == "A"
+    for id in ["A", "B"] { pool.block(id, "C", 1s, now) }
+    expect pool.unblock("C", "A", now)
+    pool
+  })
+
+  expect pools[0] == pools[1]
+
+  var expired = paired()
+  expired.arrive("C", 0, start + 61s)
+  expect expired.decline("B", start + 2s) is none
+}
