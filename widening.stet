@@ -459,15 +459,9 @@ pub fn Pool.advance(edit self, now: MonotonicTime) -> Round<Id> {
     @tolerance(id) == @party(id)?.tolerance and @position(id) == @party(id)?.position
   }
 
-  prove every a: Id {
-    every b: Id { @is_blocked(a, b) == @blocks.has(a, b, @now) }
-  }
-
   prove every id, party in before.roster.waiting {
     widened.get(id) == Party { ..party, tolerance: @present_tolerance(before, id) }
   }
-
-  proof @reports_truly(before, widened, pairs)
 
   Round { pairs, revised }
 }

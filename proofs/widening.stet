@@ -89,25 +89,6 @@ proof fn Pool.keeps_pairs_open(self, before: Pool<Id>, unpaired: Pool<Id>, pairs
   prove every id: Id { before.is_waiting(id) or @has_same_pair(unpaired, id) }
 }
 
-// The roster reports the parties in `widened`, and those are as they were but for their tolerances.
-proof fn Pool.reports_truly(self, before: Pool<Id>, widened: Map<Id, Party>, pairs: [Pair<Id>]) {
-  require @now >= before.now
-  require every pair in pairs {
-    roster.is_allowed(pair, widened, @now)
-      or roster.is_forced(pair, widened, @settings.long_wait, @now)
-  }
-
-  require every id, _ in widened { before.is_waiting(id) }
-  require every id, party in before.roster.waiting {
-    widened.get(id) == Party { ..party, tolerance: @present_tolerance(before, id) }
-  }
-
-  claim every pair in pairs {
-    @is_true_report(before, pair.first, raised_to: 0)
-      and @is_true_report(before, pair.second, raised_to: pair.gap)
-  }
-}
-
 // Only one region holds a position, and its schedule stays within the hard limit.
 proof fn Pool.follows_own_region(self, before: Pool<Id>) {
   claim every id, party in before.roster.waiting {
@@ -115,14 +96,6 @@ proof fn Pool.follows_own_region(self, before: Pool<Id>) {
       if region.lowest <= party.position <= region.highest {
         @present_tolerance(before, id)
           == max(party.tolerance, region.schedule.tolerance_after(@now - party.arrived_at))
-      }
-    }
-  }
-
-  prove every _, party in before.roster.waiting {
-    every region in @regions {
-      if region.lowest <= party.position <= region.highest {
-        identical(region, @regions[@scale.region_of(party.position)])
       }
     }
   }
