@@ -1,5 +1,5 @@
 # widening
-A Stet package that pairs waiting parties by a position such as skill, for game lobbies, ride pools and practice partners. It learns how often parties arrive along the scale and how long they'll wait, and gives each region its own schedule for widening the acceptable gap. Where the crowd is thick, parties hold out for a close match. Where it's thin, they don't wait for one that won't come. A party that has waited too long takes the nearest partner in reach, even from a crowd that's choosier.
+A Stet package that pairs waiting parties by a position such as skill, for game lobbies, ride pools and practice partners. It learns how often parties arrive along the scale and how long they'll wait, and gives each region its own schedule for widening the acceptable gap. Where the crowd is thick, parties hold out for a close match. Where it's thin, they don't wait for one that won't come. A party that has waited too long takes the nearest partner in reach, even from a crowd that's choosier. Parties can be blocked from each other, and one whose match is declined gets its place back.
 
 Add it with `stet add PATH/TO/THIS/FOLDER local/widening`. That checks some of the proofs, which takes about a minute the first time.
 
@@ -32,6 +32,34 @@ fn main() {
 ```
 demo/main.stet runs a lobby through an evening, and prints the schedules as its crowd grows and thins.
 
+### A ready check
+When a match falls through, report the party that turned it down or never showed up. Its partner waits again as it was, so don't pass that one to `arrive`.
+
+```stet
+import local/widening { Pool, Settings }
+
+fn main() {
+  start = Clock.monotonic()
+  settings = Settings { lowest: 0, highest: 3000, hard_limit: 300, long_wait: 1m }
+  var pool = Pool<Text>.new(settings, start)
+
+  // Ann never wants to meet Bo, so she's paired with Cy.
+  pool.block("ann", "bo", none, start)
+  for id in ["ann", "bo", "cy"] { pool.arrive(id, 1500, start) }
+  for pair in pool.advance(start).pairs {
+    Console.print("{pair.first.id} and {pair.second.id}, are you ready?")
+  }
+
+  // Cy doesn't answer. Ann is back at the front, so she gets Di before Bo can.
+  if pool.decline("cy", start + 10s) is some(partner) { Console.print("{partner} waits again") }
+  pool.arrive("di", 1500, start + 12s)
+  for pair in pool.advance(start + 12s).pairs {
+    Console.print("{pair.first.id} and {pair.second.id}, are you ready?")
+  }
+}
+```
+If neither party answers, `decline` one and then `withdraw` the other, before the next `advance`.
+
 ## Settings
 | Setting | Meaning |
 |-|-|
@@ -48,13 +76,16 @@ demo/main.stet runs a lobby through an evening, and prints the schedules as its 
 | `advance(now)` | Revises schedules, widens tolerances and makes pairs. It returns the `pairs`, and the regions that were `revised`. No other call makes a pair. |
 | `give_up(id, now)` | Reports a walkout. It returns false if the party isn't waiting, as when it has just been paired. |
 | `withdraw(id, now)` | The same, for a party that leaves for another reason, so it isn't taken for impatience. |
+| `decline(id, now)` | Reports that a matched party turned its match down or never showed up, and returns its partner's id. The party counts as departed. The partner waits again with its original wait and place, and the tolerance that the pair reported, and the two are blocked for one long wait. It returns none unless the pair is less than a long wait old, hasn't been declined, and neither of its ids has arrived again. |
+| `block(a, b, span, now)` | Keeps two ids apart for a span from the pool's time, or for good if that's none, whether or not they're waiting. If they're already blocked, the later end stands. It doesn't undo a pair. It fails with `same_id`, or else with `span_not_positive`. |
+| `unblock(a, b, now)`, `is_blocked(a, b)` | Ends a block, or returns false if none is in force by then. Says whether one is in force at the pool's time. |
 | `forecast(id)`, `forecast_at(position)` | For a waiting party or a newcomer: the `mean_wait` and the `nine_in_ten` wait if it stays, and its `match_chance` with ordinary patience. All three are none until 20 parties have arrived. From then on the chance is always given, and a wait is none if the pool knows of nobody in reach of that position. Beside a crowd that's too choosy to accept the gap, it's about the long wait. |
 | `regions` | Each region's bounds and present `schedule`, which has `steps` and `tolerance_after(wait)`. |
 | `tolerance(id)`, `position(id)` | A waiting party's present tolerance, and its position. |
 | `arrival_rate(position)`, `share_lasting(wait)` | What it has learned: arrivals a second in that region, and the share of parties that would wait that long. |
 | `counts()` | How many parties have `arrived`, and how many are `waiting`, `matched` and `departed`. |
 
-`advance` first pairs the parties who accept each other. Then each overdue party that's left, earliest arrival first, takes the nearest party that's left within the hard limit, and the earliest of any that are equally near. That partner's tolerance is raised to just the gap, and the pair reports it so. These pairs come last in `pairs`, with the overdue party as `first`.
+`advance` first pairs the parties who accept each other. Then each overdue party that's left, earliest arrival first, takes the nearest party that's left within the hard limit, and the earliest of any that are equally near. That partner's tolerance is raised to just the gap, and the pair reports it so. These pairs come last in `pairs`, with the overdue party as `first`. In both kinds of pair, a party passes over anyone that it's blocked from, and takes the next best or waits on.
 
 A pool is a plain value that reads no clock and uses no ports. If several tasks use one, keep it in a shared type.
 
@@ -63,6 +94,7 @@ Forecasts come from the learned rates, and not from who happens to be waiting, s
 ## Limits
 - **Regions are equal parts of the scale,** and don't follow the crowd. Arrivals are taken to be even within each. With ratings up to 3,000 on a scale that was set to a million, the mean gap was 141 and not 31, and a wait of 1 s was forecast as 25 s.
 - **Waves aren't learned.** Each is taken for a lasting rush, however regular they are. 300 arrivals at once, every five minutes, read as 17 a second until the silence after them is noticed.
+- **Forecasts don't allow for blocks.** A party that's blocked from much of the crowd near it will wait longer than it's told, and may never be matched.
 
 ## How well it does
 trial/main.stet plays simulated crowds through the pool, and through 40 fixed schedules, of which it picks the best for each crowd with hindsight. It takes a few minutes. These are mean costs of a visit, from its gap, wait and any walkout, where a match at the hard limit costs 100. The planner was tuned on these crowds, and hasn't been tried on real ones.
@@ -81,16 +113,20 @@ In steady crowds, predicted mean waits were from 3% too short to 14% too long, 8
 
 A million arrivals take about a second, and a forecast about 6 microseconds. Each `advance` looks at everyone who's waiting, for about half a microsecond each, overdue or not, so with many thousands waiting, call it only on a timer. A revision takes about a millisecond with 20 regions. With 1,000 that are all in reach of each other, it takes up to 0.3 s, and the pool about 80 MB.
 
+A block costs `advance` nothing until a party has to pass over it. With 20,000 waiting and a million blocks, a call took 3 ms, as it does with none, and up to 19 ms when everyone was blocked from their 20 nearest. A million blocks take about 100 MB with Int ids. Those that are over are dropped as new ones come, so at most twice as many are kept as were ever in force at once. `advance` drops a pair by the time that it's two long waits old.
+
 ## What's proved
 These hold whatever the pool has learned.
 - **Pairs.** A pair is two different parties who were waiting, and its gap is within both of their present tolerances and the hard limit. Each member has its true position, tolerance and wait, and the first has waited at least as long as the second.
+- **Blocks.** Two parties are never paired while a block between them is in force. A block is mutual, and lasts for just its span, or to the end of a later one, unless `unblock` ends it. Only `block` and `decline` make one. In the next two rules, two who are blocked don't count as accepting each other, or as being within the hard limit.
 - **Who gets whom.** After `advance`, no two waiting parties accept each other. While any two do, the next pair's `first` is the earliest arrival who still has an acceptable partner. `second` is the nearest such partner, and the earliest of any that are equally near.
 - **Overdue parties.** After `advance`, no overdue party is waiting with another party within the hard limit. Once no two accept each other, the next pair's `first` is the earliest overdue party with anyone within the hard limit. `second` is the nearest of those, and the earliest of any that are equally near.
+- **Declines.** Either party can decline a pair, just while it's less than a long wait old, hasn't been declined, and neither id has arrived again. The partner then waits with the position, time of arrival and place that it had, and the tolerance that the pair reported. The party that declined isn't waiting, nobody else is moved, and the two are blocked for a long wait. The call itself changes nothing that has been learned.
 - **Tolerances.** A tolerance starts at 0, never shrinks, and never passes the hard limit. `advance` raises it to just what the published schedule of the party's own region gives. The one exception is the partner that an overdue party takes in that call, whose tolerance is raised to just the gap. After `advance`, whoever has waited the long wait is at the hard limit.
 - **Schedules.** There are at most 1,000 regions, and they cover the scale with no gap or overlap. Each schedule starts at 0s, only widens, and reaches the hard limit by the long wait. Only `advance` changes a schedule, and its `revised` has the regions whose schedules changed, and no others.
 - **Counts.** Arrivals always equal waiting plus matched plus departed, and each call moves the counts by just what it reports. After `advance`, each party that was waiting either still is, or is in exactly one of the pairs returned.
 - **Time.** The pool's time is the latest that it has been given by a call that it didn't refuse. A party's wait runs from the pool's time when it arrived.
-- **Refusals.** An arrival is refused only if it's off the scale or already waiting. A refused arrival, or a departure of someone who isn't waiting, changes nothing.
+- **Refusals.** An arrival is refused only if it's off the scale or already waiting. A block is refused only for the same ids, or a span that isn't above zero. A refused arrival, block, unblock or decline, or a departure of someone who isn't waiting, changes nothing.
 - **Forecasts.** There's one for each waiting party and each position on the scale, and for no others. It says nothing until 20 parties have arrived, and always gives a chance from then on. Its figures are only tested.
 - **No panics.** `Pool.new` and every call on a pool come to an end and don't panic, for any arguments. That includes the library code that they call.
 
@@ -103,5 +139,7 @@ These hold whatever the pool has learned.
 ## What's only tested
 - All of the learning, planning and forecasting, by examples and simulated crowds. That includes when schedules are revised, that `walkout_cost` has its effect, and forecasts at single positions in a crowd and beside it, where they allow for being overdue.
 - That the learners are told of each arrival and wait, and that a forecast uses the party's own wait and tolerance. Examples and generated series of calls check those, with late times too.
+- That no stretch of a put-back party's wait is learned twice.
+- That blocks which are over, and pairs too old to decline, are dropped.
 - Which settings are refused, including more than 1,000 regions on a narrow scale, and that regions are nearly equal in width.
-- Speed, which test/large.stet prints for up to a million arrivals. No test fails if it drops a little, but test/orders.stet fails if one of its orders of arrival makes pairing ten times slower, and test/overdue.stet if 20,000 overdue parties make `advance` five times slower.
+- Speed, which test/large.stet prints for up to a million arrivals. No test fails if it drops a little, but test/orders.stet fails if one of its orders of arrival makes pairing ten times slower, and test/overdue.stet if 20,000 overdue parties make `advance` five times slower. test/blocks.stet fails if a million blocks make it five times slower, or twenty times where each party is blocked from its 20 nearest.
