@@ -23,8 +23,7 @@ pub fn Blocks.add(edit self, a: Id, b: Id, span: Duration?, now: MonotonicTime) 
   @last_instants[(a, b)] = last
   @last_instants[(b, a)] = last
 
-  // Waiting for the map to double spreads a sweep's cost over as many blocks, and none on
-  // `advance`.
+  // Waiting for the map to double spreads a sweep's cost over as many new blocks.
   if @last_instants.size > @sweep_size {
     @last_instants.retain((_, instant) => now <= instant)
     @sweep_size = 2 * @last_instants.size

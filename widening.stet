@@ -446,9 +446,9 @@ pub fn Pool.advance(edit self, now: MonotonicTime) -> Round<Id> {
   }
 
   proof @keeps_pairs_open(before, unpaired, pairs)
-
   proof @follows_own_region(before)
 
+  // These restate facts from above for the pool as it ends, which is what the claims are about.
   prove every a, one in @roster.waiting {
     every b, other in @roster.waiting {
       a == b or @blocks.has(a, b, @now) or not roster.suit(one, other)
