@@ -677,8 +677,7 @@ fn Roster.by_position(self) -> List<(Id, Party)> {
 }
 
 // Returns one party's bids, for each party in the row that it accepts and isn't blocked from, but
-// that doesn't accept it. If `pair_up` left one that does, they're blocked, so that needs no
-// lookup.
+// that doesn't accept it. Any that does and was left by `pair_up` is known to be blocked.
 fn bids_from<Id: Key + Copy + Owned>(
   row: [(Id, Party)],
   at: Int,

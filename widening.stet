@@ -77,8 +77,7 @@ pub type Pool<Id: Key + Copy + Owned> {
   blocks: Blocks<Id>,
   arrivals: Arrivals,
   patience: Patience,
-  // Who has been put back since the last revision. Their waits up to their pairs are learned
-  // already.
+  // Who has been put back since the last revision, and when. A wait is learned only from then on.
   put_back_at: Map<Id, MonotonicTime>,
   plans: List<Plan>,        // By region.
   considered: Int = 0,      // How many parties had arrived by the last `advance`.
