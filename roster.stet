@@ -94,6 +94,15 @@ pub fn Roster.admit(edit self, id: Id, position: Position, now: MonotonicTime) -
   true
 }
 
+// Moves a waiting party, and raises its tolerance to what's `proposed`, as far as the hard limit.
+pub fn Roster.reposition(edit self, id: Id, position: Position, proposed: Int) {
+  proved require @waiting.has(id)
+
+  edit party = @waiting[id]
+  party.position = position
+  party.tolerance = max(party.tolerance, min(proposed, @hard_limit))
+}
+
 // Removes a party that's leaving without a match, and returns it if it was waiting.
 pub fn Roster.depart(edit self, id: Id) -> Party? {
   claim result == (old @waiting).get(id) and not @waiting.has(id)

@@ -54,6 +54,17 @@ BadArrival is Shown {
   }
 }
 
+pub type BadCorrection = off_scale | not_waiting
+
+BadCorrection is Shown {
+  fn text(self) -> Text {
+    match self {
+      :off_scale => "the position is outside the pool's scale"
+      :not_waiting => "no party with that id is waiting"
+    }
+  }
+}
+
 pub type BadBlock = same_id | span_not_positive
 
 BadBlock is Shown {
@@ -196,6 +207,16 @@ pub fn Pool.arrive(edit self, id: Id, position: Int, now: MonotonicTime) fails B
   if not @roster.admit(id, position, max(@now, now)) { fail :already_waiting }
   @now = max(@now, now)
   @arrivals.record(@scale.region_of(position), @now)
+}
+
+// Corrects a waiting party's position. It keeps its wait, its place and its blocks. Its tolerance
+// rises at once to what the new position's schedule gives for its whole wait, but never shrinks.
+pub fn Pool.reposition(edit self, id: Id, position: Int, now: MonotonicTime) fails BadCorrection {
+  if not @is_on_scale(position) { fail :off_scale }
+  party = @roster.waiting.get(id) else fail :not_waiting
+  @now = max(@now, now)
+  timetable = Timetable { scale: @scale, regions: @regions }
+  @roster.reposition(id, position, timetable.tolerance(Party { ..party, position }, @now))
 }
 
 // Reports that a party got tired of waiting. Returns false, and changes nothing, if it isn't
@@ -543,8 +564,8 @@ fn Timetable.tolerance(self, party: Party, now: MonotonicTime) -> Int {
   @regions[@scale.region_of(party.position)].schedule.tolerance_after(now - party.arrived_at)
 }
 
-// Returns the widest gap that a party accepts, or none if it isn't waiting. That's 0 until the
-// first `advance` after it arrives, and only `advance` changes it.
+// Returns the widest gap that a party accepts, or none if it isn't waiting. That's 0 when it
+// arrives, and only `advance` and `reposition` change it.
 pub fn Pool.tolerance(self, id: Id) -> Int? {
   claim never panics
   claim terminates
