@@ -13,29 +13,30 @@ pub data Forecast {
   match_chance: F64?,
 }
 
-// The offers are `by_rung` until the long wait, and `overdue` from then on. `tried` is the widest
-// tolerance with which the party has already found nobody, if there is one.
+// The offers are `by_rung` until the long wait, and `overdue` from then on. `has_looked` says
+// whether the party has already found nobody within its tolerance of this position.
 pub fn predict(
   conditions: Conditions,
   plan: Plan,
   by_rung: [Offers],
   overdue: Offers,
   waited: Duration,
-  tried: Int?,
+  tolerance: Int,
+  has_looked: Bool,
 ) -> Forecast {
   proved require plan.fits(conditions.ladder)
   require by_rung.size == conditions.ladder.tolerances.size
-  require (tried else 0) <= conditions.ladder.tolerances[conditions.ladder.top()]
+  require tolerance <= conditions.ladder.tolerances[conditions.ladder.top()]
 
   claim result.match_chance is not none
 
   stages = conditions.stages
 
-  // The party may be ahead of the plan, if that has tightened since it arrived.
-  held = conditions.ladder.tolerances.partition_point(tolerance => tolerance < (tried else 0))
+  // The party may be ahead of the plan, if that has tightened or the party has been moved.
+  held = conditions.ladder.tolerances.partition_point(allowed => allowed < tolerance)
   has_tried_all = waited >= stages.start(long_stage) and held == conditions.ladder.top()
   looked_at = if has_tried_all { overdue } else { by_rung[held] }
-  var seen = if tried is none { 0.0 } else { looked_at.waiting }
+  var seen = if has_looked { looked_at.waiting } else { 0.0 }
   var course = Course {}
   for stage in stages.after(waited)..=last_stage {
     offers = if stage >= long_stage { overdue } else { by_rung[max(plan.rungs[stage], held)] }

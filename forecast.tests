@@ -3,7 +3,7 @@ import ./scale { Scale }
 import ./stages { Stages, long_stage }
 
 // The tolerance is 0 for a minute and then 1, and parties last 10 s on average. Unless `overdue`
-// is given, everyone in reach is willing.
+// is given, everyone in reach is willing. `tried` is a tolerance that has already found nobody.
 fn predicted(
   narrow: Offers,
   wide: Offers,
@@ -22,7 +22,8 @@ fn predicted(
     [narrow, wide],
     overdue else wide,
     waited,
-    tried,
+    tried else 0,
+    tried is not none,
   )
 }
 

@@ -92,6 +92,7 @@ pub type Pool<Id: Key + Copy + Owned> {
   put_back_at: Map<Id, MonotonicTime>,
   plans: List<Plan>,        // By region.
   considered: Int = 0,      // How many parties had arrived by the last `advance`.
+  moved: Set<Id>,           // The waiting parties whose positions have changed since then.
   swept_at: MonotonicTime,  // When the roster last forgot its old matches.
   now: MonotonicTime,
 }
@@ -176,6 +177,7 @@ pub fn Pool.new(settings: Settings, now: MonotonicTime) -> Pool<Id> fails BadSet
     arrivals: Arrivals.new(scale.region_count(), settings.long_wait, now),
     patience: Patience.new(stages, now),
     put_back_at: Map(),
+    moved: Set(),
     swept_at: now,
     now,
   }
@@ -215,6 +217,7 @@ pub fn Pool.reposition(edit self, id: Id, position: Int, now: MonotonicTime) fai
   if not @is_on_scale(position) { fail :off_scale }
   party = @roster.waiting.get(id) else fail :not_waiting
   @now = max(@now, now)
+  if position != party.position { @moved.add(id) }
   timetable = Timetable { scale: @scale, regions: @regions }
   @roster.reposition(id, position, timetable.tolerance(Party { ..party, position }, @now))
 }
@@ -244,6 +247,7 @@ pub fn Pool.withdraw(edit self, id: Id, now: MonotonicTime) -> Bool {
 // Returns how long the party had waited, or none if it wasn't waiting.
 fn Pool.depart(edit self, id: Id, now: MonotonicTime) -> Duration? {
   party = try @roster.depart(id)
+  @moved.swap_remove(id)
   @now = max(@now, now)
   @patience.record_wait(@now - party.arrived_at, @now, @put_back_at.get(id))
   @now - party.arrived_at
@@ -456,6 +460,7 @@ pub fn Pool.advance(edit self, now: MonotonicTime) -> Round<Id> {
   pairs = @roster.make_pairs(@blocks, @settings.long_wait, @now)
   proof pairing_keeps_order(unpaired, @roster, pairs)
   @considered = @roster.arrived
+  @moved = Set()
   for pair in pairs {
     @patience.record_wait(pair.first.waited, @now, @put_back_at.get(pair.first.id))
     @patience.record_wait(pair.second.waited, @now, @put_back_at.get(pair.second.id))
@@ -592,8 +597,8 @@ pub fn Pool.forecast(self, id: Id) -> Forecast? {
   claim if result is some(told) { @has_grounds_for(told) }
 
   party = try @roster.waiting.get(id)
-  tried: Int? = if party.number < @considered { party.tolerance } else { none }
-  @predict(party.position, @now - party.arrived_at, tried)
+  has_looked = party.number < @considered and not @moved.has(id)
+  @predict(party.position, @now - party.arrived_at, party.tolerance, has_looked)
 }
 
 // Predicts the wait of a party that arrived now, or returns none if the position is off the scale.
@@ -604,12 +609,18 @@ pub fn Pool.forecast_at(self, position: Int) -> Forecast? {
   claim if result is some(told) { @has_grounds_for(told) }
 
   if not @is_on_scale(position) { return none }
-  @predict(position, 0s, none)
+  @predict(position, 0s, tolerance: 0, has_looked: false)
 }
 
 // A party follows its region's plan, but who is in reach depends on just where it is.
-fn Pool.predict(self, position: Position, waited: Duration, tried: Int?) -> Forecast {
-  require (tried else 0) <= @settings.hard_limit
+fn Pool.predict(
+  self,
+  position: Position,
+  waited: Duration,
+  tolerance: Int,
+  has_looked: Bool,
+) -> Forecast {
+  require tolerance <= @settings.hard_limit
 
   if @roster.arrived < arrivals_for_forecast {
     return Forecast { mean_wait: none, nine_in_ten: none, match_chance: none }
@@ -619,7 +630,8 @@ fn Pool.predict(self, position: Position, waited: Duration, tried: Int?) -> Fore
   overlaps = @ladder.overlaps_at(position)
   offers = planner.offers_through(overlaps, conditions, @plans)
   overdue = planner.overdue_offers(overlaps, conditions, @plans)
-  forecast.predict(conditions, @plans[@scale.region_of(position)], offers, overdue, waited, tried)
+  plan = @plans[@scale.region_of(position)]
+  forecast.predict(conditions, plan, offers, overdue, waited, tolerance, has_looked)
 }
 
 pub fn Pool.counts(self) -> Counts {

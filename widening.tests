@@ -407,13 +407,14 @@ test "plans and forecasts rest on the latest lessons and each party's own wait" 
     expect pool.plans == plans
     for name in Name.all {
       position = pool.position(name) else continue
-      tried: Int? = if newcomers.has(name) { none } else { pool.tolerance(name) }
+      tolerance = pool.tolerance(name) else panic("it's waiting")
+      (waited, has_looked) = (now - since[name], not newcomers.has(name))
       home = pool.regions.count(region => region.highest < position)
       overlaps = pool.ladder.overlaps_at(position)
       offers = planner.offers_through(overlaps, conditions, plans)
       overdue = planner.overdue_offers(overlaps, conditions, plans)
       expect pool.forecast(name)
-        == forecast.predict(conditions, plans[home], offers, overdue, now - since[name], tried)
+        == forecast.predict(conditions, plans[home], offers, overdue, waited, tolerance, has_looked)
     }
   }
 }
@@ -564,4 +565,16 @@ test "a lobby that runs on keeps only its recent pairs and declines" {
 
   _ = pool.advance(start + 1h)
   expect pool.roster.matches.is_empty() and pool.put_back_at.is_empty()
+}
+
+test "a lobby keeps no record of a correction once its party has left or looked around" {
+  var pool = Pool<Int>.new(small, start)
+  for id in 0..3 {
+    pool.arrive(id, 0, start)
+    pool.reposition(id, 100, start)
+  }
+
+  expect pool.give_up(0, start) and pool.withdraw(1, start) and pool.moved == Set.of([2])
+  _ = pool.advance(start)
+  expect pool.moved.is_empty()
 }

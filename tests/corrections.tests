@@ -132,3 +132,44 @@ test "a refused correction leaves the pool just as it was" {
   expect "{BadCorrection.off_scale}" == "the position is outside the pool's scale"
   expect "{BadCorrection.not_waiting}" == "no party with that id is waiting"
 }
+
+// A pool at 100s, where one party a second has arrived at 1500, and none is left waiting.
+fn busy_in_the_middle() -> Pool<Text> {
+  var pool = pool_of([])
+  for second in 1..=100 {
+    pool.arrive("{second}", 1500, start + 1s * second)
+    _ = pairs_at(edit pool, second)
+  }
+
+  pool
+}
+
+test "a moved party's forecast is a newcomer's until it has looked from its new position" {
+  var pool = busy_in_the_middle()
+  now = start + 100s
+  pool.arrive("A", 1500, now)
+  if each(false, true) { expect pairs_at(edit pool, 100) == [] }
+  var plain = busy_in_the_middle()
+  plain.arrive("A", 1600, now)
+
+  pool.reposition("A", 1600, now)
+  expect pool.forecast("A") == pool.forecast_at(1600)
+  expect pairs_at(edit pool, 100) == [] and pairs_at(edit plain, 100) == []
+  expect pool.forecast("A") == plain.forecast("A") and pool.forecast("A") != pool.forecast_at(1600)
+
+  // A correction to the same position brings nobody new into reach.
+  pool.reposition("A", 1600, now)
+  expect pool.forecast("A") == plain.forecast("A")
+}
+
+test "a moved party's forecast allows for the wider tolerance that it has kept" {
+  var pool = busy_in_the_middle()
+  now = start + 100s
+  pool.arrive("A", 0, now)
+  if each(false, true) { expect pairs_at(edit pool, 100) == [] }
+  for position in [10, 1500] { pool.reposition("A", position, now) }
+  expect pool.tolerance("A") == 300
+  expect pool.forecast("A")?.mean_wait is some(tolerant)
+    and pool.forecast_at(1500)?.mean_wait is some(choosy)
+    and tolerant < choosy
+}
