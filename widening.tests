@@ -141,7 +141,14 @@ test "a party's forecast is a newcomer's until it has looked and found nobody" {
 }
 
 type Name = ann | bo | cy | di | ed | flo
-type Call = arrive(Name, u8) | give_up(Name) | withdraw(Name) | pass(u8) | advance
+
+type Call =
+  | arrive(Name, u8)
+  | reposition(Name, u8)
+  | give_up(Name)
+  | withdraw(Name)
+  | pass(u8)
+  | advance
 
 // The model is the caller's own record of who is waiting, where, and at what tolerance.
 test "the rules hold through any series of calls" (calls: List<Call>) {
@@ -156,6 +163,12 @@ test "the rules hold through any series of calls" (calls: List<Call>) {
         pool.arrive(name, position, now)
         waiting[name] = (position, 0)
         arrived += 1
+      }
+      :reposition(name, position) => if waiting.has(name) {
+        pool.reposition(name, position, now)
+        waiting[name].0 = position
+      } else {
+        expect pool.reposition(name, position, now) fails :not_waiting
       }
       :give_up(name) => {
         expect pool.give_up(name, now) == waiting.has(name)
@@ -321,6 +334,7 @@ const small = Settings { lowest: 0, highest: 255, hard_limit: 40, long_wait: 10s
 fn obey(edit pool: Pool<Name>, call: Call, now: MonotonicTime) -> Bool {
   match call {
     :arrive(name, position) => pool.arrive(name, position, now) catch _ { return false }
+    :reposition(name, position) => pool.reposition(name, position, now) catch _ { return false }
     :give_up(name) => return pool.give_up(name, now)
     :withdraw(name) => return pool.withdraw(name, now)
     :pass(_) => return false
@@ -388,7 +402,9 @@ test "plans and forecasts rest on the latest lessons and each party's own wait" 
   var since = Map.of(Name.all, name => (name, start + 7s)), newcomers = Set<Name>()
   for call in calls {
     if call is :pass(tenths) { now += 100ms * tenths }
+    has_moved = call is :reposition(name, position) and pool.position(name) != position
     if not obey(edit pool, call, now) { continue }
+    if has_moved and call is :reposition(name, _) { newcomers.add(name) }
     if call is :advance { newcomers.clear() }
     if call is :arrive(name, _) {
       since[name] = now
@@ -577,4 +593,23 @@ test "a lobby keeps no record of a correction once its party has left or looked 
   expect pool.give_up(0, start) and pool.withdraw(1, start) and pool.moved == Set.of([2])
   _ = pool.advance(start)
   expect pool.moved.is_empty()
+}
+
+// Blocks keep everyone from pairing, so the same parties wait in both pools, wherever they are.
+test "a pool learns and plans the same with corrections as without" (calls: List<Call>) {
+  var corrected = under_way(small, start), now = start + 7.5s
+  for a in Name.all {
+    for b in Name.all {
+      if a != b { corrected.block(a, b, none, now) }
+    }
+  }
+
+  var plain = copy corrected
+  for call in calls {
+    if call is :pass(tenths) { now += 100ms * tenths }
+    _ = obey(edit corrected, call, now)
+    if call is not :reposition(_, _) { _ = obey(edit plain, call, now) }
+    expect corrected.arrivals == plain.arrivals and corrected.patience == plain.patience
+    expect corrected.regions == plain.regions and corrected.counts() == plain.counts()
+  }
 }

@@ -1,8 +1,8 @@
-// Checks every call against a plain model that forgets nothing, in a lobby with blocks and
-// declines. The model takes only the published schedules from the pool.
+// Checks every call against a plain model that forgets nothing, in a lobby with blocks, declines
+// and corrections. The model takes only the published schedules from the pool.
 
 import random
-import widening { Counts, Member, Pair, Pool, Settings }
+import widening { Counts, Member, Pair, Pool, Region, Settings }
 
 const start = MonotonicTime.distant_past()
 const settings = Settings { lowest: 0, highest: 9, hard_limit: 4, long_wait: 3s, regions: 1 }
@@ -33,6 +33,25 @@ fn Model.arrive(edit self, id: Int, position: Int, now: MonotonicTime) -> Bool {
   @counts.arrived += 1
   @made.retain(made => made.visits.all(visit => visit.id != id))
   true
+}
+
+fn Model.reposition(
+  edit self,
+  id: Int,
+  position: Int,
+  regions: [Region],
+  now: MonotonicTime,
+) -> Bool {
+  at = @queue.find_where(visit => visit.id == id) else return false
+  @time = max(@time, now)
+  @queue[at].position = position
+  @queue[at].widen(regions, @time)
+  true
+}
+
+fn Visit.widen(edit self, regions: [Region], time: MonotonicTime) {
+  home = regions.first_where(region => region.highest >= @position) else panic("it's on the scale")
+  @tolerance = max(@tolerance, home.schedule.tolerance_after(time - @since))
 }
 
 fn Model.leave(edit self, id: Int, now: MonotonicTime) -> Bool {
@@ -99,7 +118,7 @@ fn Model.member(self, visit: Visit) -> Member<Int> {
   }
 }
 
-// A crowd at one position pairs off at once, and keeps the schedule tight.
+// A crowd at one position pairs off at once, and keeps its region's schedule tight.
 fn advance_both(edit pool: Pool<Int>, edit model: Model, crowd: Int, now: MonotonicTime) {
   for id in guests..guests + crowd {
     if model.arrive(id, 9, now) { pool.arrive(id, 9, now) }
@@ -107,24 +126,21 @@ fn advance_both(edit pool: Pool<Int>, edit model: Model, crowd: Int, now: Monoto
 
   pairs = pool.advance(now).pairs
   model.time = max(model.time, now)
-  for edit visit in model.queue {
-    scheduled = pool.regions[0].schedule.tolerance_after(model.time - visit.since)
-    visit.tolerance = max(visit.tolerance, scheduled)
-  }
+  for edit visit in model.queue { visit.widen(pool.regions, model.time) }
 
   ordinary = model.take_turns(are_overdue: false)
   expect pairs == ordinary + model.take_turns(are_overdue: true)
 }
 
 test "a lobby with blocks and declines agrees with a plain model" (seed: u32) {
-  var pool = Pool<Int>.new(settings, start), model = Model {}
+  var pool = Pool<Int>.new(Settings { ..settings, regions: each(1, 3) }, start), model = Model {}
   var rng = random.new(seed), clock = start
   crowd = 20 * (Int(seed) % 2)
-  for _ in 0..300 {
+  for _ in 0..350 {
     (a, b) = (rng.below(guests), rng.below(guests))
     clock += 500ms * Int(rng.chance(0.2))
     now = clock - 500ms * rng.below(2)
-    match rng.below(12) {
+    match rng.below(14) {
       0..=3 => {
         position = rng.below(10)
         if model.arrive(a, position, now) {
@@ -141,6 +157,16 @@ test "a lobby with blocks and declines agrees with a plain model" (seed: u32) {
       }
       7 => expect pool.unblock(a, b, now) == model.unblock(a, b, now)
       8 | 9 => expect pool.decline(a, now) == model.decline(a, now)
+      10 | 11 => {
+        position = rng.between(-1, 10)
+        if not 0 <= position <= 9 {
+          expect pool.reposition(a, position, now) fails :off_scale
+        } else if model.reposition(a, position, pool.regions, now) {
+          pool.reposition(a, position, now)
+        } else {
+          expect pool.reposition(a, position, now) fails :not_waiting
+        }
+      }
       else => advance_both(edit pool, edit model, crowd, now)
     }
 
