@@ -26,6 +26,7 @@ fn make_each_call<Id: Key + Copy + Owned>(
 ) {
   var pool = Pool<Id>.new(settings, now)
   pool.arrive(id, 0, now)
+  pool.reposition(id, 1, now)
   _ = pool.advance(now)
   _ = (pool.tolerance(id), pool.position(id), pool.forecast(id), pool.forecast_at(0))
   _ = (pool.counts(), pool.arrival_rate(0), pool.share_lasting(1s))

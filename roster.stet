@@ -98,6 +98,15 @@ pub fn Roster.admit(edit self, id: Id, position: Position, now: MonotonicTime) -
 pub fn Roster.reposition(edit self, id: Id, position: Position, proposed: Int) {
   proved require @waiting.has(id)
 
+  spec before = (old @waiting)[id]
+  claim @waiting.get(id)
+    == Party { ..before, position, tolerance: max(before.tolerance, min(proposed, @hard_limit)) }
+  claim every other: Id {
+    other == id or @waiting.get(other) == (old @waiting).get(other)
+  }
+
+  claim @arrived == old @arrived and @matched == old @matched and @departed == old @departed
+
   edit party = @waiting[id]
   party.position = position
   party.tolerance = max(party.tolerance, min(proposed, @hard_limit))

@@ -121,8 +121,10 @@ pub type Pool<Id: Key + Copy + Owned> {
   // Those two also hold of the parties that may be put back.
   claim are_matches_in_order(@roster, @now)
   claim every pub method {
-    identical(@settings, old @settings) and @now >= old @now and @has_only_widened(old self)
+    identical(@settings, old @settings) and @now >= old @now and @has_set_nobody_back(old self)
   }
+  // So a pair's positions are the latest that the pool was given.
+  claim every pub method except [reposition] { @has_only_widened(old self) }
   // Only `advance` reports schedules, so a caller would miss a change by any other call.
   claim every pub method except [advance] { identical(@regions, old @regions) }
   // A block lasts through its ids' leaving, being matched and arriving again.
@@ -214,6 +216,41 @@ pub fn Pool.arrive(edit self, id: Id, position: Int, now: MonotonicTime) fails B
 // Corrects a waiting party's position. It keeps its wait, its place and its blocks. Its tolerance
 // rises at once to what the new position's schedule gives for its whole wait, but never shrinks.
 pub fn Pool.reposition(edit self, id: Id, position: Int, now: MonotonicTime) fails BadCorrection {
+  claim never panics
+  claim terminates
+  spec before = old self
+
+  claim if not @settings.lowest <= position <= @settings.highest {
+    fails :off_scale
+  } else if not before.is_waiting(id) {
+    fails :not_waiting
+  } else {
+    succeeds
+  }
+
+  claim if fails { identical(self, before) }
+  claim if succeeds {
+    @position(id) == position and @time() == max(before.time(), now)
+  }
+
+  // Its tolerance is what the published schedule of its new region gives, if it had no more.
+  claim if succeeds and before.party(id) is some(party) {
+    every region in @regions {
+      if region.lowest <= position <= region.highest {
+        @tolerance(id)
+          == max(party.tolerance, region.schedule.tolerance_after(@time() - party.arrived_at))
+      }
+    }
+  }
+
+  // It's still counted once, and nobody else is touched.
+  claim @counts() == before.counts()
+  claim every other: Id { other == id or @party(other) == before.party(other) }
+
+  // It isn't learned from.
+  claim identical(@arrivals, before.arrivals) and identical(@patience, before.patience)
+  claim identical(@put_back_at, before.put_back_at)
+
   if not @is_on_scale(position) { fail :off_scale }
   party = @roster.waiting.get(id) else fail :not_waiting
   @now = max(@now, now)
@@ -763,6 +800,17 @@ pub spec fn Pool.has_grounds_for(self, told: Forecast) -> Bool {
     told.mean_wait is none and told.nine_in_ten is none and told.match_chance is none
   } else {
     told.match_chance is not none
+  }
+}
+
+// Whether each party that's still waiting has all of its wait, its place and its tolerance.
+spec fn Pool.has_set_nobody_back(self, before: Pool<Id>) -> Bool {
+  every id: Id {
+    if before.party(id) is some(earlier) and @party(id) is some(later) {
+      later.arrived_at == earlier.arrived_at
+        and later.number == earlier.number
+        and later.tolerance >= earlier.tolerance
+    }
   }
 }
 
