@@ -1,5 +1,5 @@
 # widening
-A Stet package that pairs waiting parties by a position such as skill, for game lobbies, ride pools and practice partners. It learns how often parties arrive along the scale and how long they'll wait, and gives each region its own schedule for widening the acceptable gap. Where the crowd is thick, parties hold out for a close match. Where it's thin, they don't wait for one that won't come. A party that has waited too long takes the nearest partner in reach, even from a crowd that's choosier. Parties can be blocked from each other, and one whose match is declined gets its place back.
+A Stet package that pairs waiting parties by a position such as skill, for game lobbies, ride pools and practice partners. It learns how often parties arrive along the scale and how long they'll wait, and gives each region its own schedule for widening the acceptable gap. Where the crowd is thick, parties hold out for a close match. Where it's thin, they don't wait for one that won't come. A party that has waited too long takes the nearest partner in reach, even from a crowd that's choosier. Parties can be blocked from each other, one whose match is declined gets its place back, and one whose position is corrected keeps its place.
 
 Add it with `stet add PATH/TO/THIS/FOLDER local/widening`. That checks some of the proofs, which takes about a minute the first time.
 
@@ -73,6 +73,7 @@ If neither party answers, `decline` one and then `withdraw` the other, before th
 | Call | What it does |
 |-|-|
 | `arrive(id, position, now)` | Adds a party. It fails if the position is off the scale or the id is already waiting. |
+| `reposition(id, position, now)` | Corrects a waiting party's position. It keeps its wait, its place and its blocks, and isn't counted or learned from again. Its tolerance rises at once to what the new position's schedule gives for its whole wait. If that's less than it has, it keeps what it has, since a tolerance never shrinks. It fails with `off_scale`, or else with `not_waiting`. |
 | `advance(now)` | Revises schedules, widens tolerances and makes pairs. It returns the `pairs`, and the regions that were `revised`. No other call makes a pair. |
 | `give_up(id, now)` | Reports a walkout. It returns false if the party isn't waiting, as when it has just been paired. |
 | `withdraw(id, now)` | The same, for a party that leaves for another reason, so it isn't taken for impatience. |
@@ -111,7 +112,7 @@ trial/main.stet plays simulated crowds through the pool, and through 40 fixed sc
 
 In steady crowds, predicted mean waits were from 3% too short to 14% too long, 89% to 93% of waits were within `nine_in_ten`, and chances of a match were within 4 points. At a crowd's sharp edge, predicted waits were up to 80% too long. Beside a crowd they were within about 10%, but up to 30% too short where only a sliver of it was in reach.
 
-A million arrivals take about a second, and a forecast about 6 microseconds. Each `advance` looks at everyone who's waiting, for about half a microsecond each, overdue or not, so with many thousands waiting, call it only on a timer. A revision takes about a millisecond with 20 regions. With 1,000 that are all in reach of each other, it takes up to 0.3 s, and the pool about 80 MB.
+A million arrivals take about a second, a correction about 0.1 microseconds even with a million waiting, and a forecast about 6 microseconds. Each `advance` looks at everyone who's waiting, for about half a microsecond each, overdue or not, so with many thousands waiting, call it only on a timer. A revision takes about a millisecond with 20 regions. With 1,000 that are all in reach of each other, it takes up to 0.3 s, and the pool about 80 MB.
 
 A block costs `advance` nothing until a party has to pass over it. With 20,000 waiting and a million blocks, a call took 3 ms, as it does with none, and up to 19 ms when everyone was blocked from their 20 nearest. A million blocks take about 100 MB with Int ids. Those that are over are dropped as new ones come, so at most twice as many are kept as were ever in force at once. `advance` drops a pair by the time that it's two long waits old.
 
@@ -122,11 +123,12 @@ These hold whatever the pool has learned.
 - **Who gets whom.** After `advance`, no two waiting parties accept each other. While any two do, the next pair's `first` is the earliest arrival who still has an acceptable partner. `second` is the nearest such partner, and the earliest of any that are equally near.
 - **Overdue parties.** After `advance`, no overdue party is waiting with another party within the hard limit. Once no two accept each other, the next pair's `first` is the earliest overdue party with anyone within the hard limit. `second` is the nearest of those, and the earliest of any that are equally near.
 - **Declines.** Either party can decline a pair, just while it's less than a long wait old, hasn't been declined, and neither id has arrived again. The partner then waits with the position, time of arrival and place that it had, and the tolerance that the pair reported. The party that declined isn't waiting, nobody else is moved, and the two are blocked for a long wait. The call itself changes nothing that has been learned.
-- **Tolerances.** A tolerance starts at 0, never shrinks, and never passes the hard limit. `advance` raises it to just what the published schedule of the party's own region gives. The one exception is the partner that an overdue party takes in that call, whose tolerance is raised to just the gap. After `advance`, whoever has waited the long wait is at the hard limit.
+- **Corrections.** A corrected party waits at its new position, with the time of arrival, place and blocks that it had. No other call changes a waiting party's position, so pairs are judged on and report the latest. The call changes no count, no schedule, no other party and nothing that has been learned.
+- **Tolerances.** A tolerance starts at 0, never shrinks, and never passes the hard limit. `advance` raises it to just what the published schedule of the party's own region gives, and so does a correction, for the new region. The one exception is the partner that an overdue party takes in that call, whose tolerance is raised to just the gap. After `advance`, whoever has waited the long wait is at the hard limit.
 - **Schedules.** There are at most 1,000 regions, and they cover the scale with no gap or overlap. Each schedule starts at 0s, only widens, and reaches the hard limit by the long wait. Only `advance` changes a schedule, and its `revised` has the regions whose schedules changed, and no others.
 - **Counts.** Arrivals always equal waiting plus matched plus departed, and each call moves the counts by just what it reports. After `advance`, each party that was waiting either still is, or is in exactly one of the pairs returned.
 - **Time.** The pool's time is the latest that it has been given by a call that it didn't refuse. A party's wait runs from the pool's time when it arrived.
-- **Refusals.** An arrival is refused only if it's off the scale or already waiting. A block is refused only for the same ids, or a span that isn't above zero. A refused arrival, block, unblock or decline, or a departure of someone who isn't waiting, changes nothing.
+- **Refusals.** An arrival is refused only if it's off the scale or already waiting. A block is refused only for the same ids, or a span that isn't above zero. A correction is refused only if it's off the scale, or else isn't for a waiting party. A refused arrival, correction, block, unblock or decline, or a departure of someone who isn't waiting, changes nothing.
 - **Forecasts.** There's one for each waiting party and each position on the scale, and for no others. It says nothing until 20 parties have arrived, and always gives a chance from then on. Its figures are only tested.
 - **No panics.** `Pool.new` and every call on a pool come to an end and don't panic, for any arguments. That includes the library code that they call.
 
@@ -138,8 +140,8 @@ These hold whatever the pool has learned.
 
 ## What's only tested
 - All of the learning, planning and forecasting, by examples and simulated crowds. That includes when schedules are revised, that `walkout_cost` has its effect, and forecasts at single positions in a crowd and beside it, where they allow for being overdue.
-- That the learners are told of each arrival and wait, and that a forecast uses the party's own wait and tolerance. Examples and generated series of calls check those, with late times too.
+- That the learners are told of each arrival and wait, and that a forecast uses the party's latest position and its own wait and tolerance. Examples and generated series of calls check those, with late times too.
 - That no stretch of a put-back party's wait is learned twice.
 - That blocks which are over, and pairs too old to decline, are dropped.
 - Which settings are refused, including more than 1,000 regions on a narrow scale, and that regions are nearly equal in width.
-- Speed, which test/large.stet prints for up to a million arrivals. No test fails if it drops a little, but test/orders.stet fails if one of its orders of arrival makes pairing ten times slower, and test/overdue.stet if 20,000 overdue parties make `advance` five times slower. test/blocks.stet fails if a million blocks make it five times slower, or twenty times where each party is blocked from its 20 nearest.
+- Speed, which test/large.stet prints for up to a million arrivals. No test fails if it drops a little, but test/orders.stet fails if one of its orders of arrival makes pairing ten times slower, and test/overdue.stet if 20,000 overdue parties make `advance` five times slower. test/blocks.stet fails if a million blocks make it five times slower, or twenty times where each party is blocked from its 20 nearest. test/corrections.stet fails if a correction is five times slower with a million waiting than with a thousand.
