@@ -117,26 +117,27 @@ A million arrivals take about a second, a correction about 0.1 microseconds even
 A block costs `advance` nothing until a party has to pass over it. With 20,000 waiting and a million blocks, a call took 3 ms, as it does with none, and up to 19 ms when everyone was blocked from their 20 nearest. A million blocks take about 100 MB with Int ids. Those that are over are dropped as new ones come, so at most twice as many are kept as were ever in force at once. `advance` drops a pair by the time that it's two long waits old.
 
 ## What's proved
-These hold whatever the pool has learned.
-- **Pairs.** A pair is two different parties who were waiting, and its gap is within both of their present tolerances and the hard limit. Each member has its true position, tolerance and wait, and the first has waited at least as long as the second.
-- **Blocks.** Two parties are never paired while a block between them is in force. A block is mutual, and lasts for just its span, or to the end of a later one, unless `unblock` ends it. Only `block` and `decline` make one. In the next two rules, two who are blocked don't count as accepting each other, or as being within the hard limit.
-- **Who gets whom.** After `advance`, no two waiting parties accept each other. While any two do, the next pair's `first` is the earliest arrival who still has an acceptable partner. `second` is the nearest such partner, and the earliest of any that are equally near.
-- **Overdue parties.** After `advance`, no overdue party is waiting with another party within the hard limit. Once no two accept each other, the next pair's `first` is the earliest overdue party with anyone within the hard limit. `second` is the nearest of those, and the earliest of any that are equally near.
-- **Declines.** Either party can decline a pair, just while it's less than a long wait old, hasn't been declined, and neither id has arrived again. The partner then waits with the position, time of arrival and place that it had, and the tolerance that the pair reported. The party that declined isn't waiting, nobody else is moved, and the two are blocked for a long wait. The call itself changes nothing that has been learned.
-- **Corrections.** A corrected party waits at its new position, with the time of arrival, place and blocks that it had. No other call changes a waiting party's position, so pairs are judged on and report the latest. The call changes no count, no schedule, no other party and nothing that has been learned.
-- **Tolerances.** A tolerance starts at 0, never shrinks, and never passes the hard limit. `advance` raises it to just what the published schedule of the party's own region gives, and so does a correction, for the new region. The one exception is the partner that an overdue party takes in that call, whose tolerance is raised to just the gap. After `advance`, whoever has waited the long wait is at the hard limit.
-- **Schedules.** There are at most 1,000 regions, and they cover the scale with no gap or overlap. Each schedule starts at 0s, only widens, and reaches the hard limit by the long wait. Only `advance` changes a schedule, and its `revised` has the regions whose schedules changed, and no others.
+These hold whatever the pool has learned. Two parties are *in reach* if their gap is within the hard limit and they aren't blocked from each other. They *accept each other* if the gap is also within both of their tolerances.
+- **Time.** The pool's time is the latest that it has been given by a call that it didn't refuse. Every wait and span below is measured by it.
+- **Pairs.** A pair is two different parties who were waiting, and its gap is within both of their tolerances and the hard limit. It reports each one's true position, tolerance and wait. `first` has waited at least as long as `second`.
+- **Who gets whom.** After `advance`, no two waiting parties accept each other. Among those who do, the earliest arrival chooses first. It takes its nearest such partner, and the earliest of any that are equally near.
+- **Overdue parties.** After `advance`, no overdue party is left waiting with another in reach. Overdue parties choose from those that the rule above leaves, in the same way, but can take anyone in reach.
+- **Tolerances.** A tolerance starts at 0, never shrinks, and never passes the hard limit. `advance` and a correction raise it to just what the party's region's schedule then gives, unless it already has more. The one exception is the partner that an overdue party takes, whose tolerance is raised to just the gap. After `advance`, every overdue party is at the hard limit.
+- **Schedules.** There are at most 1,000 regions, and they cover the scale with no gap or overlap. Each schedule starts at 0s, widens as a wait goes on, and reaches the hard limit by the long wait. Only `advance` replaces a schedule, and the new one may be tighter. `revised` has the regions whose schedules changed, and no others.
+- **Blocks.** Two parties are never paired while a block between them is in force. A block is mutual, and only `block` and `decline` make one. It lasts for just its span, unless another block extends it or `unblock` ends it.
+- **Declines.** Either party can decline a pair, but only once, while it's less than a long wait old and neither id has arrived again. The partner waits again with its old position, time of arrival and place, and the tolerance that the pair reported. The party that declined is gone, and the two are blocked for a long wait. The call changes no other party, and no learned rate or patience.
+- **Corrections.** A corrected party waits at its new position, with its old time of arrival, place and blocks. No other call moves a waiting party, so pairs are judged on its latest position, and report that. The call changes no count, schedule or other party, and no learned rate or patience.
 - **Counts.** Arrivals always equal waiting plus matched plus departed, and each call moves the counts by just what it reports. After `advance`, each party that was waiting either still is, or is in exactly one of the pairs returned.
-- **Time.** The pool's time is the latest that it has been given by a call that it didn't refuse. A party's wait runs from the pool's time when it arrived.
-- **Refusals.** An arrival is refused only if it's off the scale or already waiting. A block is refused only for the same ids, or a span that isn't above zero. A correction is refused only if it's off the scale, or else isn't for a waiting party. A refused arrival, correction, block, unblock or decline, or a departure of someone who isn't waiting, changes nothing.
-- **Forecasts.** There's one for each waiting party and each position on the scale, and for no others. It says nothing until 20 parties have arrived, and always gives a chance from then on. Its figures are only tested.
-- **No panics.** `Pool.new` and every call on a pool come to an end and don't panic, for any arguments. That includes the library code that they call.
+- **Refusals.** An arrival is refused only if it's off the scale or already waiting. A block is refused only for the same ids, or a span that isn't above zero. A correction is refused only if it's off the scale, or its party isn't waiting. A call that fails changes nothing, and nor does a `give_up`, `withdraw`, `unblock` or `decline` that returns false or none.
+- **Forecasts.** There's one for each waiting party and each position on the scale, and for no others. It says nothing until 20 parties have arrived, and always gives a chance from then on.
+- **No panics.** `Pool.new` and every call on a pool come to an end, for any arguments. Neither they nor the library code that they call can panic, except in the one step of `arrive` that's named below.
 
 ### Where the proofs stop
+- They don't say that a schedule is a good one, or that a forecast's figures are right. A pool that always gave the hard limit at once would satisfy them.
+- They don't promise anyone a match. An overdue party waits on for as long as those in its reach pair off with each other, as when they always arrive in twos.
 - They're checked for ids that are an Int, a Text or a sample record, which proved.stet names. The code is the same for other ids, but hasn't been proved for them.
-- One check is left to run time: `arrive` panics when its count overflows, after 2^63 arrivals. `stet add` also mentions a second guard, a call of `panic` and a loop, because its count doesn't use the claims that rule those out.
+- The step of `arrive` that adds and counts the party is left out of "No panics", because its count overflows after 2^63 arrivals. `stet add` also mentions two more guards, a call of `panic` and a loop, because it doesn't use the claims that rule those out.
 - They don't cover running out of memory or time.
-- They don't say that a schedule is a good one. A pool that always gave the hard limit at once would satisfy them.
 
 ## What's only tested
 - All of the learning, planning and forecasting, by examples and simulated crowds. That includes when schedules are revised, that `walkout_cost` has its effect, and forecasts at single positions in a crowd and beside it, where they allow for being overdue.
