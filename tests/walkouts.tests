@@ -42,3 +42,53 @@ test "real impatience is learned" {
 
   expect pool.share_lasting(5s) > 0.95 and pool.share_lasting(20s) < 0.05
 }
+
+// In tenths of a second. The longest is well past the long wait.
+type Wait = Int where 0 <= it <= 3000
+type FewWaits = List<Wait> where 1 <= it.size <= 3
+
+// Returns a pool after a thousand parties have come in batches, and then outsiders have left after
+// these waits.
+fn after_outsiders(waits: [Wait], batch: Int, spread: Int, gives_up: Bool) -> Pool<Int> {
+  var pool = Pool<Int>.new(Settings { ..ratings, regions: 5 }, start), now = start
+  for id in 1..=1000 {
+    pool.arrive(id, 1200 + id * 77 % spread, now)
+    if id % batch != 0 { continue }
+    _ = pool.advance(now)
+    now += 1s
+  }
+
+  for id in 1..=1000 { _ = pool.withdraw(id, now) }
+  for wait in waits {
+    pool.arrive(-1, 2900, now)
+    _ = pool.advance(now)
+    now += 100ms * wait
+    expect if gives_up { pool.give_up(-1, now) } else { pool.withdraw(-1, now) }
+  }
+
+  _ = pool.advance(now + 3s)
+  pool
+}
+
+test "among a thousand parties, a few walkouts teach nearly what withdrawals do" (
+  waits: FewWaits,
+  batch: u8,
+  spread: u8,
+) {
+  set_time_limit(120s)
+  (left, withdrawn) = (
+    after_outsiders(waits, 10 + Int(batch), 1 + Int(spread), gives_up: true),
+    after_outsiders(waits, 10 + Int(batch), 1 + Int(spread), gives_up: false),
+  )
+
+  for seconds in 0..=60 {
+    wait = 1s * seconds
+    expect left.share_lasting(wait) >= 0.85 * withdrawn.share_lasting(wait)
+  }
+
+  for position in [1200, 1900] {
+    expect left.forecast_at(position)?.match_chance is some(chance)
+      and withdrawn.forecast_at(position)?.match_chance is some(usual)
+      and chance >= usual - 0.1
+  }
+}
