@@ -59,3 +59,34 @@ test "every second of a wait is counted, however long it is" (seconds: u16) {
   patience.record_wait(1s * seconds, start + 1s * seconds)
   expect (patience.tallies.sum(tally => tally.seconds) - F64(seconds)).abs() < 1e-6
 }
+
+// Returns the share that lasts 20 s, once some of a crowd have left at 10 s and the rest were
+// matched at once.
+fn lasting_after(walkouts: Int, parties: Int) -> F64 {
+  var patience = Patience.new(Stages.new(1m), start)
+  for _ in 0..parties { patience.record_arrival() }
+  for _ in 0..walkouts {
+    patience.record_wait(10s, start + 10s)
+    patience.record_walkout(10s)
+  }
+
+  patience.revise(start + 10s)
+  patience.share_lasting(20s)
+}
+
+test "walkouts are believed unless they're few, both in number and for the crowd" {
+  for (walkouts, parties) in [(1, 100), (10, 1000), (10, 1_000_000)] {
+    expect lasting_after(walkouts, parties) > 0.7
+  }
+
+  for (walkouts, parties) in [(3, 3), (10, 100), (20, 1_000_000)] {
+    expect lasting_after(walkouts, parties) < 0.05
+  }
+}
+
+test "a crowd that has been forgotten doesn't make new walkouts look like strays" {
+  var patience = Patience.new(Stages.new(1m), start)
+  for _ in 0..1000 { patience.record_arrival() }
+  patience.revise(start + 2h)
+  expect (patience.parties - 1000.0 * (-1.0).exp()).abs() < 1e-9
+}

@@ -211,6 +211,7 @@ pub fn Pool.arrive(edit self, id: Id, position: Int, now: MonotonicTime) fails B
   if not @roster.admit(id, position, max(@now, now)) { fail :already_waiting }
   @now = max(@now, now)
   @arrivals.record(@scale.region_of(position), @now)
+  @patience.record_arrival()
 }
 
 // Corrects a waiting party's position. It keeps its wait, its place and its blocks. Its tolerance
