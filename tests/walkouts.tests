@@ -92,3 +92,24 @@ test "among a thousand parties, a few walkouts teach nearly what withdrawals do"
       and chance >= usual - 0.1
   }
 }
+
+test "parties who join and cancel within a batch leave the others' matches as they were" {
+  pause = each(0s, 10us)
+  var pool = Pool<Int>.new(ratings, start), gaps = List<Int>()
+  for second in 1..=600 {
+    var now = start + 1s * second - pause
+    for id in 20 * second - 19..=20 * second {
+      now += pause
+      pool.arrive(id, 1400 + id * 77 % 200, now)
+      if id % 10 != 0 { continue }
+      now += pause
+      expect pool.give_up(id, now)
+    }
+
+    for pair in pool.advance(now).pairs { gaps.push(pair.gap) }
+  }
+
+  expect pool.counts().departed == 1200 and pool.share_lasting(1s) >= 0.85
+  expect pool.forecast_at(1500)?.match_chance is some(chance) and chance >= 0.85
+  expect gaps.sum() < 2 * gaps.size
+}
