@@ -113,3 +113,52 @@ test "parties who join and cancel within a batch leave the others' matches as th
   expect pool.forecast_at(1500)?.match_chance is some(chance) and chance >= 0.85
   expect gaps.sum() < 2 * gaps.size
 }
+
+// How a party leaves without having waited for a match.
+type Exit = within_a_batch | after_one_look | when_put_back
+
+// Has a party come and go at a position that's out of the crowd's reach, within a second.
+fn come_and_go(edit pool: Pool<Int>, exit: Exit, pause: u8, now: MonotonicTime, gives_up: Bool) {
+  pool.arrive(-1, 2900, now)
+  var leaves_at = now + 100us * pause
+  match exit {
+    :within_a_batch => leaves_at = now + 3ms * pause
+    :after_one_look => _ = pool.advance(now)
+    :when_put_back => {
+      _ = pool.unblock(-1, -2, now)
+      pool.arrive(-2, 2900, now)
+      _ = pool.advance(now)
+      expect pool.decline(-2, now + 500ms) == -1
+      leaves_at += 500ms
+    }
+  }
+
+  expect if gives_up { pool.give_up(-1, leaves_at) } else { pool.withdraw(-1, leaves_at) }
+}
+
+test "any number who leave at once teach just what withdrawals do" (exits: List<(Exit, u8)>) {
+  long_wait = each(1m, 1h)
+  pools = [true, false].map(gives_up => {
+    var pool = Pool<Int>.new(Settings { ..ratings, long_wait, regions: 3 }, start)
+    for second, (exit, pause) in exits {
+      now = start + 1s * second
+      pool.arrive(second, 1400 + second * 77 % 200, now)
+      come_and_go(edit pool, exit, pause, now, gives_up)
+    }
+
+    pool
+  })
+
+  expect pools[0] == pools[1]
+}
+
+test "parties who leave soon, but not at once, are learned from" {
+  long_wait = each(1m, 24h)
+  (has_looked, wait) = each((true, 100ms), (false, 3s))
+  var pool = Pool<Int>.new(Settings { ..ratings, hard_limit: 0, long_wait }, start)
+  for id in 0..1000 { pool.arrive(id, id, start) }
+  if has_looked { _ = pool.advance(start) }
+  for id in 0..1000 { expect pool.give_up(id, start + wait) }
+  _ = pool.advance(start + long_wait)
+  expect pool.share_lasting(long_wait / 2) < 0.05
+}
