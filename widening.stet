@@ -261,15 +261,26 @@ pub fn Pool.reposition(edit self, id: Id, position: Int, now: MonotonicTime) fai
 }
 
 // Reports that a party got tired of waiting. Returns false, and changes nothing, if it isn't
-// waiting, as when it has just been paired.
+// waiting, as when it has just been paired. Leaving at once isn't taken for impatience.
 pub fn Pool.give_up(edit self, id: Id, now: MonotonicTime) -> Bool {
   claim never panics
   claim terminates
   claim @is_after_leaving(old self, id, now, result)
 
-  waited = @depart(id, now) else return false
-  @patience.record_walkout(waited)
+  party = @depart(id, now) else return false
+  if not @is_leaving_at_once(id, party) { @patience.record_walkout(@now - party.arrived_at) }
   true
+}
+
+// Whether a party has hardly waited since it arrived or was put back, or has come and gone between
+// two close calls of `advance`. No wider schedule would have kept it.
+fn Pool.is_leaving_at_once(self, id: Id, party: Party) -> Bool {
+  // However long the long wait is, a few seconds are enough for real impatience.
+  minute = min(@settings.long_wait, 1m)
+  limit = if party.number < @considered { minute / 600 } else { minute / 20 }
+
+  // The id may have been put back on an earlier visit.
+  @now - max(party.arrived_at, @put_back_at.get(id) else party.arrived_at) < limit
 }
 
 // Like `give_up`, for a party that leaves for some other reason, such as a lost connection. It's
@@ -282,13 +293,13 @@ pub fn Pool.withdraw(edit self, id: Id, now: MonotonicTime) -> Bool {
   @depart(id, now) is not none
 }
 
-// Returns how long the party had waited, or none if it wasn't waiting.
-fn Pool.depart(edit self, id: Id, now: MonotonicTime) -> Duration? {
+// Returns the party, or none if it wasn't waiting.
+fn Pool.depart(edit self, id: Id, now: MonotonicTime) -> Party? {
   party = try @roster.depart(id)
   @moved.swap_remove(id)
   @now = max(@now, now)
   @patience.record_wait(@now - party.arrived_at, @now, @put_back_at.get(id))
-  @now - party.arrived_at
+  party
 }
 
 // Reports that a matched party turned its match down, or never showed up, and returns its partner's
