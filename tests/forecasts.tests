@@ -1,0 +1,72 @@
+// Checks what parties are told where the learned rates alone would mislead them.
+
+import widening { Forecast, Pool, Settings }
+import ./steady { Lobby, ratings, start }
+
+const at_once = Forecast { mean_wait: 0s, nine_in_ten: 0s, match_chance: 1.0 }
+
+// The ids of two guests.
+const a = -1
+const b = -2
+
+test "two who will be paired by the next advance are told so, unless they're blocked" {
+  var pool = Pool<Int>.new(ratings, start)
+  for second in 0..20 {
+    pool.arrive(second, 1500, start + 1s * second)
+    _ = pool.advance(start + 1s * second)
+  }
+
+  pool.arrive(a, 1500, start + 3600s)
+  _ = pool.advance(start + 3600s)
+  pool.arrive(b, 1500, start + 3601s)
+  for id in [a, b] { expect pool.forecast(id) == at_once }
+
+  pool.block(a, b, none, start + 3601s)
+  for id in [a, b] {
+    expect pool.forecast(id) is some(told) and told.mean_wait != 0s and told.nine_in_ten != 0s
+  }
+}
+
+test "a crowd that no advance has seen is told of its partners from the 20th arrival" {
+  var pool = Pool<Int>.new(ratings, start)
+  for id in 1..=500 {
+    pool.arrive(id, 1500, start + 0.5s)
+    expect pool.forecast(id)
+      == if id < 20 {
+        Forecast { mean_wait: none, nine_in_ten: none, match_chance: none }
+      } else {
+        at_once
+      }
+  }
+}
+
+test "an outsider has a partner at hand once it's overdue, and so has that partner" {
+  var pool = Pool<Int>.new(Settings { ..ratings, lowest: 1, highest: 10, hard_limit: 2 }, start)
+  for second in 1..=181 {
+    now = start + 1s * second
+    pool.arrive(second, 9, now)
+    if second == 121 { pool.arrive(a, 10, now) }
+    if second == 179 {
+      expect pool.forecast(a)?.mean_wait is some(wait) and wait > 0s
+    }
+
+    if second == 181 {
+      expect pool.forecast(a) == at_once and pool.forecast(181) == at_once
+    }
+
+    _ = pool.advance(now)
+  }
+}
+
+test "with nobody else waiting, a correction of one point hardly changes a forecast" {
+  var lobby = Lobby.new()
+  lobby.play_to(600)
+  lobby.advance()
+  for id in 1..=600 { _ = lobby.pool.withdraw(id, start + 600s) }
+  lobby.pool.arrive(a, 1500, start + 600s)
+  _ = lobby.pool.advance(start + 610s)
+
+  before = lobby.pool.forecast(a)?.mean_wait else panic("the crowd has only just gone")
+  lobby.pool.reposition(a, 1501, start + 610s)
+  expect lobby.pool.forecast(a)?.mean_wait is some(after) and (after - before).abs() <= before / 20
+}
