@@ -644,6 +644,12 @@ pub fn Pool.forecast(self, id: Id) -> Forecast? {
   claim terminates
   claim (result is not none) == @is_waiting(id)
   claim if result is some(told) { @has_grounds_for(told) }
+  claim if @counts().arrived >= 20 and any other: Id { @are_at_hand(id, other) } {
+    result is some(told)
+      and told.mean_wait == 0s
+      and told.nine_in_ten == 0s
+      and told.match_chance == 1.0
+  }
 
   party = try @roster.waiting.get(id)
   has_looked = party.number < @considered and not @moved.has(id)
@@ -804,6 +810,18 @@ pub spec fn Pool.accepts(self, id: Id, other: Id) -> Bool {
     and @position(other) is some(there)
     and @tolerance(id) is some(tolerance)
     and (here - there).abs() <= tolerance
+}
+
+// Whether two waiting parties could be paired now, by the schedules as they stand.
+pub spec fn Pool.are_at_hand(self, a: Id, b: Id) -> Bool {
+  one = @party(a) else return false
+  other = @party(b) else return false
+  is_either_overdue = @time() - min(one.arrived_at, other.arrived_at) >= @settings.long_wait
+  gap = roster.gap_between(one, other)
+  a != b
+    and not @is_blocked(a, b)
+    and (gap <= min(@present_tolerance(self, a), @present_tolerance(self, b))
+      or (is_either_overdue and gap <= @settings.hard_limit))
 }
 
 // Whether a forecast says nothing before the 20th arrival, and gives a chance from then on.

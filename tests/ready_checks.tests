@@ -118,6 +118,19 @@ fn Model.member(self, visit: Visit) -> Member<Int> {
   }
 }
 
+fn Model.has_partner_at_hand(self, id: Int, regions: [Region]) -> Bool {
+  var queue = copy @queue
+  for edit visit in queue { visit.widen(regions, @time) }
+  own = queue.first_where(visit => visit.id == id) else return false
+  queue.any(other => {
+    both = [own, other]
+    is_overdue = both.any(visit => @time - visit.since >= settings.long_wait)
+    is_close = both.all(visit => gap(own, other) <= visit.tolerance)
+      or (is_overdue and gap(own, other) <= settings.hard_limit)
+    other.id != id and is_close and not @is_blocked(id, other.id, @time)
+  })
+}
+
 // A crowd at one position pairs off at once, and keeps its region's schedule tight.
 fn advance_both(edit pool: Pool<Int>, edit model: Model, crowd: Int, now: MonotonicTime) {
   for id in guests..guests + crowd {
@@ -179,5 +192,8 @@ test "a lobby with blocks and declines agrees with a plain model" (seed: u32) {
     for id in 0..guests {
       expect pool.is_blocked(a, id) == model.is_blocked(a, id, model.time)
     }
+
+    expect (pool.forecast(a)?.mean_wait == 0s)
+      == (model.counts.arrived >= 20 and model.has_partner_at_hand(a, pool.regions))
   }
 }
