@@ -1,7 +1,7 @@
 # Notes
 
 ## Open questions
-- **Should a correction be able to lower a tolerance?** The ticket for `reposition` says that the tolerance becomes what the new position's schedule gives. SPEC.md and rule 2 say that a waiting party's tolerance never shrinks, and the ticket doesn't lift that. So where the new schedule gives less than the party has, it keeps what it has. A party that's corrected from a thin region into a busy one therefore stays more tolerant than its new neighbors. Lowering it would need an exception in SPEC.md.
+None.
 
 ## Rules that must always hold
 1. Nobody is paired across a gap that's wider than their own present tolerance, or their partner's.
@@ -21,6 +21,7 @@
 15. A corrected party loses none of its wait, its place in the order of arrival or its blocks, and is still counted exactly once.
 16. Every pair is judged on, and reports, the latest position of each of its parties.
 17. A correction is learned from neither as an arrival nor as a walkout. The party's arrival still counts toward the region where it arrived.
+18. From the 20th arrival on, a party with a partner at hand is told so.
 
 ## Other rules that a user would notice
 - Among parties who accept each other, the one that arrived first chooses first. It takes the nearest partner who accepts it and isn't blocked from it, and of equally near ones, the one that arrived first.
@@ -31,9 +32,8 @@
 - A `block` that an existing one outlasts isn't refused, so it still moves the pool's time.
 - A pair can still be declined after its two parties have been blocked from each other.
 - The time from a pair to its decline is part of the partner's wait, but teaches nothing about patience, since nobody can give up during it.
-- A party that's put back is forecast like any other with its wait and tolerance, as if it had already looked at those who are waiting.
 - A correction to the position that a party already has isn't refused, so it still moves the pool's time and brings the tolerance up to the schedule.
-- From a correction that moves it until the next `advance`, a party is forecast with its own wait and tolerance, but as if it hadn't yet looked at those who are waiting.
+- A party with no partner at hand is forecast as having looked and found nobody, even if it has just arrived, been corrected or been put back. That's at the greater of its tolerance and what its schedule gives at the pool's time.
 - The pool never drops a party by itself, however long it waits.
 - A time that's earlier than one the pool has seen counts as that latest time.
 - Schedules are revised 20 times in a long wait, and sooner in a surge. A new pool expects nobody, so its schedules start at the hard limit, and the first arrivals revise them.

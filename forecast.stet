@@ -13,6 +13,9 @@ pub data Forecast {
   match_chance: F64?,
 }
 
+pub const too_soon = Forecast { mean_wait: none, nine_in_ten: none, match_chance: none }
+pub const at_once = Forecast { mean_wait: 0s, nine_in_ten: 0s, match_chance: 1.0 }
+
 // The offers are `by_rung` until the long wait, and `overdue` from then on. `has_looked` says
 // whether the party has already found nobody within its tolerance of this position.
 pub fn predict(

@@ -92,7 +92,6 @@ pub type Pool<Id: Key + Copy + Owned> {
   put_back_at: Map<Id, MonotonicTime>,
   plans: List<Plan>,        // By region.
   considered: Int = 0,      // How many parties had arrived by the last `advance`.
-  moved: Set<Id>,           // The waiting parties whose positions have changed since then.
   swept_at: MonotonicTime,  // When the roster last forgot its old matches.
   now: MonotonicTime,
 }
@@ -179,7 +178,6 @@ pub fn Pool.new(settings: Settings, now: MonotonicTime) -> Pool<Id> fails BadSet
     arrivals: Arrivals.new(scale.region_count(), settings.long_wait, now),
     patience: Patience.new(stages, now),
     put_back_at: Map(),
-    moved: Set(),
     swept_at: now,
     now,
   }
@@ -255,7 +253,6 @@ pub fn Pool.reposition(edit self, id: Id, position: Int, now: MonotonicTime) fai
   if not @is_on_scale(position) { fail :off_scale }
   party = @roster.waiting.get(id) else fail :not_waiting
   @now = max(@now, now)
-  if position != party.position { @moved.add(id) }
   timetable = Timetable { scale: @scale, regions: @regions }
   @roster.reposition(id, position, timetable.tolerance(Party { ..party, position }, @now))
 }
@@ -296,7 +293,6 @@ pub fn Pool.withdraw(edit self, id: Id, now: MonotonicTime) -> Bool {
 // Returns the party, or none if it wasn't waiting.
 fn Pool.depart(edit self, id: Id, now: MonotonicTime) -> Party? {
   party = try @roster.depart(id)
-  @moved.swap_remove(id)
   @now = max(@now, now)
   @patience.record_wait(@now - party.arrived_at, @now, @put_back_at.get(id))
   party
@@ -509,7 +505,6 @@ pub fn Pool.advance(edit self, now: MonotonicTime) -> Round<Id> {
   pairs = @roster.make_pairs(@blocks, @settings.long_wait, @now)
   proof pairing_keeps_order(unpaired, @roster, pairs)
   @considered = @roster.arrived
-  @moved = Set()
   for pair in pairs {
     @patience.record_wait(pair.first.waited, @now, @put_back_at.get(pair.first.id))
     @patience.record_wait(pair.second.waited, @now, @put_back_at.get(pair.second.id))
@@ -638,7 +633,8 @@ pub fn Pool.position(self, id: Id) -> Int? {
   @roster.waiting.get(id)?.position
 }
 
-// Predicts the rest of a party's wait, or returns none if it isn't waiting.
+// Predicts the rest of a party's wait, or returns none if it isn't waiting. It looks through
+// everyone who's waiting, for a partner that the party could be paired with now.
 pub fn Pool.forecast(self, id: Id) -> Forecast? {
   claim never panics
   claim terminates
@@ -652,11 +648,30 @@ pub fn Pool.forecast(self, id: Id) -> Forecast? {
   }
 
   party = try @roster.waiting.get(id)
-  has_looked = party.number < @considered and not @moved.has(id)
-  @predict(party.position, @now - party.arrived_at, party.tolerance, has_looked)
+  if @roster.arrived < arrivals_for_forecast { return forecast.too_soon }
+  if @has_partner_at_hand(id, party) { return forecast.at_once }
+  @predict(party.position, @now - party.arrived_at, @tolerance_now(party), has_looked: true)
 }
 
-// Predicts the wait of a party that arrived now, or returns none if the position is off the scale.
+fn Pool.has_partner_at_hand(self, id: Id, party: Party) -> Bool {
+  tolerance = @tolerance_now(party)
+  @roster.waiting.any((other_id, other) => {
+    gap = (party.position - other.position).abs()
+    gap <= @settings.hard_limit
+      and other_id != id
+      and (@now - min(party.arrived_at, other.arrived_at) >= @settings.long_wait
+        or (gap <= tolerance and gap <= @tolerance_now(other)))
+      and not @blocks.has(id, other_id, @now)
+  })
+}
+
+// What `advance` would now raise a party's tolerance to, if it revised no schedule.
+fn Pool.tolerance_now(self, party: Party) -> Int {
+  max(party.tolerance, Timetable { scale: @scale, regions: @regions }.tolerance(party, @now))
+}
+
+// Predicts the wait of a typical party that arrived now, from the learned rates alone. Returns none
+// if the position is off the scale.
 pub fn Pool.forecast_at(self, position: Int) -> Forecast? {
   claim never panics
   claim terminates
@@ -664,6 +679,7 @@ pub fn Pool.forecast_at(self, position: Int) -> Forecast? {
   claim if result is some(told) { @has_grounds_for(told) }
 
   if not @is_on_scale(position) { return none }
+  if @roster.arrived < arrivals_for_forecast { return forecast.too_soon }
   @predict(position, 0s, tolerance: 0, has_looked: false)
 }
 
@@ -676,10 +692,6 @@ fn Pool.predict(
   has_looked: Bool,
 ) -> Forecast {
   require tolerance <= @settings.hard_limit
-
-  if @roster.arrived < arrivals_for_forecast {
-    return Forecast { mean_wait: none, nine_in_ten: none, match_chance: none }
-  }
 
   conditions = @conditions()
   overlaps = @ladder.overlaps_at(position)

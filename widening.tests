@@ -121,7 +121,7 @@ test "schedules follow the crowd, and a tightened one leaves waiting parties as 
   expect pool.regions[0].schedule.tolerance_after(0s) == 100
 }
 
-test "a party's forecast is a newcomer's until it has looked and found nobody" {
+test "a party with no partner at hand is forecast as having looked, even on arrival" {
   var pool = Pool<Int>.new(ratings, start), now = start
   for id in 0..100 {
     now += 1s
@@ -130,8 +130,9 @@ test "a party's forecast is a newcomer's until it has looked and found nobody" {
   }
 
   pool.arrive(100, 1500, now)
-  expect pool.forecast(100) == pool.forecast_at(1500)
+  on_arrival = pool.forecast(100)
   _ = pool.advance(now)
+  expect pool.forecast(100) == on_arrival
   expect pool.forecast(100)?.mean_wait is some(alone)
     and pool.forecast_at(1500)?.mean_wait is some(fresh)
     and 0s < fresh < alone
@@ -399,17 +400,11 @@ test "plans and forecasts rest on the latest lessons and each party's own wait" 
 ) {
   settings = Settings { ..small, walkout_cost: F64(cost) }
   var pool = under_way(settings, start), now = start + 7.5s
-  var since = Map.of(Name.all, name => (name, start + 7s)), newcomers = Set<Name>()
+  var since = Map.of(Name.all, name => (name, start + 7s))
   for call in calls {
     if call is :pass(tenths) { now += 100ms * tenths }
-    has_moved = call is :reposition(name, position) and pool.position(name) != position
     if not obey(edit pool, call, now) { continue }
-    if has_moved and call is :reposition(name, _) { newcomers.add(name) }
-    if call is :advance { newcomers.clear() }
-    if call is :arrive(name, _) {
-      since[name] = now
-      newcomers.add(name)
-    }
+    if call is :arrive(name, _) { since[name] = now }
 
     conditions = Conditions {
       ladder: pool.ladder,
@@ -423,14 +418,18 @@ test "plans and forecasts rest on the latest lessons and each party's own wait" 
     expect pool.plans == plans
     for name in Name.all {
       position = pool.position(name) else continue
-      tolerance = pool.tolerance(name) else panic("it's waiting")
-      (waited, has_looked) = (now - since[name], not newcomers.has(name))
+
+      // The model in tests/ready_checks.tests checks who is told this.
+      if pool.forecast(name) == forecast.at_once { continue }
+      waited = now - since[name]
       home = pool.regions.count(region => region.highest < position)
+      held = pool.tolerance(name) else panic("it's waiting")
+      tolerance = max(held, pool.regions[home].schedule.tolerance_after(waited))
       overlaps = pool.ladder.overlaps_at(position)
       offers = planner.offers_through(overlaps, conditions, plans)
       overdue = planner.overdue_offers(overlaps, conditions, plans)
       expect pool.forecast(name)
-        == forecast.predict(conditions, plans[home], offers, overdue, waited, tolerance, has_looked)
+        == forecast.predict(conditions, plans[home], offers, overdue, waited, tolerance, true)
     }
   }
 }
@@ -581,18 +580,6 @@ test "a lobby that runs on keeps only its recent pairs and declines" {
 
   _ = pool.advance(start + 1h)
   expect pool.roster.matches.is_empty() and pool.put_back_at.is_empty()
-}
-
-test "a lobby keeps no record of a correction once its party has left or looked around" {
-  var pool = Pool<Int>.new(small, start)
-  for id in 0..3 {
-    pool.arrive(id, 0, start)
-    pool.reposition(id, 100, start)
-  }
-
-  expect pool.give_up(0, start) and pool.withdraw(1, start) and pool.moved == Set.of([2])
-  _ = pool.advance(start)
-  expect pool.moved.is_empty()
 }
 
 // Blocks keep everyone from pairing, so the same parties wait in both pools, wherever they are.

@@ -144,7 +144,7 @@ fn busy_in_the_middle() -> Pool<Text> {
   pool
 }
 
-test "a moved party's forecast is a newcomer's until it has looked from its new position" {
+test "a moved party is forecast like one that arrived at its new position" {
   var pool = busy_in_the_middle()
   now = start + 100s
   pool.arrive("A", 1500, now)
@@ -153,7 +153,7 @@ test "a moved party's forecast is a newcomer's until it has looked from its new 
   plain.arrive("A", 1600, now)
 
   pool.reposition("A", 1600, now)
-  expect pool.forecast("A") == pool.forecast_at(1600)
+  expect pool.forecast("A") == plain.forecast("A")
   expect pairs_at(edit pool, 100) == [] and pairs_at(edit plain, 100) == []
   expect pool.forecast("A") == plain.forecast("A") and pool.forecast("A") != pool.forecast_at(1600)
 
@@ -168,8 +168,14 @@ test "a moved party's forecast allows for the wider tolerance that it has kept" 
   pool.arrive("A", 0, now)
   if each(false, true) { expect pairs_at(edit pool, 100) == [] }
   for position in [10, 1500] { pool.reposition("A", position, now) }
+  var plain = busy_in_the_middle()
+  plain.arrive("A", 1500, now)
+
   expect pool.tolerance("A") == 300
+
+  // It will accept more newcomers, but has nobody left to find by widening, so neither is surely
+  // the quicker.
   expect pool.forecast("A")?.mean_wait is some(tolerant)
-    and pool.forecast_at(1500)?.mean_wait is some(choosy)
-    and tolerant < choosy
+    and plain.forecast("A")?.mean_wait is some(choosy)
+    and tolerant != choosy
 }

@@ -43,15 +43,20 @@ trait Lobby {
   pair(edit self, now: MonotonicTime) -> List<Pair<Int>>
 }
 
-// It keeps the forecast that each visitor got on arrival.
-pub type Learning { pool: Pool<Int>, pub readonly forecasts: List<Forecast> = [] }
+// It keeps the forecasts that each visitor got on arrival, for itself and for its position.
+pub type Learning {
+  pool: Pool<Int>,
+  pub readonly own: List<Forecast> = [],
+  pub readonly typical: List<Forecast> = [],
+}
 
 pub fn Learning.new() -> Learning { Learning { pool: Pool.new(settings, start) } }
 
 pub Learning is Lobby {
   fn enter(edit self, id: Int, position: Int, now: MonotonicTime) {
     @pool.arrive(id, position, now) catch e { panic("a visitor was refused: {e}") }
-    @forecasts.push(@pool.forecast(id) else panic("it has just arrived"))
+    @own.push(@pool.forecast(id) else panic("it has just arrived"))
+    @typical.push(@pool.forecast_at(position) else panic("it's on the scale"))
   }
 
   fn leave(edit self, id: Int, now: MonotonicTime) -> Bool { @pool.give_up(id, now) }

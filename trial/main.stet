@@ -42,16 +42,18 @@ fn print_forecasts() {
     for (lowest, highest) in [(1200, 1799), (2100, 2549)] {
       waits = forecasts.accuracy(steadfast, lowest, highest)
       matches = forecasts.accuracy(hurried, lowest, highest)
-      figures = [
-        (waits.predicted_wait, 12),
-        (waits.actual_wait, 8),
-        (waits.within_nine_in_ten, 9),
-        (matches.predicted_matches, 15),
-        (matches.actual_matches, 8),
-      ]
+      for at, call in ["forecast", "forecast_at"] {
+        figures = [
+          (waits[at].predicted_wait, 12),
+          (waits[at].actual_wait, 8),
+          (waits[at].within_nine_in_ten, 9),
+          (matches[at].predicted_matches, 15),
+          (matches[at].actual_matches, 8),
+        ]
 
-      columns = figures.map(((figure, width)) => figure.to_fixed(2).pad_start(width))
-      Console.print("{rate.to_fixed(2).pad_start(12)}  {lowest}-{highest}{columns.join("")}")
+        columns = figures.map(((figure, width)) => figure.to_fixed(2).pad_start(width)).join("")
+        Console.print("{rate.to_fixed(2).pad_start(12)}  {lowest}-{highest}{columns}  {call}")
+      }
     }
   }
 }
