@@ -70,3 +70,25 @@ test "with nobody else waiting, a correction of one point hardly changes a forec
   lobby.pool.reposition(a, 1501, start + 610s)
   expect lobby.pool.forecast(a)?.mean_wait is some(after) and (after - before).abs() <= before / 20
 }
+
+// Whether a forecast has no waits, and a chance that's within this much of 0.
+fn is_hopeless(told: Forecast?, margin: F64 = 0.001) -> Bool {
+  told is some(Forecast { mean_wait: none, nine_in_ten: none, match_chance: some(chance) })
+    and 0.0 <= chance < margin
+}
+
+test "a party with nobody in reach is promised nothing, even after a correction" {
+  var pool = Pool<Int>.new(ratings, start)
+  for id in 0..20 { pool.arrive(id, 1500, start) }
+  expect pool.advance(start).pairs.size == 10
+
+  pool.arrive(a, 2900, start + 3s)
+  _ = pool.advance(start + 3s)
+  expect is_hopeless(pool.forecast(a)) and pool.arrival_rate(2900) > 0.0
+  expect pool.forecast_at(2900)?.mean_wait is not none
+
+  pool.reposition(a, 2650, start + 3s)
+  expect is_hopeless(pool.forecast(a))
+  _ = pool.advance(start + 10s)
+  expect is_hopeless(pool.forecast(a))
+}
