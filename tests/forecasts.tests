@@ -92,3 +92,28 @@ test "a party with nobody in reach is promised nothing, even after a correction"
   _ = pool.advance(start + 10s)
   expect is_hopeless(pool.forecast(a))
 }
+
+type Event = pass(u8) | advance | crowd_comes(u8) | correct(u8)
+
+// The crowd stays below 1500, and the party above 2000. With a `long_wait` of 1s, minutes of
+// silence are enough to forget it all.
+test "whatever happens out of its reach, a party that's alone is promised nothing" (
+  delay: u8,
+  position: u8,
+  events: List<Event>,
+) {
+  settings = Settings { ..ratings, long_wait: each(1s, 1m), regions: 6 }
+  var pool = Pool<Int>.new(settings, start), now = start + 1s * delay
+  for id in 0..19 { pool.arrive(id, 1400, start) }
+  pool.arrive(a, 2000 + 3 * Int(position), now)
+  for event in events {
+    match event {
+      :pass(seconds) => now += 1s * seconds
+      :advance => _ = pool.advance(now)
+      :crowd_comes(size) => for _ in 0..size { pool.arrive(pool.counts().arrived, 1400, now) }
+      :correct(to) => pool.reposition(a, 2000 + 3 * Int(to), now)
+    }
+
+    expect is_hopeless(pool.forecast(a))
+  }
+}
