@@ -22,6 +22,7 @@ None.
 16. Every pair is judged on, and reports, the latest position of each of its parties.
 17. A correction is learned from neither as an arrival nor as a walkout. The party's arrival still counts toward the region where it arrived.
 18. From the 20th arrival on, a party with a partner at hand is told so.
+19. A party's own arrival is no ground for its own forecast, even after a correction.
 
 ## Other rules that a user would notice
 - Among parties who accept each other, the one that arrived first chooses first. It takes the nearest partner who accepts it and isn't blocked from it, and of equally near ones, the one that arrived first.
@@ -34,6 +35,7 @@ None.
 - The time from a pair to its decline is part of the partner's wait, but teaches nothing about patience, since nobody can give up during it.
 - A correction to the position that a party already has isn't refused, so it still moves the pool's time and brings the tolerance up to the schedule.
 - A party with no partner at hand is forecast as having looked and found nobody, even if it has just arrived, been corrected or been put back. That's at the greater of its tolerance and what its schedule gives at the pool's time.
+- Only a party's present arrival is left out of its own forecast. Earlier ones with the same id count like anyone else's.
 - The pool never drops a party by itself, however long it waits.
 - A time that's earlier than one the pool has seen counts as that latest time.
 - Schedules are revised 20 times in a long wait, and sooner in a surge. A new pool expects nobody, so its schedules start at the hard limit, and the first arrivals revise them.

@@ -20,7 +20,12 @@ type Memory {
   recent: Tally = Tally {},   // This fades in the shortest memory.
   silence: Tally = Tally {},  // The time since the last arrival, which fades as `usual` does.
   as_of: MonotonicTime,
+  drop: Drop? = none,          // The last one.
+  revised_seconds: F64 = 0.0,  // The usual time, as the last revision found it.
 }
+
+// A silence showed that the crowd had gone, and only this share of its count was kept.
+type Drop { at: MonotonicTime, kept: F64 }
 
 pub type Arrivals {
   pub readonly rates: List<F64>,  // Arrivals a second in each region, as of the last revision.
@@ -66,13 +71,44 @@ pub fn Arrivals.revise(edit self, now: MonotonicTime) {
     memory.catch_up(now, @long_wait)
     if memory.is_oddly_busy() { memory.usual = memory.recent }
 
-    // A new pool has been watching for almost no time, which would make any count a huge rate.
-    @rates[region] = memory.usual.count / max(memory.usual.seconds, revision_period * @long_wait)
+    memory.revised_seconds = memory.usual.seconds
+    @rates[region] = memory.rate_of(memory.usual.count, @long_wait)
     memory.usual.cut_back(shortest_memory * @long_wait)
   }
 
   @revised_at = now
   @since_revision = 0.0
+}
+
+// Returns the rates without one arrival, which `later` others have followed. It takes off all that
+// they can still owe to that one. That may be a little too much where memory has been cut back or a
+// rush has replaced it, but those leave plenty of other arrivals.
+pub fn Arrivals.rates_without(
+  self,
+  region: Int,
+  arrived_at: MonotonicTime,
+  later: Int,
+) -> List<F64> {
+  require 0 <= region < @rates.size
+
+  claim result.size == @rates.size
+
+  var rates = copy @rates
+  if F64(later) < @since_revision { return rates }  // No revision has counted it yet.
+
+  memory = @memories[region]
+  var count = (-(@revised_at - arrived_at).float_seconds() / (fading_time * @long_wait)).exp()
+  if memory.drop is some(drop) and arrived_at < drop.at <= @revised_at { count *= drop.kept }
+
+  // Rounding can leave a trace of a region's only arrival.
+  rest = rates[region] - memory.rate_of(count, @long_wait)
+  rates[region] = if rest > 1e-9 * rates[region] { rest } else { 0.0 }
+  rates
+}
+
+fn Memory.rate_of(self, count: F64, long_wait: F64) -> F64 {
+  // A new pool has been watching for almost no time, which would make any count a huge rate.
+  count / max(@revised_seconds, revision_period * long_wait)
 }
 
 // Lets time pass with no arrivals. The silence is judged here, since an arrival may end it before
@@ -85,6 +121,7 @@ fn Memory.catch_up(edit self, now: MonotonicTime, long_wait: F64) {
   @as_of = now
 
   if @silence.seconds >= shortest_memory * long_wait and @is_oddly_silent() {
+    if @usual.count > 1.0 { @drop = Drop { at: now, kept: 1.0 / @usual.count } }
     @usual = Tally { count: min(@usual.count, 1.0), seconds: @silence.seconds }
     @recent.count = 0.0  // Or what's left of the old crowd would look like a rush.
   }

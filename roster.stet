@@ -16,6 +16,7 @@ pub type Gap = Int where 0 <= it <= 2 * farthest
 pub data Party {
   number: Int,  // How many parties arrived before this one.
   position: Position,
+  origin: Position,  // Its position when it arrived, before any correction.
   arrived_at: MonotonicTime,
   tolerance: Gap,
 }
@@ -74,7 +75,8 @@ pub fn Roster.admit(edit self, id: Id, position: Position, now: MonotonicTime) -
   claim result == not (old @waiting).has(id)
   claim if not result { identical(self, old self) }
   claim if result {
-    @waiting.get(id) == Party { number: old @arrived, position, arrived_at: now, tolerance: 0 }
+    @waiting.get(id)
+      == Party { number: old @arrived, position, origin: position, arrived_at: now, tolerance: 0 }
   }
 
   claim every other: Id {
@@ -88,7 +90,14 @@ pub fn Roster.admit(edit self, id: Id, position: Position, now: MonotonicTime) -
   claim @matched == old @matched and @departed == old @departed
 
   if @waiting.has(id) { return false }
-  @waiting[id] = Party { number: @arrived, position, arrived_at: now, tolerance: 0 }
+  @waiting[id] = Party {
+    number: @arrived,
+    position,
+    origin: position,
+    arrived_at: now,
+    tolerance: 0,
+  }
+
   @matches.swap_remove(id)
   @arrived += 1
   true

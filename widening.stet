@@ -31,7 +31,7 @@ pub type Forecast = forecast.Forecast
 pub type Schedule = schedule.Schedule
 pub type Step = schedule.Step
 
-// With fewer arrivals than this, a forecast would rest on little but the asker's own arrival.
+// With fewer arrivals than this, a forecast would have too little to rest on.
 const arrivals_for_forecast = 20
 
 // A part of the scale, including both ends, and the schedule for the parties in it.
@@ -198,8 +198,13 @@ pub fn Pool.arrive(edit self, id: Id, position: Int, now: MonotonicTime) fails B
   }
 
   claim if succeeds {
-    @party(id)
-      == Party { number: before.counts().arrived, position, arrived_at: @time(), tolerance: 0 }
+    @party(id) == Party {
+      number: before.counts().arrived,
+      position,
+      origin: position,
+      arrived_at: @time(),
+      tolerance: 0,
+    }
   }
 
   claim every other: Id { other == id or @party(other) == before.party(other) }
@@ -650,7 +655,11 @@ pub fn Pool.forecast(self, id: Id) -> Forecast? {
   party = try @roster.waiting.get(id)
   if @roster.arrived < arrivals_for_forecast { return forecast.too_soon }
   if @has_partner_at_hand(id, party) { return forecast.at_once }
-  @predict(party.position, @now - party.arrived_at, @tolerance_now(party), has_looked: true)
+
+  // A party can't be its own partner.
+  later = @roster.arrived - 1 - party.number
+  rates = @arrivals.rates_without(@scale.region_of(party.origin), party.arrived_at, later)
+  @predict(rates, party.position, @now - party.arrived_at, @tolerance_now(party), has_looked: true)
 }
 
 fn Pool.has_partner_at_hand(self, id: Id, party: Party) -> Bool {
@@ -680,20 +689,21 @@ pub fn Pool.forecast_at(self, position: Int) -> Forecast? {
 
   if not @is_on_scale(position) { return none }
   if @roster.arrived < arrivals_for_forecast { return forecast.too_soon }
-  @predict(position, 0s, tolerance: 0, has_looked: false)
+  @predict(@arrivals.rates, position, 0s, tolerance: 0, has_looked: false)
 }
 
 // A party follows its region's plan, but who is in reach depends on just where it is.
 fn Pool.predict(
   self,
+  arrival_rates: [F64],
   position: Position,
   waited: Duration,
   tolerance: Int,
   has_looked: Bool,
 ) -> Forecast {
-  require tolerance <= @settings.hard_limit
+  require arrival_rates.size == @regions.size and tolerance <= @settings.hard_limit
 
-  conditions = @conditions()
+  conditions = Conditions { ..@conditions(), arrival_rates }
   overlaps = @ladder.overlaps_at(position)
   offers = planner.offers_through(overlaps, conditions, @plans)
   overdue = planner.overdue_offers(overlaps, conditions, @plans)
@@ -845,12 +855,14 @@ pub spec fn Pool.has_grounds_for(self, told: Forecast) -> Bool {
   }
 }
 
-// Whether each party that's still waiting has all of its wait, its place and its tolerance.
+// Whether each party that's still waiting has its origin, and all of its wait, its place and its
+// tolerance.
 spec fn Pool.has_set_nobody_back(self, before: Pool<Id>) -> Bool {
   every id: Id {
     if before.party(id) is some(earlier) and @party(id) is some(later) {
       later.arrived_at == earlier.arrived_at
         and later.number == earlier.number
+        and later.origin == earlier.origin
         and later.tolerance >= earlier.tolerance
     }
   }

@@ -394,17 +394,27 @@ test "a pool that begins later and runs half as fast learns the same" (calls: Li
   }
 }
 
+type Visit { since: MonotonicTime, origin: Int, number: Int }
+
 test "plans and forecasts rest on the latest lessons and each party's own wait" (
   calls: List<Call>,
   cost: u8,
 ) {
   settings = Settings { ..small, walkout_cost: F64(cost) }
   var pool = under_way(settings, start), now = start + 7.5s
-  var since = Map.of(Name.all, name => (name, start + 7s))
+  var visits = Map.of(
+    Name.all,
+    name => (
+      name,
+      Visit { since: start + 7s, origin: 30 * Int(name) + 20, number: 42 + Int(name) },
+    ),
+  )
   for call in calls {
     if call is :pass(tenths) { now += 100ms * tenths }
     if not obey(edit pool, call, now) { continue }
-    if call is :arrive(name, _) { since[name] = now }
+    if call is :arrive(name, origin) {
+      visits[name] = Visit { since: now, origin, number: pool.counts().arrived - 1 }
+    }
 
     conditions = Conditions {
       ladder: pool.ladder,
@@ -421,15 +431,19 @@ test "plans and forecasts rest on the latest lessons and each party's own wait" 
 
       // The model in tests/ready_checks.tests checks who is told this.
       if pool.forecast(name) == forecast.at_once { continue }
-      waited = now - since[name]
+      visit = visits[name]
+      (waited, later) = (now - visit.since, pool.counts().arrived - 1 - visit.number)
+      origin = pool.regions.count(region => region.highest < visit.origin)
+      rates = pool.arrivals.rates_without(origin, visit.since, later)
+      others = Conditions { ..conditions, arrival_rates: rates }
       home = pool.regions.count(region => region.highest < position)
       held = pool.tolerance(name) else panic("it's waiting")
       tolerance = max(held, pool.regions[home].schedule.tolerance_after(waited))
       overlaps = pool.ladder.overlaps_at(position)
-      offers = planner.offers_through(overlaps, conditions, plans)
-      overdue = planner.overdue_offers(overlaps, conditions, plans)
+      offers = planner.offers_through(overlaps, others, plans)
+      overdue = planner.overdue_offers(overlaps, others, plans)
       expect pool.forecast(name)
-        == forecast.predict(conditions, plans[home], offers, overdue, waited, tolerance, true)
+        == forecast.predict(others, plans[home], offers, overdue, waited, tolerance, true)
     }
   }
 }
