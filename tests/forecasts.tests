@@ -117,3 +117,23 @@ test "whatever happens out of its reach, a party that's alone is promised nothin
     expect is_hopeless(pool.forecast(a))
   }
 }
+
+test "after a quiet night, the wait is too long to tell" {
+  set_time_limit(120s)
+  var lobby = Lobby.new()
+  lobby.play_to(3600)
+  for second in 3600..=18_010 {
+    now = start + 1s * second
+    if second == 18_000 {
+      expect is_hopeless(lobby.pool.forecast_at(1500), margin: 0.02)
+      lobby.pool.arrive(a, 1500, now)
+    }
+
+    _ = lobby.pool.advance(now)
+    told = lobby.pool.forecast_at(1500)
+    if second == 4200 { expect told?.mean_wait is some(wait) and 1m <= wait <= 20m }
+    if second == 7200 { expect is_hopeless(told, margin: 0.02) }
+  }
+
+  expect is_hopeless(lobby.pool.forecast(a))
+}
