@@ -62,6 +62,11 @@ pub fn predict(
   }
 }
 
+// Whether a forecast has no waits, or a mean of at most 100 long waits.
+pub spec fn Forecast.is_within(self, long_wait: Duration) -> Bool {
+  if @mean_wait is some(wait) { wait <= long_wait * 100 } else { @nine_in_ten is none }
+}
+
 // Follows two imagined crowds: one that never gives up, and one of ordinary patience.
 type Course {
   seconds: F64 = 0.0,

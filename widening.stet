@@ -644,7 +644,10 @@ pub fn Pool.forecast(self, id: Id) -> Forecast? {
   claim never panics
   claim terminates
   claim (result is not none) == @is_waiting(id)
-  claim if result is some(told) { @has_grounds_for(told) }
+  claim if result is some(told) {
+    @has_grounds_for(told) and told.is_within(@settings.long_wait)
+  }
+
   claim if @counts().arrived >= 20 and any other: Id { @are_at_hand(id, other) } {
     result is some(told)
       and told.mean_wait == 0s
@@ -685,7 +688,9 @@ pub fn Pool.forecast_at(self, position: Int) -> Forecast? {
   claim never panics
   claim terminates
   claim (result is not none) == (@settings.lowest <= position <= @settings.highest)
-  claim if result is some(told) { @has_grounds_for(told) }
+  claim if result is some(told) {
+    @has_grounds_for(told) and told.is_within(@settings.long_wait)
+  }
 
   if not @is_on_scale(position) { return none }
   if @roster.arrived < arrivals_for_forecast { return forecast.too_soon }
