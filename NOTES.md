@@ -23,6 +23,7 @@ None.
 17. A correction is learned from neither as an arrival nor as a walkout. The party's arrival still counts toward the region where it arrived.
 18. From the 20th arrival on, a party with a partner at hand is told so.
 19. A party's own arrival is no ground for its own forecast, even after a correction.
+20. No forecast gives a mean wait of over 100 long waits.
 
 ## Other rules that a user would notice
 - Among parties who accept each other, the one that arrived first chooses first. It takes the nearest partner who accepts it and isn't blocked from it, and of equally near ones, the one that arrived first.

@@ -4,8 +4,12 @@
 import ./planner { Conditions, Offers, Plan, chance_of_any }
 import ./stages { last_stage, long_stage }
 
+// In long waits. A longer mean only shows how far the pool has forgotten its last arrivals.
+const longest_mean = 100
+
 // Both waits are from now, for a party that doesn't give up. They're none if the pool knows of
-// nobody who could end them. All three parts are none until 20 parties have arrived.
+// nobody who could end them, or if the mean would be over 100 long waits. All three parts are none
+// until 20 parties have arrived.
 pub data Forecast {
   mean_wait: Duration?,
   nine_in_ten: Duration?,  // Nine in ten such parties are matched within this time.
@@ -31,7 +35,7 @@ pub fn predict(
   require by_rung.size == conditions.ladder.tolerances.size
   require tolerance <= conditions.ladder.tolerances[conditions.ladder.top()]
 
-  claim result.match_chance is not none
+  claim result.match_chance is not none and result.is_within(conditions.stages.start(long_stage))
 
   stages = conditions.stages
 
@@ -55,10 +59,12 @@ pub fn predict(
     course.wait(seconds, offers.rate, conditions.walkout_rates[stage])
   }
 
-  Forecast {
-    mean_wait: Duration.from_float_seconds(course.mean_seconds),
-    nine_in_ten: course.nine_in_ten(),
-    match_chance: min(course.matched, 1.0),  // Rounding can take the sum just past 1.
+  match_chance = min(course.matched, 1.0)  // Rounding can take the sum just past 1.
+  longest = stages.start(long_stage) * longest_mean
+  if Duration.from_float_seconds(course.mean_seconds) is some(mean_wait) and mean_wait <= longest {
+    Forecast { mean_wait, nine_in_ten: course.nine_in_ten(), match_chance }
+  } else {
+    Forecast { mean_wait: none, nine_in_ten: none, match_chance }
   }
 }
 

@@ -70,3 +70,12 @@ test "the unwilling who are already there are found at the long wait, but only o
   expect predicted(Offers {}, Offers {}, 1m, 0, overdue).mean_wait == 0s
   expect predicted(Offers {}, Offers {}, 1m, 1, overdue).mean_wait is none
 }
+
+test "a mean of over 100 long waits gives no waits, but still a chance" {
+  (told, untold) = (Offers { rate: 1.0 / 5999.0 }, Offers { rate: 1.0 / 6001.0 })
+  expect is_about(predicted(told, told).mean_wait, 5999s)
+  expect predicted(told, told).nine_in_ten is some(wait) and wait > 100m
+  expect predicted(untold, untold)
+      is Forecast { mean_wait: none, nine_in_ten: none, match_chance: some(chance) }
+    and chance > 0.001
+}

@@ -489,7 +489,7 @@ test "a forecast is for the party's own position, and not for the middle of its 
 }
 
 // One arrival in an old pool is so thin a crowd that its region accepts any gap at once.
-test "a wait is forecast just where the hard limit reaches a region that has arrivals" (
+test "a match is forecast just where the hard limit reaches a region that has arrivals" (
   visited: u8,
   limit: u8,
   regions: u8,
@@ -503,8 +503,12 @@ test "a wait is forecast just where the hard limit reaches a region that has arr
   for position in 0..=255 {
     told = pool.forecast_at(position) else panic("it's on the scale")
     is_in_reach = home.lowest - limit <= position <= home.highest + limit
-    expect (told.mean_wait is not none) == is_in_reach
     expect told.match_chance is some(chance) and (chance > 0.0) == is_in_reach
+
+    // The region has one arrival in 15 long waits, so with 15% of it in reach, the wait is 100.
+    in_reach = min(position + limit, home.highest) - max(position - limit, home.lowest) + 1
+    share = F64(in_reach) / F64(home.highest - home.lowest + 1)
+    if not 0.145 < share < 0.155 { expect (told.mean_wait is not none) == (share > 0.15) }
   }
 }
 
