@@ -41,7 +41,7 @@ None.
 - A time that's earlier than one the pool has seen counts as that latest time.
 - Schedules are revised 20 times in a long wait, and sooner in a surge. A new pool expects nobody, so its schedules start at the hard limit, and the first arrivals revise them.
 - The whole pool shares one estimate of patience, since walkouts are scarce.
-- Walkouts don't show impatience at some length of wait until those that came that late or later are more than ten, or more than one in a hundred of the parties remembered. Beyond that they count in part, and the more fully the more there are. A client that gives up and arrives again counts each time.
+- Walkouts after some length of wait show impatience only once those that came that late or later are more than ten, or more than one in a hundred of the parties remembered. They then count in part, and more fully as they add up.
 - A party that leaves at once is learned from as if it had withdrawn, so chances and `share_lasting` are for those who stay longer. That's within 0.1 s of arriving, or within 3 s if no `advance` has been called since. It's also within 0.1 s of being put back, unless a revision came between. These times shrink in proportion where `long_wait` is under a minute.
 - Arrivals are forgotten over about 15 long waits, or sooner in a busy region or after a sudden change. Patience is forgotten over about 120. With nothing to go on, parties are taken to last one long wait on average.
 - A silence of over a quarter of the long wait, where a steady crowd would hardly have had one, shows that a region's crowd has gone. That holds whether or not `advance` was called during it.
