@@ -1,5 +1,4 @@
-const start = MonotonicTime.distant_past()
-const ratings = Settings { lowest: 0, highest: 3000, hard_limit: 300, long_wait: 1m }
+import ./tests/helpers/pools { Ending, ratings, start }
 
 test "a pool refuses bad settings" {
   expect Pool<Text>.new(Settings { ..ratings, hard_limit: -1 }, start) fails :hard_limit
@@ -73,8 +72,6 @@ test "arrival rates are learned along the scale" {
   expect 0.75 < pool.arrival_rate(1649) < 0.85 and 0.18 < pool.arrival_rate(2850) < 0.22
   expect pool.arrival_rate(1499) == 0.0 and pool.arrival_rate(3001) == 0.0
 }
-
-type Ending = gives_up | withdraws | is_matched | stays
 
 test "only a walkout teaches impatience, and any other wait teaches patience" {
   ending = each(Ending.all)

@@ -1,17 +1,9 @@
 // Follows parties who are blocked from each other.
 
-import widening { BadBlock, Pool, Settings }
+import widening { BadBlock, Pool }
+import ./helpers/pools { pairs_at, ratings, start }
 
-const start = MonotonicTime.distant_past()
-const ratings = Settings { lowest: 0, highest: 3000, hard_limit: 300, long_wait: 1m }
 const longest_span = Duration.from_seconds(Int.max_value())
-
-// Advances to a second, and returns the ids of each pair and how long each had waited.
-fn pairs_at(edit pool: Pool<Text>, second: Int) -> List<Text> {
-  pool.advance(start + 1s * second).pairs.map(pair => {
-    "{pair.first.id} {pair.first.waited.seconds()}, {pair.second.id} {pair.second.waited.seconds()}"
-  })
-}
 
 test "a block is mutual, and is over at exactly the end of its span from the pool's time" {
   var pool = Pool<Text>.new(ratings, start + 5s)

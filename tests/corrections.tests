@@ -1,16 +1,7 @@
 // Follows parties whose positions are corrected while they wait.
 
 import widening { BadCorrection, Counts, Member, Pair, Pool, Settings }
-
-const start = MonotonicTime.distant_past()
-const ratings = Settings { lowest: 0, highest: 3000, hard_limit: 300, long_wait: 1m }
-
-// Advances to a second, and returns the ids of each pair and how long each had waited.
-fn pairs_at(edit pool: Pool<Text>, second: Int) -> List<Text> {
-  pool.advance(start + 1s * second).pairs.map(pair => {
-    "{pair.first.id} {pair.first.waited.seconds()}, {pair.second.id} {pair.second.waited.seconds()}"
-  })
-}
+import ./helpers/pools { pairs_at, ratings, start }
 
 // A pool where these parties arrived at 0s.
 fn pool_of(parties: [(Str, Int)]) -> Pool<Text> {

@@ -1,16 +1,7 @@
 // Follows pairs that fall through at the ready check.
 
-import widening { Counts, Pool, Settings }
-
-const start = MonotonicTime.distant_past()
-const ratings = Settings { lowest: 0, highest: 3000, hard_limit: 300, long_wait: 1m }
-
-// Advances to a second, and returns the ids of each pair and how long each had waited.
-fn pairs_at(edit pool: Pool<Text>, second: Int) -> List<Text> {
-  pool.advance(start + 1s * second).pairs.map(pair => {
-    "{pair.first.id} {pair.first.waited.seconds()}, {pair.second.id} {pair.second.waited.seconds()}"
-  })
-}
+import widening { Counts, Pool }
+import ./helpers/pools { Ending, pairs_at, ratings, start }
 
 // A pool where A and B arrived at 0s, and were paired at 1s.
 fn paired() -> Pool<Text> {
@@ -93,8 +84,6 @@ test "refused calls leave the pool just as it was" {
 
   expect pool == paired()
 }
-
-type Ending = gives_up | withdraws | is_matched | stays
 
 // In the second pool, a block makes the same two wait, and one withdraws in place of declining.
 test "a decline teaches as much patience as a withdrawal, however the partner's wait ends" {

@@ -1,7 +1,8 @@
 // Checks what parties are told where the learned rates alone would mislead them.
 
 import widening { Forecast, Pool, Settings }
-import ./steady { Lobby, ratings, start }
+import ./helpers/pools { ratings, start }
+import ./helpers/steady { SteadyLobby }
 
 const at_once = Forecast { mean_wait: 0s, nine_in_ten: 0s, match_chance: 1.0 }
 
@@ -59,7 +60,7 @@ test "an outsider has a partner at hand once it's overdue, and so has that partn
 }
 
 test "with nobody else waiting, a correction of one point hardly changes a forecast" {
-  var lobby = Lobby.new()
+  var lobby = SteadyLobby.new()
   lobby.play_to(600)
   lobby.advance()
   for id in 1..=600 { _ = lobby.pool.withdraw(id, start + 600s) }
@@ -120,7 +121,7 @@ test "whatever happens out of its reach, a party that's alone is promised nothin
 
 test "after a quiet night, the wait is too long to tell" {
   set_time_limit(120s)
-  var lobby = Lobby.new()
+  var lobby = SteadyLobby.new()
   lobby.play_to(3600)
   for second in 3600..=18_010 {
     now = start + 1s * second

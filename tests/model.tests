@@ -1,8 +1,8 @@
 // Checks `advance` against a plain search, which takes only the published schedules from the pool.
 
 import widening { Member, Pair, Pool, Settings }
+import ./helpers/pools { start }
 
-const start = MonotonicTime.distant_past()
 const settings = Settings { lowest: 0, highest: 39, hard_limit: 4, long_wait: 3s, regions: 4 }
 
 // The queue is in order of arrival. Gives a turn to each party that has waited at least `wait`.

@@ -1,17 +1,19 @@
 // Follows parties who arrive beside a crowd that pairs off before any of it widens.
 
 import widening { Member, Pair, Pool, Settings }
+import ./helpers/pools { start }
 
-const start = MonotonicTime.distant_past()
 const levels = Settings { lowest: 1, highest: 10, hard_limit: 2, long_wait: 1m }
 
 // The crowd's parties arrive each second, at these positions. Their ids are like "9 at 181".
-type Lobby { crowd: List<Int>, pool: Pool<Text>, second: Int = 0 }
+type LevelLobby { crowd: List<Int>, pool: Pool<Text>, second: Int = 0 }
 
-fn Lobby.new(take crowd: List<Int>) -> Lobby { Lobby { crowd, pool: Pool.new(levels, start) } }
+fn LevelLobby.new(take crowd: List<Int>) -> LevelLobby {
+  LevelLobby { crowd, pool: Pool.new(levels, start) }
+}
 
 // Plays the next second, in which these guests arrive after the crowd, and returns its pairs.
-fn Lobby.tick(edit self, guests: [(Str, Int)] = []) -> List<Pair<Text>> {
+fn LevelLobby.tick(edit self, guests: [(Str, Int)] = []) -> List<Pair<Text>> {
   @second += 1
   now = start + 1s * @second
   for position in @crowd { @pool.arrive("{position} at {@second}", position, now) }
@@ -20,15 +22,15 @@ fn Lobby.tick(edit self, guests: [(Str, Int)] = []) -> List<Pair<Text>> {
 }
 
 // Plays up to the end of a second, and returns the pairs along the way.
-fn Lobby.play_to(edit self, second: Int) -> List<Pair<Text>> {
+fn LevelLobby.play_to(edit self, second: Int) -> List<Pair<Text>> {
   var pairs = List<Pair<Text>>()
   while @second < second { pairs.append(@tick()) }
   pairs
 }
 
 // Returns a lobby just after these guests have arrived, in this second.
-fn joined(take crowd: List<Int>, second: Int, guests: [(Str, Int)]) -> Lobby {
-  var lobby = Lobby.new(crowd)
+fn joined(take crowd: List<Int>, second: Int, guests: [(Str, Int)]) -> LevelLobby {
+  var lobby = LevelLobby.new(crowd)
   _ = lobby.play_to(second - 1)
   _ = lobby.tick(guests)
   lobby
@@ -56,7 +58,7 @@ test "an overdue party doesn't part two who accept each other" {
 }
 
 test "an overdue party takes nobody from beyond the hard limit" {
-  var lobby = Lobby.new([7])
+  var lobby = LevelLobby.new([7])
   pairs = lobby.play_to(120) + lobby.tick([("X", 10)]) + lobby.play_to(800)
   expect lobby.pool.position("X") == 10
   expect pairs.size == 400 and pairs.all(pair => pair.gap == 0)

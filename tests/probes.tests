@@ -3,16 +3,16 @@
 
 import random
 import widening { Pool, Settings }
+import ./helpers/pools { start }
 
-const start = MonotonicTime.distant_past()
 const settings = Settings { lowest: 0, highest: 449, hard_limit: 200, long_wait: 1m, regions: 3 }
 const probe = -1
 const horizon = 2m
 
-type Lobby { pool: Pool<Int>, per_second: F64, now: MonotonicTime = start }
+type RandomLobby { pool: Pool<Int>, per_second: F64, now: MonotonicTime = start }
 
 // Lets one more of the crowd arrive, and returns whether the probe has been paired by then.
-fn Lobby.step(edit self, edit rng: random.Rng) -> Bool {
+fn RandomLobby.step(edit self, edit rng: random.Rng) -> Bool {
   @now += Duration.from_float_seconds(-(1.0 - rng.float()).ln() / @per_second) else panic("modest")
   var pairs = @pool.advance(@now).pairs
   @pool.arrive(@pool.counts().arrived, rng.below(150), @now)
@@ -24,7 +24,7 @@ fn Lobby.step(edit self, edit rng: random.Rng) -> Bool {
 // are in seconds, and stop at the horizon. Each tries a copy of the lobby, so that it teaches none
 // of the others.
 fn told_and_actual(per_second: F64, position: Int) -> (F64, F64) {
-  var lobby = Lobby { pool: Pool.new(settings, start), per_second }, rng = random.new(1)
+  var lobby = RandomLobby { pool: Pool.new(settings, start), per_second }, rng = random.new(1)
   var told = 0s, actual = 0s, probes = 0
   while lobby.now < start + 1m { _ = lobby.step(edit rng) }
 

@@ -3,8 +3,8 @@
 
 import random
 import widening { Counts, Member, Pair, Pool, Region, Settings }
+import ./helpers/pools { start }
 
-const start = MonotonicTime.distant_past()
 const settings = Settings { lowest: 0, highest: 9, hard_limit: 4, long_wait: 3s, regions: 1 }
 const guests = 7
 

@@ -1,11 +1,12 @@
 // Checks which walkouts the pool learns from.
 
 import widening { Pool, Settings }
-import ./steady { Lobby, ratings, start }
+import ./helpers/pools { ratings, start }
+import ./helpers/steady { SteadyLobby }
 
 test "one walkout by an outsider leaves a steady crowd's matches as they were" {
   set_time_limit(120s)
-  var lobby = Lobby.new()
+  var lobby = SteadyLobby.new()
   lobby.play_to(3600)
   lobby.pool.arrive(-1, 2900, lobby.now())
   lobby.play_to(3610)
@@ -19,7 +20,7 @@ test "one walkout by an outsider leaves a steady crowd's matches as they were" {
 
 test "a client that retried for an hour is forgotten in the end" {
   set_time_limit(300s)
-  var lobby = Lobby.new()
+  var lobby = SteadyLobby.new()
   for second in 3600..7200 by 10 {
     lobby.play_to(second)
     lobby.pool.arrive(-1, 2900, lobby.now())

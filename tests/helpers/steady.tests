@@ -1,24 +1,22 @@
 // An evenly timed crowd, for other tests to disturb. Party s arrives at second s, between 1400 and
 // 1599, and never gives up. Guests have negative ids.
 
-import widening { Pool, Settings }
-
-pub const start = MonotonicTime.distant_past()
-pub const ratings = Settings { lowest: 0, highest: 3000, hard_limit: 300, long_wait: 1m }
+import widening { Pool }
+import ./pools { ratings, start }
 
 // It stops just before a second's `advance`, so that a test can make other calls there.
-pub data Lobby { pool: Pool<Int>, second: Int = 0, gaps: List<Int> = [] }
+pub data SteadyLobby { pool: Pool<Int>, second: Int = 0, gaps: List<Int> = [] }
 
-pub fn Lobby.new() -> Lobby { Lobby { pool: Pool.new(ratings, start) } }
+pub fn SteadyLobby.new() -> SteadyLobby { SteadyLobby { pool: Pool.new(ratings, start) } }
 
-pub fn Lobby.now(self) -> MonotonicTime { start + 1s * @second }
+pub fn SteadyLobby.now(self) -> MonotonicTime { start + 1s * @second }
 
-pub fn Lobby.advance(edit self) {
+pub fn SteadyLobby.advance(edit self) {
   for pair in @pool.advance(@now()).pairs { @gaps.push(pair.gap) }
 }
 
 // Plays up to and including a second's arrival.
-pub fn Lobby.play_to(edit self, second: Int) {
+pub fn SteadyLobby.play_to(edit self, second: Int) {
   while @second < second {
     @advance()
     @second += 1
@@ -27,7 +25,7 @@ pub fn Lobby.play_to(edit self, second: Int) {
 }
 
 // Plays on, and returns the mean gap of the pairs along the way.
-pub fn Lobby.mean_gap_to(edit self, second: Int) -> F64 {
+pub fn SteadyLobby.mean_gap_to(edit self, second: Int) -> F64 {
   @gaps.clear()
   @play_to(second)
   F64(@gaps.sum()) / F64(@gaps.size)
