@@ -2,6 +2,7 @@
 // passed over.
 
 import widening { Pool, Settings }
+import ./helpers/timing { best_of_three }
 
 const start = MonotonicTime.distant_past()
 const size = 20_000
@@ -10,17 +11,9 @@ const settings = Settings { lowest: 0, highest: 30 * size, hard_limit: 20, long_
 // Ids are in groups of this many, who are all blocked from each other.
 const group_size = 21
 
-// Returns the best of three times, since other work may hold one up, and how many pairs were made.
+// Returns how long it took, and how many pairs were made.
 fn advance_after(pool: Pool<Int>, wait: Duration) -> (Duration, Int) {
-  var best = 1h, pairs = 0
-  for _ in 0..3 {
-    var tried = copy pool
-    began = Clock.monotonic()
-    pairs = tried.advance(start + wait).pairs.size
-    best = min(best, Clock.monotonic() - began)
-  }
-
-  (best, pairs)
+  best_of_three(pool, (edit tried) => tried.advance(start + wait).pairs.size)
 }
 
 fn main() -> u8 {

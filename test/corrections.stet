@@ -2,6 +2,7 @@
 // a million corrected parties are all paired at their new positions.
 
 import widening { Pool, Settings }
+import ./helpers/timing { best_of_three }
 
 const start = MonotonicTime.distant_past()
 const settings = Settings { lowest: 0, highest: 999_999_999, hard_limit: 300, long_wait: 1m }
@@ -16,20 +17,16 @@ fn pool_of(size: Int) -> Pool<Int> {
   pool
 }
 
-// Returns the best of three times, since other work may hold one up. The same number of parties are
-// corrected at any size, so that the processor's cache holds them equally well.
+// The same number of parties are corrected at any size, so that the processor's cache holds them
+// equally well.
 fn time_corrections(size: Int) -> Duration {
-  var pool = pool_of(size), best = 1h
-  for _ in 0..3 {
-    began = Clock.monotonic()
+  (taken, _) = best_of_three(pool_of(size), (edit pool) => {
     for at in 0..many {
-      pool.reposition(at % few * (size / few), 997 * at, start + 1us * at)
+      pool.reposition(at % few * (size / few), 997 * at, start + 1us * at) catch e { panic("{e}") }
     }
+  })
 
-    best = min(best, Clock.monotonic() - began)
-  }
-
-  best
+  taken
 }
 
 fn main() -> u8 {

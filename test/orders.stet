@@ -2,25 +2,20 @@
 
 import random
 import widening { Pool, Settings }
+import ./helpers/timing { best_of_three }
 
 const start = MonotonicTime.distant_past()
 const settings = Settings { lowest: 0, highest: 300_000, hard_limit: 30_000, long_wait: 1m }
 const size = 10_000
 
-// The best of three times, since other work may hold one up.
 fn pairing_time(early: [Int], late: [Int]) -> Duration {
-  var best = 1h
-  for _ in 0..3 {
-    var pool = Pool<Int>.new(settings, start)
-    for id, position in early { pool.arrive(id, position, start) }
-    for id, position in late { pool.arrive(early.size + id, position, start + 1m) }
+  var pool = Pool<Int>.new(settings, start)
+  for id, position in early { pool.arrive(id, position, start) }
+  for id, position in late { pool.arrive(early.size + id, position, start + 1m) }
 
-    began = Clock.monotonic()
-    if pool.advance(start + 1m).pairs.size < early.size / 2 { panic("too few were paired") }
-    best = min(best, Clock.monotonic() - began)
-  }
-
-  best
+  (taken, pairs) = best_of_three(pool, (edit tried) => tried.advance(start + 1m).pairs.size)
+  if pairs < early.size / 2 { panic("too few were paired") }
+  taken
 }
 
 fn main() -> u8 {

@@ -1,13 +1,14 @@
 // Checks that `advance` takes about as long once many thousands are overdue as it did just before.
 
 import widening { Pool, Settings }
+import ./helpers/timing { best_of_three }
 
 const start = MonotonicTime.distant_past()
 const size = 20_000
 const settings = Settings { lowest: 0, highest: 30 * size, hard_limit: 10, long_wait: 1m }
 
-// Outsiders wait 30 apart, and then a crowd arrives in fives, this far above each. Returns the best
-// of three times, since other work may hold one up, and how many of the outsiders were paired.
+// Outsiders wait 30 apart, and then a crowd arrives in fives, this far above each. Returns how long
+// `advance` took, and how many of the outsiders were paired.
 fn advance_after(wait: Duration, offsets: [Int]) -> (Duration, Int) {
   var pool = Pool<Int>.new(settings, start)
   for id in 0..size { pool.arrive(id, 30 * id, start) }
@@ -17,16 +18,8 @@ fn advance_after(wait: Duration, offsets: [Int]) -> (Duration, Int) {
     }
   }
 
-  var best = 1h, paired = 0
-  for _ in 0..3 {
-    var tried = copy pool
-    began = Clock.monotonic()
-    pairs = tried.advance(start + wait).pairs
-    best = min(best, Clock.monotonic() - began)
-    paired = pairs.count(pair => pair.first.id < size)
-  }
-
-  (best, paired)
+  (taken, pairs) = best_of_three(pool, (edit tried) => tried.advance(start + wait).pairs)
+  (taken, pairs.count(pair => pair.first.id < size))
 }
 
 fn main() -> u8 {
