@@ -426,7 +426,7 @@ test "plans and forecasts rest on the latest lessons and each party's own wait" 
     for name in Name.all {
       position = pool.position(name) else continue
 
-      // The model in tests/ready_checks.tests checks who is told this.
+      // The model in tests/pool_model.tests checks who is told this.
       if pool.forecast(name) == forecast.at_once { continue }
       visit = visits[name]
       (waited, later) = (now - visit.since, pool.counts().arrived - 1 - visit.number)

@@ -1,4 +1,4 @@
-// Follows parties who arrive beside a crowd that pairs off before any of it widens.
+// Follows overdue parties, who arrive beside a crowd that pairs off before any of it widens.
 
 import widening { Member, Pair, Pool, Settings }
 import ./helpers/pools { start }

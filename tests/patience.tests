@@ -1,4 +1,4 @@
-// Checks which walkouts the pool learns from.
+// Checks what the pool learns about patience, and which walkouts it learns from.
 
 import widening { Pool, Settings }
 import ./helpers/pools { ratings, start }
