@@ -1,65 +1,5 @@
+import ./tests/helpers/calls { Call, Name, obey, small, under_way }
 import ./tests/helpers/pools { Ending, ratings, start }
-
-test "a pool refuses bad settings" {
-  expect Pool<Text>.new(Settings { ..ratings, hard_limit: -1 }, start) fails :hard_limit
-}
-
-test "a pool takes up to 1,000 regions, whatever its scale" {
-  wide = Settings { lowest: 0, highest: 1_000_000, hard_limit: 100_000, long_wait: 1m }
-  expect Pool<Int>.new(Settings { ..wide, regions: 1000 }, start).regions.size == 1000
-  for regions in [0, 1001, 100_000, Int.max_value()] {
-    expect Pool<Int>.new(Settings { ..wide, regions }, start) fails :regions
-  }
-
-  narrow = Settings { ..wide, lowest: 1, highest: 10, regions: 1001 }
-  expect Pool<Int>.new(narrow, start) fails :regions
-}
-
-test "parties at the hard limit are paired by the long wait, and those beyond it never are" {
-  var pool = Pool<Text>.new(ratings, start)
-  for (id, position) in [("ann", 0), ("bo", 300), ("cy", 2699), ("di", 3000)] {
-    pool.arrive(id, position, start)
-  }
-
-  expect pool.advance(start + 1m).pairs == [
-    Pair {
-      first: Member { id: "ann", position: 0, tolerance: 300, waited: 1m },
-      second: Member { id: "bo", position: 300, tolerance: 300, waited: 1m },
-      gap: 300,
-    },
-  ]
-
-  expect pool.advance(start + 1000h).pairs == []
-  expect pool.tolerance("cy") == 300 and pool.tolerance("ann") is none
-  expect pool.counts() == Counts { arrived: 4, waiting: 2, matched: 2, departed: 0 }
-}
-
-test "a refused arrival changes nothing" {
-  var pool = Pool<Text>.new(ratings, start)
-  pool.arrive("ann", 10, start)
-  before = pool
-  expect pool.arrive("ann", 20, start + 1s) fails :already_waiting
-  expect pool.arrive("bo", each(-1, 3001, Int.min_value()), start + 1s) fails :off_scale
-  expect pool == before and pool.position("ann") == 10
-  expect "{BadArrival.off_scale}" == "the position is outside the pool's scale"
-  expect "{BadArrival.already_waiting}" == "a party with that id is already waiting"
-}
-
-test "a party that gives up is never paired, and one that was paired can't give up" {
-  var pool = Pool<Text>.new(ratings, start)
-  for id in ["ann", "bo", "cy"] { pool.arrive(id, 10, start) }
-  expect pool.give_up("ann", start) and not pool.give_up("ann", start)
-  expect pool.advance(start).pairs.map(pair => (pair.first.id, pair.second.id)) == [("bo", "cy")]
-  expect not pool.give_up("bo", start)
-  expect pool.counts() == Counts { arrived: 3, waiting: 0, matched: 2, departed: 1 }
-}
-
-test "a time that's out of order counts as the latest one" {
-  var pool = Pool<Text>.new(ratings, start)
-  pool.arrive("ann", 10, start + 5s)
-  pool.arrive("bo", 10, start + 3s)
-  expect pool.advance(start).pairs.map(pair => pair.second.waited) == [0s]
-}
 
 test "arrival rates are learned along the scale" {
   var pool = Pool<Int>.new(ratings, start)
@@ -138,75 +78,6 @@ test "a party with no partner at hand is forecast as having looked, even on arri
   expect pool.forecast(0) is none and pool.forecast_at(3001) is none
 }
 
-type Name = ann | bo | cy | di | ed | flo
-
-type Call =
-  | arrive(Name, u8)
-  | reposition(Name, u8)
-  | give_up(Name)
-  | withdraw(Name)
-  | pass(u8)
-  | advance
-
-// The model is the caller's own record of who is waiting, where, and at what tolerance.
-test "the rules hold through any series of calls" (calls: List<Call>) {
-  settings = Settings { lowest: 0, highest: 255, hard_limit: 40, long_wait: 10s, regions: 4 }
-  var pool = Pool<Name>.new(settings, start), now = start
-  var waiting = Map<Name, (Int, Int)>(), arrived = 0, matched = 0, departed = 0
-  for call in calls {
-    match call {
-      :arrive(name, position) => if waiting.has(name) {
-        expect pool.arrive(name, position, now) fails :already_waiting
-      } else {
-        pool.arrive(name, position, now)
-        waiting[name] = (position, 0)
-        arrived += 1
-      }
-      :reposition(name, position) => if waiting.has(name) {
-        pool.reposition(name, position, now)
-        waiting[name].0 = position
-      } else {
-        expect pool.reposition(name, position, now) fails :not_waiting
-      }
-      :give_up(name) => {
-        expect pool.give_up(name, now) == waiting.has(name)
-        if waiting.swap_remove(name) is not none { departed += 1 }
-      }
-      :withdraw(name) => {
-        expect pool.withdraw(name, now) == waiting.has(name)
-        if waiting.swap_remove(name) is not none { departed += 1 }
-      }
-      :pass(tenths) => now += 100ms * tenths
-      :advance => {
-        for pair in pool.advance(now).pairs {
-          for member in [pair.first, pair.second] {
-            (position, tolerance) = waiting.swap_remove(member.id) else panic("it wasn't waiting")
-            expect member.position == position and tolerance <= member.tolerance <= 40
-            expect (pair.first.position - pair.second.position).abs() <= member.tolerance
-            matched += 1
-          }
-        }
-
-        for a, (here, _) in waiting {
-          for b, (there, _) in waiting {
-            gap = (here - there).abs()
-            expect a == b or [a, b].any(name => pool.tolerance(name) is some(t) and t < gap)
-          }
-        }
-      }
-    }
-
-    for name in Name.all {
-      expect (pool.tolerance(name) is not none) == waiting.has(name)
-      tolerance = pool.tolerance(name) else continue
-      expect waiting[name].1 <= tolerance <= 40
-      waiting[name].1 = tolerance
-    }
-
-    expect pool.counts() == Counts { arrived, waiting: waiting.size, matched, departed }
-  }
-}
-
 test "a waiting party follows its own region's published schedule" {
   var pool = Pool<Int>.new(Settings { ..ratings, hard_limit: 100 }, start), now = start
   var widest = 0, steps_taken = 0
@@ -263,15 +134,6 @@ test "extreme settings and times still give sound schedules and forecasts" {
   }
 }
 
-test "leaving with an earlier time doesn't turn the pool's time back" {
-  var pool = Pool<Text>.new(ratings, start)
-  for id in ["ann", "bo"] { pool.arrive(id, 10, start) }
-  pool.arrive("cy", 3000, start + 9s)
-  expect if each(true, false) { pool.give_up("cy", start) } else { pool.withdraw("cy", start) }
-  expect pool.advance(start).pairs.map(pair => (pair.first.waited, pair.second.waited))
-    == [(9s, 9s)]
-}
-
 // A pool that has seen one arrival in the middle of the scale every 5 s, for 10 minutes.
 fn seasoned(settings: Settings) -> Pool<Int> {
   var pool = Pool<Int>.new(settings, start)
@@ -323,71 +185,6 @@ test "both waits of a pair teach as much patience as two withdrawals do" {
   _ = withdrawn.advance(now + 20s)
   for span in [1s, 5s] {
     expect paired.share_lasting(span) == withdrawn.share_lasting(span)
-  }
-}
-
-const small = Settings { lowest: 0, highest: 255, hard_limit: 40, long_wait: 10s, regions: 3 }
-
-// Makes a call, and returns whether it gave the pool a time that the pool took.
-fn obey(edit pool: Pool<Name>, call: Call, now: MonotonicTime) -> Bool {
-  match call {
-    :arrive(name, position) => pool.arrive(name, position, now) catch _ { return false }
-    :reposition(name, position) => pool.reposition(name, position, now) catch _ { return false }
-    :give_up(name) => return pool.give_up(name, now)
-    :withdraw(name) => return pool.withdraw(name, now)
-    :pass(_) => return false
-    :advance => _ = pool.advance(now)
-  }
-
-  true
-}
-
-// A pool three quarters of a long wait after `from`, which has learned of a crowd and has parties
-// waiting. Generated calls alone would seldom get it this far.
-fn under_way(settings: Settings, from: MonotonicTime) -> Pool<Name> {
-  tenth = settings.long_wait / 10
-  var pool = Pool<Name>.new(settings, from)
-  for tick in 0..8 {
-    for name in Name.all { _ = pool.withdraw(name, from + tenth * tick) }
-    for name in Name.all {
-      pool.arrive(name, 30 * Int(name) + 20, from + tenth * tick) catch e { panic("{e}") }
-    }
-
-    _ = pool.advance(from + tenth * tick + tenth / 2)
-  }
-
-  pool
-}
-
-test "a late call does just what it would at the latest time" (calls: List<(Call, u8)>) {
-  var late = under_way(small, start)
-  var prompt = copy late, clock = start + 7.5s, latest = clock
-  for (call, lag) in calls {
-    if call is :pass(tenths) { clock += 100ms * tenths }
-    given = clock - 50ms * lag
-    is_taken = obey(edit late, call, given)
-    expect obey(edit prompt, call, max(latest, given)) == is_taken
-    if is_taken { latest = max(latest, given) }
-    expect late == prompt
-  }
-}
-
-// Doubling is exact in floating point, so the two have to agree exactly.
-test "a pool that begins later and runs half as fast learns the same" (calls: List<Call>) {
-  var usual = under_way(small, start), elapsed = 7.5s
-  var slow = under_way(Settings { ..small, long_wait: 20s }, start + 1h)
-  for call in calls {
-    if call is :pass(tenths) { elapsed += 100ms * tenths }
-    expect obey(edit usual, call, start + elapsed)
-      == obey(edit slow, call, start + 1h + elapsed * 2)
-    for name in Name.all { expect usual.tolerance(name) == slow.tolerance(name) }
-    for position in [0, 128, 255] {
-      expect usual.arrival_rate(position) == 2.0 * slow.arrival_rate(position)
-    }
-
-    for span in [1s, 5s, 1m] {
-      expect usual.share_lasting(span) == slow.share_lasting(span * 2)
-    }
   }
 }
 
