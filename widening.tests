@@ -1,100 +1,5 @@
 import ./tests/helpers/calls { Call, Name, obey, small, under_way }
-import ./tests/helpers/pools { Ending, ratings, start }
-
-test "arrival rates are learned along the scale" {
-  var pool = Pool<Int>.new(ratings, start)
-  for second in 1..=300 {
-    now = start + 1s * second
-    pool.arrive(second, if second % 5 == 0 { 3000 } else { 1500 }, now)
-    _ = pool.advance(now)
-  }
-
-  expect 0.75 < pool.arrival_rate(1649) < 0.85 and 0.18 < pool.arrival_rate(2850) < 0.22
-  expect pool.arrival_rate(1499) == 0.0 and pool.arrival_rate(3001) == 0.0
-}
-
-test "only a walkout teaches impatience, and any other wait teaches patience" {
-  ending = each(Ending.all)
-  var pool = Pool<Int>.new(Settings { ..ratings, hard_limit: 0 }, start)
-  for id in 0..100 { pool.arrive(id, id, start) }
-  _ = pool.advance(start + 9s)
-  for id in 0..100 {
-    match ending {
-      :gives_up => expect pool.give_up(id, start + 10s)
-      :withdraws => expect pool.withdraw(id, start + 10s)
-      :is_matched => pool.arrive(100 + id, id, start + 10s)
-      :stays => {}
-    }
-  }
-
-  _ = pool.advance(start + 10s)
-  _ = pool.advance(start + 15s)
-  expect pool.share_lasting(9s) > 0.99
-  expect if ending == :gives_up {
-    pool.share_lasting(11s) < 0.1
-  } else {
-    pool.share_lasting(11s) > 0.99
-  }
-}
-
-test "schedules follow the crowd, and a tightened one leaves waiting parties as they were" {
-  var pool = Pool<Int>.new(Settings { ..ratings, hard_limit: 100 }, start), now = start + 10m
-  pool.arrive(0, 0, now)
-  _ = pool.advance(now)
-  expect pool.tolerance(0) == 100
-
-  // This crowd is in the first party's region, but out of its reach.
-  var reported = copy pool.regions
-  for id in 1..=100 {
-    now += 300ms
-    pool.arrive(id, 149, now)
-    for region in pool.advance(now).revised { reported[region.lowest / 150] = region }
-  }
-
-  expect reported == pool.regions and pool.advance(now).revised == []
-  expect pool.regions[0].schedule.tolerance_after(30s) < 50 and pool.tolerance(0) == 100
-
-  expect pool.advance(now + 3h).revised.any(region => region.lowest == 0)
-  expect pool.regions[0].schedule.tolerance_after(0s) == 100
-}
-
-test "a party with no partner at hand is forecast as having looked, even on arrival" {
-  var pool = Pool<Int>.new(ratings, start), now = start
-  for id in 0..100 {
-    now += 1s
-    pool.arrive(id, 1500, now)
-    _ = pool.advance(now)
-  }
-
-  pool.arrive(100, 1500, now)
-  on_arrival = pool.forecast(100)
-  _ = pool.advance(now)
-  expect pool.forecast(100) == on_arrival
-  expect pool.forecast(100)?.mean_wait is some(alone)
-    and pool.forecast_at(1500)?.mean_wait is some(fresh)
-    and 0s < fresh < alone
-
-  expect pool.forecast_at(0) == Forecast { mean_wait: none, nine_in_ten: none, match_chance: 0.0 }
-  expect pool.forecast(0) is none and pool.forecast_at(3001) is none
-}
-
-test "a waiting party follows its own region's published schedule" {
-  var pool = Pool<Int>.new(Settings { ..ratings, hard_limit: 100 }, start), now = start
-  var widest = 0, steps_taken = 0
-  for id in 1..=400 {
-    now += 250ms
-    pool.arrive(id, 1649, now)
-    if id == 100 { pool.arrive(0, 1500, now) }
-    _ = pool.advance(now)
-    if id < 100 { continue }
-
-    scheduled = pool.regions[10].schedule.tolerance_after(250ms * (id - 100))
-    if scheduled > widest { (widest, steps_taken) = (scheduled, steps_taken + 1) }
-    expect pool.tolerance(0) == widest
-  }
-
-  expect widest == 100 and steps_taken > 5
-}
+import ./tests/helpers/pools { ratings, seasoned, start }
 
 // A new pool that has learned nothing, but has counted enough arrivals to give forecasts.
 fn forthcoming(settings: Settings) -> Pool<Int> {
@@ -132,40 +37,6 @@ test "extreme settings and times still give sound schedules and forecasts" {
 
     expect pool.arrival_rate(5).is_finite() and 0.0 <= pool.share_lasting(now - start) <= 1.0
   }
-}
-
-// A pool that has seen one arrival in the middle of the scale every 5 s, for 10 minutes.
-fn seasoned(settings: Settings) -> Pool<Int> {
-  var pool = Pool<Int>.new(settings, start)
-  for id in 1..=120 {
-    pool.arrive(id, 1500, start + 5s * id)
-    _ = pool.advance(start + 5s * id)
-  }
-
-  pool
-}
-
-test "the more that a walkout costs, the wider the schedule and the shorter the forecast" {
-  pools = [0.0, 2.0, 20.0].map(walkout_cost => seasoned(Settings { ..ratings, walkout_cost }))
-  for at in 1..pools.size {
-    (cheap, costly) = (pools[at - 1], pools[at])
-    expect cheap.regions[10].schedule.tolerance_after(0s)
-      < costly.regions[10].schedule.tolerance_after(0s)
-    expect cheap.forecast_at(1500)?.mean_wait is some(slow)
-      and costly.forecast_at(1500)?.mean_wait is some(quick)
-      and quick <= slow
-  }
-}
-
-test "a party's forecast shortens as its wait goes on" {
-  var pool = seasoned(ratings)
-  pool.arrive(0, 1500, start + 10m)
-  _ = pool.advance(start + 10m)
-  early = pool.forecast(0)?.mean_wait
-
-  // This moves the time on, and leaves the plans and the party's tolerance as they were.
-  pool.arrive(-1, 3000, start + 10m + 30s)
-  expect early is some(longer) and pool.forecast(0)?.mean_wait is some(shorter) and shorter < longer
 }
 
 test "both waits of a pair teach as much patience as two withdrawals do" {
@@ -255,33 +126,6 @@ test "a new pool's schedules are those that the planner gives when it expects no
   expect pool == before
 }
 
-test "no early match is promised with a busy crowd that pairs off before it would accept the gap" {
-  var pool = Pool<Int>.new(ratings, start), now = start
-  for id in 1..=3600 {
-    now += 50ms
-    pool.arrive(id, 1500 + id * 37 % 150, now)
-    if id == 1200 {
-      // Only those who last the long wait are matched.
-      expect pool.forecast_at(1424)?.match_chance is some(chance)
-        and (chance - pool.share_lasting(1m)).abs() < 0.01
-      pool.arrive(0, 1424, now)
-    }
-
-    _ = pool.advance(now)
-    expect (pool.position(0) is not none) == (1200 <= id < 2400)
-  }
-}
-
-test "a forecast is for the party's own position, and not for the middle of its region" {
-  // The crowd is in the region from 1500 to 1649.
-  near = seasoned(Settings { ..ratings, hard_limit: 50 })
-  expect near.forecast_at(1499)?.mean_wait is some(wait) and wait < 1m
-
-  // A limit of 100 reaches the crowd's region from 1724, but not from 1799.
-  expect seasoned(Settings { ..ratings, hard_limit: 100 }).forecast_at(1799)
-    == Forecast { mean_wait: none, nine_in_ten: none, match_chance: 0.0 }
-}
-
 // One arrival in an old pool is so thin a crowd that its region accepts any gap at once.
 test "a match is forecast just where the hard limit reaches a region that has arrivals" (
   visited: u8,
@@ -303,76 +147,6 @@ test "a match is forecast just where the hard limit reaches a region that has ar
     in_reach = min(position + limit, home.highest) - max(position - limit, home.lowest) + 1
     share = F64(in_reach) / F64(home.highest - home.lowest + 1)
     if not 0.145 < share < 0.155 { expect (told.mean_wait is not none) == (share > 0.15) }
-  }
-}
-
-test "the first party after a lull isn't made to hold out for a crowd that has gone" {
-  (lull, has_timer) = each((30, true), (120, false))
-  var pool = Pool<Int>.new(ratings, start), now = start
-  for id in 1..=2400 {
-    now += 50ms
-    pool.arrive(id, 1574, now)
-    _ = pool.advance(now)
-  }
-
-  for _ in 0..lull {
-    now += 1s
-    if has_timer { _ = pool.advance(now) }
-  }
-
-  pool.arrive(0, 1574, now)
-  _ = pool.advance(now)
-  expect pool.arrival_rate(1574) < 0.1
-  expect pool.tolerance(0) is some(tolerance) and tolerance > 50
-}
-
-test "a new pool forecasts nothing until its 20th arrival" {
-  var pool = Pool<Int>.new(ratings, start)
-  for id in 1..=20 {
-    pool.arrive(id, 1500, start + 1s * id)
-    _ = pool.advance(start + 1s * id)
-    expect pool.forecast_at(3001) is none
-    if id is not (1 | 19) { continue }
-    for told in [pool.forecast_at(1500), pool.forecast(id)] {
-      expect told == Forecast { mean_wait: none, nine_in_ten: none, match_chance: none }
-    }
-  }
-
-  expect pool.forecast_at(1500)
-    is some(Forecast { mean_wait: some(_), nine_in_ten: some(_), match_chance: some(_) })
-}
-
-test "a pool learns, revises and pairs before its 20th arrival" {
-  var pool = Pool<Int>.new(ratings, start)
-  for id in 1..=18 {
-    pool.arrive(id, 1500, start + 1s * id)
-    expect pool.advance(start + 1s * id).pairs.size == Int(id % 2 == 0)
-  }
-
-  expect pool.arrival_rate(1500) > 0.9 and pool.regions[10].schedule.tolerance_after(0s) < 100
-}
-
-// However choosy a crowd is, an overdue party gets the next of it to come within the hard limit.
-test "nobody in reach of any crowd is told more than the long wait and then one arrival" (
-  visited: u8,
-  limit: u8,
-  pause: u8,
-) {
-  var pool = Pool<Int>.new(Settings { ..small, hard_limit: limit }, start), now = start
-  for id in 0..40 {
-    now += 5ms * pause
-    pool.arrive(id, visited, now)
-    _ = pool.advance(now)
-  }
-
-  home =
-    pool.regions.first_where(region => region.highest >= visited) else panic("it's on the scale")
-  for position in 0..=255 {
-    in_reach = min(position + limit, home.highest) - max(position - limit, home.lowest) + 1
-    if in_reach <= 0 { continue }
-    rate = pool.arrival_rate(visited) * F64(in_reach) / F64(home.highest - home.lowest + 1)
-    expect pool.forecast_at(position)?.mean_wait is some(wait)
-      and (wait - small.long_wait).float_seconds() <= 1.0 / rate
   }
 }
 

@@ -1,7 +1,8 @@
-// Checks what parties are told where the learned rates alone would mislead them.
+// Checks what parties are told. tests/forecast_accuracy.tests checks that it comes true.
 
 import widening { Forecast, Pool, Settings }
-import ./helpers/pools { ratings, start }
+import ./helpers/calls { small }
+import ./helpers/pools { ratings, seasoned, start }
 import ./helpers/steady { SteadyLobby }
 
 const at_once = Forecast { mean_wait: 0s, nine_in_ten: 0s, match_chance: 1.0 }
@@ -9,6 +10,104 @@ const at_once = Forecast { mean_wait: 0s, nine_in_ten: 0s, match_chance: 1.0 }
 // The ids of two guests.
 const a = -1
 const b = -2
+
+test "a new pool forecasts nothing until its 20th arrival" {
+  var pool = Pool<Int>.new(ratings, start)
+  for id in 1..=20 {
+    pool.arrive(id, 1500, start + 1s * id)
+    _ = pool.advance(start + 1s * id)
+    expect pool.forecast_at(3001) is none
+    if id is not (1 | 19) { continue }
+    for told in [pool.forecast_at(1500), pool.forecast(id)] {
+      expect told == Forecast { mean_wait: none, nine_in_ten: none, match_chance: none }
+    }
+  }
+
+  expect pool.forecast_at(1500)
+    is some(Forecast { mean_wait: some(_), nine_in_ten: some(_), match_chance: some(_) })
+}
+
+test "a forecast is for the party's own position, and not for the middle of its region" {
+  // The crowd is in the region from 1500 to 1649.
+  near = seasoned(Settings { ..ratings, hard_limit: 50 })
+  expect near.forecast_at(1499)?.mean_wait is some(wait) and wait < 1m
+
+  // A limit of 100 reaches the crowd's region from 1724, but not from 1799.
+  expect seasoned(Settings { ..ratings, hard_limit: 100 }).forecast_at(1799)
+    == Forecast { mean_wait: none, nine_in_ten: none, match_chance: 0.0 }
+}
+
+test "a party's forecast shortens as its wait goes on" {
+  var pool = seasoned(ratings)
+  pool.arrive(0, 1500, start + 10m)
+  _ = pool.advance(start + 10m)
+  early = pool.forecast(0)?.mean_wait
+
+  // This moves the time on, and leaves the plans and the party's tolerance as they were.
+  pool.arrive(-1, 3000, start + 10m + 30s)
+  expect early is some(longer) and pool.forecast(0)?.mean_wait is some(shorter) and shorter < longer
+}
+
+test "a party with no partner at hand is forecast as having looked, even on arrival" {
+  var pool = Pool<Int>.new(ratings, start), now = start
+  for id in 0..100 {
+    now += 1s
+    pool.arrive(id, 1500, now)
+    _ = pool.advance(now)
+  }
+
+  pool.arrive(100, 1500, now)
+  on_arrival = pool.forecast(100)
+  _ = pool.advance(now)
+  expect pool.forecast(100) == on_arrival
+  expect pool.forecast(100)?.mean_wait is some(alone)
+    and pool.forecast_at(1500)?.mean_wait is some(fresh)
+    and 0s < fresh < alone
+
+  expect pool.forecast_at(0) == Forecast { mean_wait: none, nine_in_ten: none, match_chance: 0.0 }
+  expect pool.forecast(0) is none and pool.forecast_at(3001) is none
+}
+
+test "no early match is promised with a busy crowd that pairs off before it would accept the gap" {
+  var pool = Pool<Int>.new(ratings, start), now = start
+  for id in 1..=3600 {
+    now += 50ms
+    pool.arrive(id, 1500 + id * 37 % 150, now)
+    if id == 1200 {
+      // Only those who last the long wait are matched.
+      expect pool.forecast_at(1424)?.match_chance is some(chance)
+        and (chance - pool.share_lasting(1m)).abs() < 0.01
+      pool.arrive(0, 1424, now)
+    }
+
+    _ = pool.advance(now)
+    expect (pool.position(0) is not none) == (1200 <= id < 2400)
+  }
+}
+
+// However choosy a crowd is, an overdue party gets the next of it to come within the hard limit.
+test "nobody in reach of any crowd is told more than the long wait and then one arrival" (
+  visited: u8,
+  limit: u8,
+  pause: u8,
+) {
+  var pool = Pool<Int>.new(Settings { ..small, hard_limit: limit }, start), now = start
+  for id in 0..40 {
+    now += 5ms * pause
+    pool.arrive(id, visited, now)
+    _ = pool.advance(now)
+  }
+
+  home =
+    pool.regions.first_where(region => region.highest >= visited) else panic("it's on the scale")
+  for position in 0..=255 {
+    in_reach = min(position + limit, home.highest) - max(position - limit, home.lowest) + 1
+    if in_reach <= 0 { continue }
+    rate = pool.arrival_rate(visited) * F64(in_reach) / F64(home.highest - home.lowest + 1)
+    expect pool.forecast_at(position)?.mean_wait is some(wait)
+      and (wait - small.long_wait).float_seconds() <= 1.0 / rate
+  }
+}
 
 test "two who will be paired by the next advance are told so, unless they're blocked" {
   var pool = Pool<Int>.new(ratings, start)

@@ -1,8 +1,32 @@
 // Checks what the pool learns about patience, and which walkouts it learns from.
 
 import widening { Pool, Settings }
-import ./helpers/pools { ratings, start }
+import ./helpers/pools { Ending, ratings, start }
 import ./helpers/steady { SteadyLobby }
+
+test "only a walkout teaches impatience, and any other wait teaches patience" {
+  ending = each(Ending.all)
+  var pool = Pool<Int>.new(Settings { ..ratings, hard_limit: 0 }, start)
+  for id in 0..100 { pool.arrive(id, id, start) }
+  _ = pool.advance(start + 9s)
+  for id in 0..100 {
+    match ending {
+      :gives_up => expect pool.give_up(id, start + 10s)
+      :withdraws => expect pool.withdraw(id, start + 10s)
+      :is_matched => pool.arrive(100 + id, id, start + 10s)
+      :stays => {}
+    }
+  }
+
+  _ = pool.advance(start + 10s)
+  _ = pool.advance(start + 15s)
+  expect pool.share_lasting(9s) > 0.99
+  expect if ending == :gives_up {
+    pool.share_lasting(11s) < 0.1
+  } else {
+    pool.share_lasting(11s) > 0.99
+  }
+}
 
 test "one walkout by an outsider leaves a steady crowd's matches as they were" {
   set_time_limit(120s)

@@ -14,3 +14,14 @@ pub fn pairs_at(edit pool: Pool<Text>, second: Int) -> List<Text> {
     "{pair.first.id} {pair.first.waited.seconds()}, {pair.second.id} {pair.second.waited.seconds()}"
   })
 }
+
+// A pool that has seen one arrival in the middle of the scale every 5 s, for 10 minutes.
+pub fn seasoned(settings: Settings) -> Pool<Int> {
+  var pool = Pool<Int>.new(settings, start)
+  for id in 1..=120 {
+    pool.arrive(id, 1500, start + 5s * id)
+    _ = pool.advance(start + 5s * id)
+  }
+
+  pool
+}
