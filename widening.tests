@@ -1,5 +1,9 @@
+// The tests that need the pool's private fields. The others are in tests/, by subject.
+
 import ./tests/helpers/calls { Call, Name, obey, small, under_way }
 import ./tests/helpers/pools { ratings, seasoned, start }
+
+type Visit { since: MonotonicTime, origin: Int, number: Int }
 
 // A new pool that has learned nothing, but has counted enough arrivals to give forecasts.
 fn forthcoming(settings: Settings) -> Pool<Int> {
@@ -39,6 +43,19 @@ test "extreme settings and times still give sound schedules and forecasts" {
   }
 }
 
+test "a new pool's schedules are those that the planner gives when it expects nobody" {
+  settings = Settings { ..ratings, hard_limit: each(0, 1, 300), walkout_cost: each(0.0, 2.0) }
+  var pool = forthcoming(settings)
+  before = pool
+  expect pool.revise() == []
+  for region, plan in pool.plans { expect plan.rungs == before.plans[region].rungs }
+  expect pool.forecast_at(1500) == before.forecast_at(1500)
+
+  // What an arrival would supply has been worked out now, but there are no arrivals.
+  pool.plans = before.plans
+  expect pool == before
+}
+
 test "both waits of a pair teach as much patience as two withdrawals do" {
   var paired = seasoned(ratings)
   now = start + 10m
@@ -59,7 +76,24 @@ test "both waits of a pair teach as much patience as two withdrawals do" {
   }
 }
 
-type Visit { since: MonotonicTime, origin: Int, number: Int }
+// Blocks keep everyone from pairing, so the same parties wait in both pools, wherever they are.
+test "a pool learns and plans the same with corrections as without" (calls: List<Call>) {
+  var corrected = under_way(small, start), now = start + 7.5s
+  for a in Name.all {
+    for b in Name.all {
+      if a != b { corrected.block(a, b, none, now) }
+    }
+  }
+
+  var plain = copy corrected
+  for call in calls {
+    if call is :pass(tenths) { now += 100ms * tenths }
+    _ = obey(edit corrected, call, now)
+    if call is not :reposition(_, _) { _ = obey(edit plain, call, now) }
+    expect corrected.arrivals == plain.arrivals and corrected.patience == plain.patience
+    expect corrected.regions == plain.regions and corrected.counts() == plain.counts()
+  }
+}
 
 test "plans and forecasts rest on the latest lessons and each party's own wait" (
   calls: List<Call>,
@@ -113,19 +147,6 @@ test "plans and forecasts rest on the latest lessons and each party's own wait" 
   }
 }
 
-test "a new pool's schedules are those that the planner gives when it expects nobody" {
-  settings = Settings { ..ratings, hard_limit: each(0, 1, 300), walkout_cost: each(0.0, 2.0) }
-  var pool = forthcoming(settings)
-  before = pool
-  expect pool.revise() == []
-  for region, plan in pool.plans { expect plan.rungs == before.plans[region].rungs }
-  expect pool.forecast_at(1500) == before.forecast_at(1500)
-
-  // What an arrival would supply has been worked out now, but there are no arrivals.
-  pool.plans = before.plans
-  expect pool == before
-}
-
 // One arrival in an old pool is so thin a crowd that its region accepts any gap at once.
 test "a match is forecast just where the hard limit reaches a region that has arrivals" (
   visited: u8,
@@ -166,23 +187,4 @@ test "a lobby that runs on keeps only its recent pairs and declines" {
 
   _ = pool.advance(start + 1h)
   expect pool.roster.matches.is_empty() and pool.put_back_at.is_empty()
-}
-
-// Blocks keep everyone from pairing, so the same parties wait in both pools, wherever they are.
-test "a pool learns and plans the same with corrections as without" (calls: List<Call>) {
-  var corrected = under_way(small, start), now = start + 7.5s
-  for a in Name.all {
-    for b in Name.all {
-      if a != b { corrected.block(a, b, none, now) }
-    }
-  }
-
-  var plain = copy corrected
-  for call in calls {
-    if call is :pass(tenths) { now += 100ms * tenths }
-    _ = obey(edit corrected, call, now)
-    if call is not :reposition(_, _) { _ = obey(edit plain, call, now) }
-    expect corrected.arrivals == plain.arrivals and corrected.patience == plain.patience
-    expect corrected.regions == plain.regions and corrected.counts() == plain.counts()
-  }
 }

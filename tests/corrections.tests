@@ -21,6 +21,17 @@ fn busy_at_nine() -> Pool<Text> {
   pool
 }
 
+// A pool at 100s, where one party a second has arrived at 1500, and none is left waiting.
+fn busy_in_the_middle() -> Pool<Text> {
+  var pool = pool_of([])
+  for second in 1..=100 {
+    pool.arrive("{second}", 1500, start + 1s * second)
+    _ = pairs_at(edit pool, second)
+  }
+
+  pool
+}
+
 test "a corrected party takes up its new schedule before its first advance, and is counted once" {
   var pool = pool_of([("A", 500), ("B", 1500)])
   pool.reposition("A", 1500, start + 10s)
@@ -122,17 +133,6 @@ test "a refused correction leaves the pool just as it was" {
   expect pool == before
   expect "{BadCorrection.off_scale}" == "the position is outside the pool's scale"
   expect "{BadCorrection.not_waiting}" == "no party with that id is waiting"
-}
-
-// A pool at 100s, where one party a second has arrived at 1500, and none is left waiting.
-fn busy_in_the_middle() -> Pool<Text> {
-  var pool = pool_of([])
-  for second in 1..=100 {
-    pool.arrive("{second}", 1500, start + 1s * second)
-    _ = pairs_at(edit pool, second)
-  }
-
-  pool
 }
 
 test "a moved party is forecast like one that arrived at its new position" {

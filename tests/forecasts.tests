@@ -11,6 +11,14 @@ const at_once = Forecast { mean_wait: 0s, nine_in_ten: 0s, match_chance: 1.0 }
 const a = -1
 const b = -2
 
+type Event = pass(u8) | advance | crowd_comes(u8) | correct(u8)
+
+// Whether a forecast has no waits, and a chance that's within this much of 0.
+fn is_hopeless(told: Forecast?, margin: F64 = 0.001) -> Bool {
+  told is some(Forecast { mean_wait: none, nine_in_ten: none, match_chance: some(chance) })
+    and 0.0 <= chance < margin
+}
+
 test "a new pool forecasts nothing until its 20th arrival" {
   var pool = Pool<Int>.new(ratings, start)
   for id in 1..=20 {
@@ -171,12 +179,6 @@ test "with nobody else waiting, a correction of one point hardly changes a forec
   expect lobby.pool.forecast(a)?.mean_wait is some(after) and (after - before).abs() <= before / 20
 }
 
-// Whether a forecast has no waits, and a chance that's within this much of 0.
-fn is_hopeless(told: Forecast?, margin: F64 = 0.001) -> Bool {
-  told is some(Forecast { mean_wait: none, nine_in_ten: none, match_chance: some(chance) })
-    and 0.0 <= chance < margin
-}
-
 test "a party with nobody in reach is promised nothing, even after a correction" {
   var pool = Pool<Int>.new(ratings, start)
   for id in 0..20 { pool.arrive(id, 1500, start) }
@@ -192,8 +194,6 @@ test "a party with nobody in reach is promised nothing, even after a correction"
   _ = pool.advance(start + 10s)
   expect is_hopeless(pool.forecast(a))
 }
-
-type Event = pass(u8) | advance | crowd_comes(u8) | correct(u8)
 
 // The crowd stays below 1500, and the party above 2000. With a `long_wait` of 1s, minutes of
 // silence are enough to forget it all.

@@ -4,6 +4,55 @@ import widening { Pool, Settings }
 import ./helpers/pools { Ending, ratings, start }
 import ./helpers/steady { SteadyLobby }
 
+// In tenths of a second. The longest is well past the long wait.
+type Wait = Int where 0 <= it <= 3000
+type FewWaits = List<Wait> where 1 <= it.size <= 3
+
+// Returns a pool after a thousand parties have come in batches, and then outsiders have left after
+// these waits.
+fn after_outsiders(waits: [Wait], batch: Int, spread: Int, gives_up: Bool) -> Pool<Int> {
+  var pool = Pool<Int>.new(Settings { ..ratings, regions: 5 }, start), now = start
+  for id in 1..=1000 {
+    pool.arrive(id, 1200 + id * 77 % spread, now)
+    if id % batch != 0 { continue }
+    _ = pool.advance(now)
+    now += 1s
+  }
+
+  for id in 1..=1000 { _ = pool.withdraw(id, now) }
+  for wait in waits {
+    pool.arrive(-1, 2900, now)
+    _ = pool.advance(now)
+    now += 100ms * wait
+    expect if gives_up { pool.give_up(-1, now) } else { pool.withdraw(-1, now) }
+  }
+
+  _ = pool.advance(now + 3s)
+  pool
+}
+
+// How a party leaves without having waited for a match.
+type Exit = within_a_batch | after_one_look | when_put_back
+
+// Has a party come and go at a position that's out of the crowd's reach, within a second.
+fn come_and_go(edit pool: Pool<Int>, exit: Exit, pause: u8, now: MonotonicTime, gives_up: Bool) {
+  pool.arrive(-1, 2900, now)
+  var leaves_at = now + 100us * pause
+  match exit {
+    :within_a_batch => leaves_at = now + 3ms * pause
+    :after_one_look => _ = pool.advance(now)
+    :when_put_back => {
+      _ = pool.unblock(-1, -2, now)
+      pool.arrive(-2, 2900, now)
+      _ = pool.advance(now)
+      expect pool.decline(-2, now + 500ms) == -1
+      leaves_at += 500ms
+    }
+  }
+
+  expect if gives_up { pool.give_up(-1, leaves_at) } else { pool.withdraw(-1, leaves_at) }
+}
+
 test "only a walkout teaches impatience, and any other wait teaches patience" {
   ending = each(Ending.all)
   var pool = Pool<Int>.new(Settings { ..ratings, hard_limit: 0 }, start)
@@ -68,33 +117,6 @@ test "real impatience is learned" {
   expect pool.share_lasting(5s) > 0.95 and pool.share_lasting(20s) < 0.05
 }
 
-// In tenths of a second. The longest is well past the long wait.
-type Wait = Int where 0 <= it <= 3000
-type FewWaits = List<Wait> where 1 <= it.size <= 3
-
-// Returns a pool after a thousand parties have come in batches, and then outsiders have left after
-// these waits.
-fn after_outsiders(waits: [Wait], batch: Int, spread: Int, gives_up: Bool) -> Pool<Int> {
-  var pool = Pool<Int>.new(Settings { ..ratings, regions: 5 }, start), now = start
-  for id in 1..=1000 {
-    pool.arrive(id, 1200 + id * 77 % spread, now)
-    if id % batch != 0 { continue }
-    _ = pool.advance(now)
-    now += 1s
-  }
-
-  for id in 1..=1000 { _ = pool.withdraw(id, now) }
-  for wait in waits {
-    pool.arrive(-1, 2900, now)
-    _ = pool.advance(now)
-    now += 100ms * wait
-    expect if gives_up { pool.give_up(-1, now) } else { pool.withdraw(-1, now) }
-  }
-
-  _ = pool.advance(now + 3s)
-  pool
-}
-
 test "among a thousand parties, a few walkouts teach nearly what withdrawals do" (
   waits: FewWaits,
   batch: u8,
@@ -137,28 +159,6 @@ test "parties who join and cancel within a batch leave the others' matches as th
   expect pool.counts().departed == 1200 and pool.share_lasting(1s) >= 0.85
   expect pool.forecast_at(1500)?.match_chance is some(chance) and chance >= 0.85
   expect gaps.sum() < 2 * gaps.size
-}
-
-// How a party leaves without having waited for a match.
-type Exit = within_a_batch | after_one_look | when_put_back
-
-// Has a party come and go at a position that's out of the crowd's reach, within a second.
-fn come_and_go(edit pool: Pool<Int>, exit: Exit, pause: u8, now: MonotonicTime, gives_up: Bool) {
-  pool.arrive(-1, 2900, now)
-  var leaves_at = now + 100us * pause
-  match exit {
-    :within_a_batch => leaves_at = now + 3ms * pause
-    :after_one_look => _ = pool.advance(now)
-    :when_put_back => {
-      _ = pool.unblock(-1, -2, now)
-      pool.arrive(-2, 2900, now)
-      _ = pool.advance(now)
-      expect pool.decline(-2, now + 500ms) == -1
-      leaves_at += 500ms
-    }
-  }
-
-  expect if gives_up { pool.give_up(-1, leaves_at) } else { pool.withdraw(-1, leaves_at) }
 }
 
 test "any number who leave at once teach just what withdrawals do" (exits: List<(Exit, u8)>) {
