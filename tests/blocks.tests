@@ -25,6 +25,14 @@ test "of two blocks, the later end stands" {
   expect not pool.is_blocked("A", "B")
 }
 
+test "a block that an existing one outlasts still moves the pool's time" {
+  var pool = Pool<Text>.new(ratings, start)
+  pool.block("A", "B", none, start)
+  pool.block("C", "D", 10s, start)
+  expect pool.block("A", "B", 1s, start + 10s) succeeds
+  expect not pool.is_blocked("C", "D") and pool.is_blocked("A", "B")
+}
+
 test "no span is too long, even at the last time there is" {
   var pool = Pool<Text>.new(ratings, start)
   pool.block("A", "B", longest_span, start)

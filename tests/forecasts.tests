@@ -35,6 +35,20 @@ test "a new pool forecasts nothing until its 20th arrival" {
     is some(Forecast { mean_wait: some(_), nine_in_ten: some(_), match_chance: some(_) })
 }
 
+test "the 20 arrivals include parties who have left or come again, and none that was refused" {
+  var pool = Pool<Int>.new(ratings, start)
+  for id in 1..=19 {
+    pool.arrive(id, 1500, start)
+    expect pool.withdraw(id, start)
+  }
+
+  expect pool.arrive(20, 3001, start) fails :off_scale
+  expect pool.forecast_at(1500)
+    == Forecast { mean_wait: none, nine_in_ten: none, match_chance: none }
+  pool.arrive(1, 1500, start)
+  expect pool.forecast_at(1500)?.match_chance is not none
+}
+
 test "a forecast is for the party's own position, and not for the middle of its region" {
   // The crowd is in the region from 1500 to 1649.
   near = seasoned(Settings { ..ratings, hard_limit: 50 })
@@ -193,6 +207,23 @@ test "a party with nobody in reach is promised nothing, even after a correction"
   expect is_hopeless(pool.forecast(a))
   _ = pool.advance(start + 10s)
   expect is_hopeless(pool.forecast(a))
+}
+
+test "a party's earlier arrival counts in its forecast like anyone else's" {
+  var pool = Pool<Int>.new(ratings, start)
+  for id in 0..20 { pool.arrive(id, 1500, start) }
+  expect pool.advance(start).pairs.size == 10
+
+  pool.arrive(a, 2900, start + 3s)
+  _ = pool.advance(start + 3s)
+  expect pool.forecast(a) == Forecast { mean_wait: none, nine_in_ten: none, match_chance: 0.0 }
+
+  expect pool.withdraw(a, start + 6s)
+  pool.arrive(a, 2900, start + 6s)
+  _ = pool.advance(start + 6s)
+  expect pool.forecast(a)
+      is some(Forecast { mean_wait: some(_), nine_in_ten: some(_), match_chance: some(chance) })
+    and chance > 0.0
 }
 
 // The crowd stays below 1500, and the party above 2000. With a `long_wait` of 1s, minutes of

@@ -57,6 +57,19 @@ test "an overdue party doesn't part two who accept each other" {
     == [("X", 61s, "9 at 181")]
 }
 
+test "an overdue party waits on beside a crowd that always arrives in twos" {
+  var pool = Pool<Int>.new(levels, start)
+  outsider = 0
+  for second in 1..=600 {
+    now = start + 1s * second
+    for id in [second, -second] { pool.arrive(id, 9, now) }
+    if second == 121 { pool.arrive(outsider, 10, now) }
+    _ = pool.advance(now)
+  }
+
+  expect pool.tolerance(outsider) == 2 and pool.counts().matched == 1200
+}
+
 test "an overdue party takes nobody from beyond the hard limit" {
   var lobby = LevelLobby.new([7])
   pairs = lobby.play_to(120) + lobby.tick([("X", 10)]) + lobby.play_to(800)

@@ -53,6 +53,20 @@ fn come_and_go(edit pool: Pool<Int>, exit: Exit, pause: u8, now: MonotonicTime, 
   expect if gives_up { pool.give_up(-1, leaves_at) } else { pool.withdraw(-1, leaves_at) }
 }
 
+// Returns the share that lasts 3 s, once 1,000 parties who can't be paired have all left after one
+// wait. The long wait is 6 s.
+fn lasting_after(wait: Duration, has_advanced: Bool, gives_up: Bool) -> F64 {
+  var pool = Pool<Int>.new(Settings { ..ratings, hard_limit: 0, long_wait: 6s }, start)
+  for id in 0..1000 { pool.arrive(id, id, start) }
+  if has_advanced { _ = pool.advance(start) }
+  for id in 0..1000 {
+    expect if gives_up { pool.give_up(id, start + wait) } else { pool.withdraw(id, start + wait) }
+  }
+
+  _ = pool.advance(start + 6s)
+  pool.share_lasting(3s)
+}
+
 test "only a walkout teaches impatience, and any other wait teaches patience" {
   ending = each(Ending.all)
   var pool = Pool<Int>.new(Settings { ..ratings, hard_limit: 0 }, start)
@@ -186,4 +200,11 @@ test "parties who leave soon, but not at once, are learned from" {
   for id in 0..1000 { expect pool.give_up(id, start + wait) }
   _ = pool.advance(start + long_wait)
   expect pool.share_lasting(long_wait / 2) < 0.05
+}
+
+test "the times for leaving at once shrink in proportion to a long wait of under a minute" {
+  (has_advanced, limit) = each((true, 10ms), (false, 300ms))
+  expect lasting_after(limit - 1us, has_advanced, gives_up: true)
+    == lasting_after(limit - 1us, has_advanced, gives_up: false)
+  expect lasting_after(limit, has_advanced, gives_up: true) < 0.01
 }

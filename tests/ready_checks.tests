@@ -149,3 +149,22 @@ test "a late decline, block or unblock does just what it would at the latest tim
   expired.arrive("C", 0, start + 61s)
   expect expired.decline("B", start + 2s) is none
 }
+
+test "a party can't leave or be corrected during a ready check, and is put back as it was" {
+  var pool = paired()
+  expect not pool.give_up("B", start + 2s)
+  expect pool.reposition("B", 2500, start + 2s) fails :not_waiting
+  expect pool.decline("A", start + 3s) == "B" and pool.position("B") == 1500
+  expect pool.decline("B", start + 3s) is none
+  pool.arrive("C", 1500, start + 4s)
+  expect pairs_at(edit pool, 4) == ["B 4, C 0"]
+}
+
+test "a late decline undoes that id's newer pair" {
+  var pool = paired()
+  expect pool.decline("A", start + 2s) == "B"
+  pool.arrive("C", 1500, start + 3s)
+  expect pairs_at(edit pool, 3) == ["B 3, C 0"]
+  expect pool.decline("B", start + 4s) == "C" and pool.is_blocked("B", "C")
+  expect pool.counts() == Counts { arrived: 3, waiting: 1, matched: 0, departed: 2 }
+}

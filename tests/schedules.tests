@@ -2,6 +2,7 @@
 
 import widening { Pool, Settings }
 import ./helpers/pools { ratings, seasoned, start }
+import ./helpers/steady { SteadyLobby }
 
 test "arrival rates are learned along the scale" {
   var pool = Pool<Int>.new(ratings, start)
@@ -94,4 +95,23 @@ test "the first party after a lull isn't made to hold out for a crowd that has g
   _ = pool.advance(now)
   expect pool.arrival_rate(1574) < 0.1
   expect pool.tolerance(0) is some(tolerance) and tolerance > 50
+}
+
+// Nearly any change to what the pool learns, plans or forecasts would move one of these.
+test "ten minutes of a steady crowd give known pairs, forecasts and lessons" {
+  var lobby = SteadyLobby.new()
+  lobby.play_to(600)
+  lobby.advance()
+  expect lobby.gaps.size == 299 and lobby.gaps.sum() == 5095
+
+  told = try lobby.pool.forecast_at(1500)
+  figures = [
+    ((try told.mean_wait).float_seconds(), 2.702),
+    ((try told.nine_in_ten).float_seconds(), 8.075),
+    (try told.match_chance, 0.991),
+    (lobby.pool.arrival_rate(1500), 0.516),
+    (lobby.pool.share_lasting(30s), 0.685),
+  ]
+
+  for (found, known) in figures { expect (found - known).abs() <= 0.001 }
 }
