@@ -32,6 +32,15 @@ fn busy_in_the_middle() -> Pool<Text> {
   pool
 }
 
+// Whether a party's waits are those of a steady chance of a match, where nine in ten have one
+// within ln 10 times the mean.
+fn has_steady_chance(pool: Pool<Text>, id: Str) -> Bool {
+  pool.forecast(id) is some(told)
+    and told.mean_wait is some(mean)
+    and told.nine_in_ten is some(most)
+    and (most.float_seconds() / mean.float_seconds() - 10.0.ln()).abs() < 0.001
+}
+
 test "a corrected party takes up its new schedule before its first advance, and is counted once" {
   var pool = pool_of([("A", 500), ("B", 1500)])
   pool.reposition("A", 1500, start + 10s)
@@ -169,4 +178,12 @@ test "a moved party's forecast allows for the wider tolerance that it has kept" 
   expect pool.forecast("A")?.mean_wait is some(tolerant)
     and plain.forecast("A")?.mean_wait is some(choosy)
     and tolerant != choosy
+
+  // With nothing to widen, its chance is the same in every second, unlike that of the choosy one.
+  expect has_steady_chance(pool, "A") and not has_steady_chance(plain, "A")
+
+  // So it's told the same when it has waited longer. The block only moves the pool's time.
+  at_first = try pool.forecast("A")?.nine_in_ten
+  pool.block("Y", "Z", none, now + 10s)
+  expect pool.forecast("A")?.nine_in_ten == at_first
 }
