@@ -199,8 +199,9 @@ pub fn Roster.widen(edit self, proposed: fn(Party) -> Int) {
   }
 }
 
-// Pairs the parties who accept each other, and then the overdue ones who are left. Each party
-// passes over anyone that it's blocked from.
+// Makes the mutual pairs, whose parties accept each other. Then it makes the overdue pairs, in
+// which an overdue party takes one that's choosier. Each party passes over anyone that it's blocked
+// from.
 pub fn Roster.make_pairs(
   edit self,
   blocks: Blocks<Id>,
@@ -208,7 +209,7 @@ pub fn Roster.make_pairs(
   now: MonotonicTime,
 ) -> List<Pair<Id>> {
   claim every pair in result {
-    is_allowed(pair, old @waiting, now) or is_forced(pair, old @waiting, long_wait, now)
+    is_mutual_pair(pair, old @waiting, now) or is_overdue_pair(pair, old @waiting, long_wait, now)
   }
 
   claim every pair in result { not blocks.has(pair.first.id, pair.second.id, now) }
@@ -226,18 +227,18 @@ pub fn Roster.make_pairs(
     every b, other in @waiting {
       a == b
         or blocks.has(a, b, now)
-        or not (suit(one, other) or insists_on(one, other, long_wait, now))
+        or not (suit(one, other) or is_overdue_and_accepts(one, other, long_wait, now))
     }
   }
 
   claim @matched == old @matched + 2 * result.size
   claim @arrived == old @arrived and @departed == old @departed
 
-  ordinary = @pair_up(blocks, now)
+  mutual = @pair_mutual(blocks, now)
   spec left = @waiting
-  forced = @pair_overdue(blocks, long_wait, now)
-  proof turns_follow_on(ordinary, forced, old @waiting, left, blocks, long_wait, now)
-  ordinary + forced
+  overdue = @pair_overdue(blocks, long_wait, now)
+  proof turns_follow_on(mutual, overdue, old @waiting, left, blocks, long_wait, now)
+  mutual + overdue
 }
 
 // The parties that are still free to be chosen, by position and then by number.
@@ -245,8 +246,8 @@ type Lineup<Id> = SortedMap<(Int, Int), Id>
 
 // Makes every pair that the present tolerances allow. Parties choose in order of arrival, so that
 // a newcomer can't take the partner that someone else has been waiting for.
-fn Roster.pair_up(edit self, blocks: Blocks<Id>, now: MonotonicTime) -> List<Pair<Id>> {
-  claim every pair in result { is_allowed(pair, old @waiting, now) }
+fn Roster.pair_mutual(edit self, blocks: Blocks<Id>, now: MonotonicTime) -> List<Pair<Id>> {
+  claim every pair in result { is_mutual_pair(pair, old @waiting, now) }
   claim @keeps_matches(old self, result, now)
   claim every pair in result { not blocks.has(pair.first.id, pair.second.id, now) }
 
@@ -257,7 +258,9 @@ fn Roster.pair_up(edit self, blocks: Blocks<Id>, now: MonotonicTime) -> List<Pai
 
   claim every id, party in @waiting { (old @waiting).get(id) == party }
 
-  claim every at, pair in result { is_next(pair, result[..at], old @waiting, blocks, now) }
+  claim every at, pair in result {
+    is_next_mutual_pair(pair, result[..at], old @waiting, blocks, now)
+  }
 
   // No two parties who accept each other are left, unless they're blocked.
   claim every a, one in @waiting {
@@ -278,13 +281,16 @@ fn Roster.pair_up(edit self, blocks: Blocks<Id>, now: MonotonicTime) -> List<Pai
       any later in at..turns.size { turns[later].1 == entry.value }
     }
 
-    invariant every pair in pairs { is_allowed(pair, old @waiting, now) }
+    invariant every pair in pairs { is_mutual_pair(pair, old @waiting, now) }
     invariant every pair in pairs { not blocks.has(pair.first.id, pair.second.id, now) }
     invariant every other: Id {
       Int(@waiting.has(other)) + places(other, pairs) == Int((old @waiting).has(other))
     }
 
-    invariant every made, pair in pairs { is_next(pair, pairs[..made], old @waiting, blocks, now) }
+    invariant every made, pair in pairs {
+      is_next_mutual_pair(pair, pairs[..made], old @waiting, blocks, now)
+    }
+
     invariant @matched == old @matched + 2 * pairs.size
     invariant @keeps_matches(old self, pairs, now)
 
@@ -306,7 +312,7 @@ fn Roster.pair_up(edit self, blocks: Blocks<Id>, now: MonotonicTime) -> List<Pai
       places(other, pairs) > 0 or free.get(other) == party
     }
 
-    prove is_next(pair, pairs, old @waiting, blocks, now)
+    prove is_next_mutual_pair(pair, pairs, old @waiting, blocks, now)
     spec earlier = pairs
     pairs.push(pair)
     prove every made in 0..=earlier.size { identical(pairs[..made], earlier[..made]) }
@@ -372,7 +378,10 @@ fn Roster.take_turn(
   }
 
   claim if result is none { identical(self, old self) }
-  claim if result is some(pair) { pair.first.id == id and is_allowed(pair, old @waiting, now) }
+  claim if result is some(pair) {
+    pair.first.id == id and is_mutual_pair(pair, old @waiting, now)
+  }
+
   claim if result is some(pair) { not blocks.has(id, pair.second.id, now) }
   claim if result is some(pair) {
     every other: Id {
@@ -573,7 +582,8 @@ fn Roster.try_next(
 type Bid<Id> { id: Id, partner_id: Id, rank: (Int, Gap, Int) }
 
 // Gives each overdue party, in order of arrival, the nearest party that it accepts and isn't
-// blocked from, and raises that one's tolerance to the gap. It's for those whom `pair_up` has left.
+// blocked from, and raises that one's tolerance to the gap. It's for those whom `pair_mutual` has
+// left.
 fn Roster.pair_overdue(
   edit self,
   blocks: Blocks<Id>,
@@ -584,7 +594,7 @@ fn Roster.pair_overdue(
     every b, other in @waiting { a == b or blocks.has(a, b, now) or not suit(one, other) }
   }
 
-  claim every pair in result { is_forced(pair, old @waiting, long_wait, now) }
+  claim every pair in result { is_overdue_pair(pair, old @waiting, long_wait, now) }
   claim @keeps_matches(old self, result, now)
   claim every pair in result { not blocks.has(pair.first.id, pair.second.id, now) }
   claim every id: Id {
@@ -593,12 +603,12 @@ fn Roster.pair_overdue(
 
   claim every id, party in @waiting { (old @waiting).get(id) == party }
   claim every at, pair in result {
-    is_next_forced(pair, result[..at], old @waiting, blocks, long_wait, now)
+    is_next_overdue_pair(pair, result[..at], old @waiting, blocks, long_wait, now)
   }
 
   claim every a, one in @waiting {
     every b, other in @waiting {
-      a == b or blocks.has(a, b, now) or not insists_on(one, other, long_wait, now)
+      a == b or blocks.has(a, b, now) or not is_overdue_and_accepts(one, other, long_wait, now)
     }
   }
 
@@ -619,7 +629,7 @@ fn Roster.pair_overdue(
 
     // So each pair is the next in order.
     invariant every made, pair in pairs {
-      is_next_forced(pair, pairs[..made], old @waiting, blocks, long_wait, now)
+      is_next_overdue_pair(pair, pairs[..made], old @waiting, blocks, long_wait, now)
     }
 
     invariant every id: Id {
@@ -633,7 +643,7 @@ fn Roster.pair_overdue(
       every b, other in free {
         a == b
           or blocks.has(a, b, now)
-          or not insists_on(one, other, long_wait, now)
+          or not is_overdue_and_accepts(one, other, long_wait, now)
           or bid.rank <= (one.number, gap_between(one, other), other.number)
       }
     }
@@ -643,8 +653,8 @@ fn Roster.pair_overdue(
     @waiting[bid.partner_id].tolerance = bid.rank.1
     pair = @remove_pair(bid.id, bid.partner_id, now)
     proof @matches_follow_on(old self, middle, pairs, pair, now)
-    prove is_forced(pair, old @waiting, long_wait, now)
-    prove is_next_forced(pair, pairs, old @waiting, blocks, long_wait, now)
+    prove is_overdue_pair(pair, old @waiting, long_wait, now)
+    prove is_next_overdue_pair(pair, pairs, old @waiting, blocks, long_wait, now)
     pairs.push(pair)
   }
 
@@ -659,7 +669,7 @@ fn Roster.bids(self, blocks: Blocks<Id>, long_wait: Duration, now: MonotonicTime
     every b, other in @waiting {
       suit(one, other)
         or blocks.has(a, b, now)
-        or not insists_on(one, other, long_wait, now)
+        or not is_overdue_and_accepts(one, other, long_wait, now)
         or has_bid(result, a, b)
     }
   }
@@ -678,7 +688,7 @@ fn Roster.bids(self, blocks: Blocks<Id>, long_wait: Duration, now: MonotonicTime
       every other in row {
         suit(one.1, other.1)
           or blocks.has(one.0, other.0, now)
-          or not insists_on(one.1, other.1, long_wait, now)
+          or not is_overdue_and_accepts(one.1, other.1, long_wait, now)
           or has_bid(bids, one.0, other.0)
       }
     }
@@ -704,7 +714,7 @@ fn Roster.by_position(self) -> List<(Id, Party)> {
 }
 
 // Returns one party's bids, for each party in the row that it accepts and isn't blocked from, but
-// that doesn't accept it. Any that does and was left by `pair_up` is known to be blocked.
+// that doesn't accept it. Any that does and was left by `pair_mutual` is known to be blocked.
 fn bids_from<Id: Key + Copy + Owned>(
   row: [(Id, Party)],
   at: Int,
@@ -815,7 +825,7 @@ pub spec fn likes_as_well(party: Party, one: Party, other: Party) -> Bool {
 }
 
 // Whether a pair is of two different waiting parties, reports them truly, and suits them both.
-pub spec fn is_allowed<Id: Key + Copy + Owned>(
+pub spec fn is_mutual_pair<Id: Key + Copy + Owned>(
   pair: Pair<Id>,
   waiting: Map<Id, Party>,
   now: MonotonicTime,
@@ -831,7 +841,7 @@ pub spec fn is_allowed<Id: Key + Copy + Owned>(
 // Whether a pair is the one to make after the `earlier` ones. Of the parties that those leave, its
 // first is the earliest who suits anyone, and its second is the one which that party likes best.
 // Two who are blocked don't count.
-pub spec fn is_next<Id: Key + Copy + Owned>(
+pub spec fn is_next_mutual_pair<Id: Key + Copy + Owned>(
   pair: Pair<Id>,
   earlier: [Pair<Id>],
   waiting: Map<Id, Party>,
@@ -855,13 +865,18 @@ pub spec fn is_next<Id: Key + Copy + Owned>(
 }
 
 // Whether `one` is overdue, and accepts `other`.
-pub spec fn insists_on(one: Party, other: Party, long_wait: Duration, now: MonotonicTime) -> Bool {
+pub spec fn is_overdue_and_accepts(
+  one: Party,
+  other: Party,
+  long_wait: Duration,
+  now: MonotonicTime,
+) -> Bool {
   now - one.arrived_at >= long_wait and gap_between(one, other) <= one.tolerance
 }
 
 // Whether a pair is of an overdue party and one that it accepts, and reports them truly, with the
 // second one's tolerance raised to the gap.
-pub spec fn is_forced<Id: Key + Copy + Owned>(
+pub spec fn is_overdue_pair<Id: Key + Copy + Owned>(
   pair: Pair<Id>,
   waiting: Map<Id, Party>,
   long_wait: Duration,
@@ -878,8 +893,9 @@ pub spec fn is_forced<Id: Key + Copy + Owned>(
     and pair.first.waited >= long_wait
 }
 
-// Like `is_next`, where no two that are left suit each other, and only overdue parties choose.
-pub spec fn is_next_forced<Id: Key + Copy + Owned>(
+// Like `is_next_mutual_pair`, where no two that are left suit each other, and only overdue parties
+// choose.
+pub spec fn is_next_overdue_pair<Id: Key + Copy + Owned>(
   pair: Pair<Id>,
   earlier: [Pair<Id>],
   waiting: Map<Id, Party>,
@@ -896,7 +912,7 @@ pub spec fn is_next_forced<Id: Key + Copy + Owned>(
             and places(a, earlier) == 0
             and places(b, earlier) == 0 {
           not suit(one, other)
-            and if insists_on(one, other, long_wait, now) {
+            and if is_overdue_and_accepts(one, other, long_wait, now) {
               first.number <= one.number
                 and (a != pair.first.id or likes_as_well(first, second, other))
             }
@@ -916,9 +932,9 @@ pub spec fn is_in_turn<Id: Key + Copy + Owned>(
 ) -> Bool {
   opaque
 
-  (is_allowed(pair, waiting, now) and is_next(pair, earlier, waiting, blocks, now))
-    or (is_forced(pair, waiting, long_wait, now)
-      and is_next_forced(pair, earlier, waiting, blocks, long_wait, now))
+  (is_mutual_pair(pair, waiting, now) and is_next_mutual_pair(pair, earlier, waiting, blocks, now))
+    or (is_overdue_pair(pair, waiting, long_wait, now)
+      and is_next_overdue_pair(pair, earlier, waiting, blocks, long_wait, now))
 }
 
 spec fn describes<Id: Key + Copy + Owned>(

@@ -30,7 +30,7 @@ fn pairs_among(parties: [(Int, Int)], blocked: [(Int, Int)] = []) -> List<(Int, 
   var roster = Roster<Int>.new(100)
   for number, (position, _) in parties { _ = roster.admit(number, position, start) }
   roster.widen(party => parties[party.number].1)
-  roster.pair_up(blocks_between(blocked), start).map(pair => (pair.first.id, pair.second.id))
+  roster.pair_mutual(blocks_between(blocked), start).map(pair => (pair.first.id, pair.second.id))
 }
 
 test "a gap has to suit both parties, and may equal their tolerances" {
@@ -53,7 +53,7 @@ test "the two ends of the widest scale can be paired" {
   var roster = Roster<Text>.new(2 * farthest)
   expect roster.admit("low", -farthest, start) and roster.admit("high", farthest, start + 1s)
   roster.widen(_ => Int.max_value())
-  expect roster.pair_up(Blocks.new(), start + 3s) == [
+  expect roster.pair_mutual(Blocks.new(), start + 3s) == [
     Pair {
       first: Member { id: "low", position: -farthest, tolerance: 2 * farthest, waited: 3s },
       second: Member { id: "high", position: farthest, tolerance: 2 * farthest, waited: 2s },

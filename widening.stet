@@ -946,16 +946,21 @@ spec fn Pool.is_in_turn(self, before: Pool<Id>, pair: Pair<Id>, earlier: [Pair<I
   opaque
 
   if pair.gap <= @present_tolerance(before, pair.second.id) {
-    @is_next_pair(before, pair, earlier)
+    @is_next_mutual_pair(before, pair, earlier)
   } else {
     @is_next_overdue_pair(before, pair, earlier)
   }
 }
 
-// The rule for a pair that raises no tolerance. Of the parties that the earlier pairs leave, its
-// first is the earliest who suits anyone, and its second is the one which that party likes best.
-// Here and below, two who are blocked don't count.
-spec fn Pool.is_next_pair(self, before: Pool<Id>, pair: Pair<Id>, earlier: [Pair<Id>]) -> Bool {
+// The rule for a mutual pair, which raises no tolerance. Of the parties that the earlier pairs
+// leave, its first is the earliest who suits anyone, and its second is the one which that party
+// likes best. Here and below, two who are blocked don't count.
+spec fn Pool.is_next_mutual_pair(
+  self,
+  before: Pool<Id>,
+  pair: Pair<Id>,
+  earlier: [Pair<Id>],
+) -> Bool {
   opaque
 
   before.party(pair.first.id) is some(first)
@@ -976,9 +981,9 @@ spec fn Pool.is_next_pair(self, before: Pool<Id>, pair: Pair<Id>, earlier: [Pair
     }
 }
 
-// The rule for a pair that raises a tolerance. No two of the parties that are left accept each
-// other. Its first is the earliest overdue one with anyone within the hard limit, and its second is
-// the one which that party likes best.
+// The rule for an overdue pair, which raises a tolerance. No two of the parties that are left
+// accept each other. Its first is the earliest overdue one with anyone within the hard limit, and
+// its second is the one which that party likes best.
 spec fn Pool.is_next_overdue_pair(
   self,
   before: Pool<Id>,

@@ -111,8 +111,8 @@ spec fn has_bid<Id: Key + Copy + Owned>(bids: [Bid<Id>], id: Id, partner_id: Id)
 
 // Pairs that are in turn among those who are `left` are still so after the pairs that left them.
 proof fn turns_follow_on<Id: Key + Copy + Owned>(
-  ordinary: [Pair<Id>],
-  forced: [Pair<Id>],
+  mutual: [Pair<Id>],
+  overdue: [Pair<Id>],
   waiting: Map<Id, Party>,
   left: Map<Id, Party>,
   blocks: Blocks<Id>,
@@ -120,43 +120,43 @@ proof fn turns_follow_on<Id: Key + Copy + Owned>(
   now: MonotonicTime,
 ) {
   require every id: Id {
-    Int(left.has(id)) + places(id, ordinary) == Int(waiting.has(id))
+    Int(left.has(id)) + places(id, mutual) == Int(waiting.has(id))
   }
 
   require every id, party in left { waiting.get(id) == party }
-  require every at, pair in ordinary {
-    is_allowed(pair, waiting, now) and is_next(pair, ordinary[..at], waiting, blocks, now)
+  require every at, pair in mutual {
+    is_mutual_pair(pair, waiting, now)
+      and is_next_mutual_pair(pair, mutual[..at], waiting, blocks, now)
   }
 
-  require every at, pair in forced {
-    is_forced(pair, left, long_wait, now)
-      and is_next_forced(pair, forced[..at], left, blocks, long_wait, now)
+  require every at, pair in overdue {
+    is_overdue_pair(pair, left, long_wait, now)
+      and is_next_overdue_pair(pair, overdue[..at], left, blocks, long_wait, now)
   }
 
-  spec all = ordinary + forced
+  spec all = mutual + overdue
   claim every at, pair in all { is_in_turn(pair, all[..at], waiting, blocks, long_wait, now) }
 
-  prove every at in 0..ordinary.size { identical(all[..at], ordinary[..at]) }
-  prove every at in 0..ordinary.size {
+  prove every at in 0..mutual.size { identical(all[..at], mutual[..at]) }
+  prove every at in 0..mutual.size {
     is_in_turn(all[at], all[..at], waiting, blocks, long_wait, now)
   }
 
-  prove every at in ordinary.size..all.size {
+  prove every at in mutual.size..all.size {
     is_in_turn(all[at], all[..at], waiting, blocks, long_wait, now)
   } by {
-    spec earlier = forced[..at - ordinary.size]
-    prove identical(all[..at], ordinary + earlier)
-      and identical(all[at], forced[at - ordinary.size])
+    spec earlier = overdue[..at - mutual.size]
+    prove identical(all[..at], mutual + earlier) and identical(all[at], overdue[at - mutual.size])
     prove every id: Id {
-      places(id, all[..at]) == places(id, ordinary) + places(id, earlier)
+      places(id, all[..at]) == places(id, mutual) + places(id, earlier)
     }
 
     prove every id, party in waiting {
       places(id, all[..at]) > 0 or (left.get(id) == party and places(id, earlier) == 0)
     }
 
-    prove is_forced(all[at], waiting, long_wait, now)
-    prove is_next_forced(all[at], all[..at], waiting, blocks, long_wait, now)
+    prove is_overdue_pair(all[at], waiting, long_wait, now)
+    prove is_next_overdue_pair(all[at], all[..at], waiting, blocks, long_wait, now)
   }
 }
 

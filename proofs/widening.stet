@@ -31,12 +31,15 @@ proof fn Pool.pairs_as_roster_does(
     }
   }
 
-  prove if roster.is_allowed(pair, widened, @now) { @is_next_pair(before, pair, earlier) }
-  prove if not roster.is_allowed(pair, widened, @now) {
+  prove if roster.is_mutual_pair(pair, widened, @now) {
+    @is_next_mutual_pair(before, pair, earlier)
+  }
+
+  prove if not roster.is_mutual_pair(pair, widened, @now) {
     @is_next_overdue_pair(before, pair, earlier)
   } by {
-    prove roster.is_forced(pair, widened, @settings.long_wait, @now)
-    prove roster.is_next_forced(pair, earlier, widened, @blocks, @settings.long_wait, @now)
+    prove roster.is_overdue_pair(pair, widened, @settings.long_wait, @now)
+    prove roster.is_next_overdue_pair(pair, earlier, widened, @blocks, @settings.long_wait, @now)
     prove widened[pair.first.id].number < widened[pair.second.id].number
   }
 }

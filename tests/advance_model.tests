@@ -49,8 +49,8 @@ test "advance makes the pairs that a plain search does, with guests beside any c
       member.tolerance = max(member.tolerance, schedule.tolerance_after(member.waited))
     }
 
-    ordinary = take_turns(edit queue, 0s, is_mutual: true)
-    expect pairs == ordinary + take_turns(edit queue, settings.long_wait, is_mutual: false)
+    mutual = take_turns(edit queue, 0s, is_mutual: true)
+    expect pairs == mutual + take_turns(edit queue, settings.long_wait, is_mutual: false)
     expect pool.counts().waiting == queue.size
     for member in queue { expect pool.tolerance(member.id) == member.tolerance }
 

@@ -141,8 +141,8 @@ fn advance_both(edit pool: Pool<Int>, edit model: Model, crowd: Int, now: Monoto
   model.time = max(model.time, now)
   for edit visit in model.queue { visit.widen(pool.regions, model.time) }
 
-  ordinary = model.take_turns(are_overdue: false)
-  expect pairs == ordinary + model.take_turns(are_overdue: true)
+  mutual = model.take_turns(are_overdue: false)
+  expect pairs == mutual + model.take_turns(are_overdue: true)
 }
 
 test "a lobby with blocks and declines agrees with a plain model" (seed: u32) {
