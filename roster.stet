@@ -27,13 +27,14 @@ pub data Member<Id> { id: Id, position: Int, tolerance: Int, waited: Duration }
 // `first` is the party that arrived first. An overdue one may have raised `second`'s tolerance.
 pub data Pair<Id> { first: Member<Id>, second: Member<Id>, gap: Int }
 
-// What's kept of a party that has been paired, in case the pair is declined.
-pub data Match<Id> { party: Party, partner_id: Id, made_at: MonotonicTime }
+// The place that's kept for a party that has been paired, in case its partner declines.
+pub data Reservation<Id> { party: Party, partner_id: Id, paired_at: MonotonicTime }
 
 pub type Roster<Id: Key + Copy + Owned> {
   pub readonly hard_limit: Gap,
   pub readonly waiting: Map<Id, Party>,
-  pub readonly matches: Map<Id, Match<Id>>,  // Each id's latest, unless it has waited again since.
+  // Each id's latest, unless it has waited again since.
+  pub readonly reservations: Map<Id, Reservation<Id>>,
   pub readonly arrived: Int = 0,
   pub readonly matched: Int = 0,
   pub readonly departed: Int = 0,
@@ -46,28 +47,30 @@ pub type Roster<Id: Key + Copy + Owned> {
     every b, other in @waiting { a == b or one.number != other.number }
   }
   // So a party that's put back keeps the rules above.
-  claim @matches.size <= @matched
-  claim every id, kept in @matches {
+  claim @reservations.size <= @matched
+  claim every id, kept in @reservations {
     not @waiting.has(id)
       and kept.partner_id != id
       and kept.party.tolerance <= @hard_limit
       and 0 <= kept.party.number < @arrived
   }
-  claim every _, kept in @matches {
+  claim every _, kept in @reservations {
     every _, party in @waiting { kept.party.number != party.number }
   }
-  claim every a, one in @matches {
-    every b, other in @matches {
+  claim every a, one in @reservations {
+    every b, other in @reservations {
       (a == b or one.party.number != other.party.number)
-        and (one.partner_id != b or other.partner_id != a or one.made_at == other.made_at)
+        and (one.partner_id != b or other.partner_id != a or one.paired_at == other.paired_at)
     }
   }
 
 pub fn Roster.new(hard_limit: Gap) -> Roster<Id> {
-  claim result.hard_limit == hard_limit and result.waiting.is_empty() and result.matches.is_empty()
+  claim result.hard_limit == hard_limit
+    and result.waiting.is_empty()
+    and result.reservations.is_empty()
   claim result.arrived == 0 and result.matched == 0 and result.departed == 0
 
-  Roster { hard_limit, waiting: Map(), matches: Map() }
+  Roster { hard_limit, waiting: Map(), reservations: Map() }
 }
 
 // Adds a party with no tolerance yet. Returns false if that id is already waiting.
@@ -84,7 +87,7 @@ pub fn Roster.admit(edit self, id: Id, position: Position, now: MonotonicTime) -
   }
 
   claim every other: Id {
-    other == id or @matches.get(other) == (old @matches).get(other)
+    other == id or @reservations.get(other) == (old @reservations).get(other)
   }
 
   claim @matched == old @matched and @departed == old @departed
@@ -98,7 +101,7 @@ pub fn Roster.admit(edit self, id: Id, position: Position, now: MonotonicTime) -
     tolerance: 0,
   }
 
-  @matches.swap_remove(id)
+  @reservations.swap_remove(id)
   @arrived += 1
   true
 }
@@ -146,12 +149,12 @@ pub fn Roster.decline(edit self, id: Id, long_wait: Duration, now: MonotonicTime
     every other: Id {
       @waiting.get(other)
           == (if other == partner_id {
-            (old @matches).get(other)?.party
+            (old @reservations).get(other)?.party
           } else {
             (old @waiting).get(other)
           })
-        and @matches.get(other)
-          == if other == id or other == partner_id { none } else { (old @matches).get(other) }
+        and @reservations.get(other)
+          == if other == id or other == partner_id { none } else { (old @reservations).get(other) }
     }
   }
 
@@ -161,26 +164,30 @@ pub fn Roster.decline(edit self, id: Id, long_wait: Duration, now: MonotonicTime
 
   claim @arrived == old @arrived
 
-  partner_id = (try @matches.get(id)).partner_id
-  theirs = try @matches.get(partner_id)
+  partner_id = (try @reservations.get(id)).partner_id
+  theirs = try @reservations.get(partner_id)
 
   // A partner that has arrived again may be in another pair by now.
-  if theirs.partner_id != id or now - theirs.made_at >= long_wait { return none }
+  if theirs.partner_id != id or now - theirs.paired_at >= long_wait { return none }
   @waiting[partner_id] = theirs.party
-  @matches.swap_remove(id)
-  @matches.swap_remove(partner_id)
+  @reservations.swap_remove(id)
+  @reservations.swap_remove(partner_id)
   @matched -= 2
   @departed += 1
   partner_id
 }
 
-// Drops the pairs that are too old to decline.
-pub fn Roster.forget_old_matches(edit self, long_wait: Duration, now: MonotonicTime) {
-  claim every id, kept in @matches { (old @matches).get(id) == kept }
-  claim every id, kept in old @matches { @matches.has(id) == (now - kept.made_at < long_wait) }
+// Drops the reservations of pairs that are too old to decline.
+pub fn Roster.forget_old_reservations(edit self, long_wait: Duration, now: MonotonicTime) {
+  claim every id, kept in @reservations { (old @reservations).get(id) == kept }
+  claim every id, kept in old @reservations {
+    @reservations.has(id) == (now - kept.paired_at < long_wait)
+  }
 
-  @matches.retain((_, kept) => now - kept.made_at < long_wait)
-  @matches.shrink_to_fit()
+  @reservations.retain((_, kept) => now - kept.paired_at < long_wait)
+
+  // Or the map would keep the memory of its busiest time for good.
+  @reservations.shrink_to_fit()
 }
 
 // Raises each party's tolerance to what `proposed` gives for it, as far as the hard limit.
@@ -213,7 +220,7 @@ pub fn Roster.make_pairs(
   }
 
   claim every pair in result { not blocks.has(pair.first.id, pair.second.id, now) }
-  claim @keeps_matches(old self, result, now)
+  claim @keeps_reservations(old self, result, now)
   claim every at, pair in result {
     is_in_turn(pair, result[..at], old @waiting, blocks, long_wait, now)
   }
@@ -248,7 +255,7 @@ type Lineup<Id> = SortedMap<(Int, Int), Id>
 // a newcomer can't take the partner that someone else has been waiting for.
 fn Roster.pair_mutual(edit self, blocks: Blocks<Id>, now: MonotonicTime) -> List<Pair<Id>> {
   claim every pair in result { is_mutual_pair(pair, old @waiting, now) }
-  claim @keeps_matches(old self, result, now)
+  claim @keeps_reservations(old self, result, now)
   claim every pair in result { not blocks.has(pair.first.id, pair.second.id, now) }
 
   // Each party either goes on waiting as it was, or is in exactly one pair.
@@ -292,7 +299,7 @@ fn Roster.pair_mutual(edit self, blocks: Blocks<Id>, now: MonotonicTime) -> List
     }
 
     invariant @matched == old @matched + 2 * pairs.size
-    invariant @keeps_matches(old self, pairs, now)
+    invariant @keeps_reservations(old self, pairs, now)
 
     prove every entry in lineup.entries() { (old @waiting)[id].number <= entry.key.1 }
     spec free = @waiting
@@ -307,7 +314,7 @@ fn Roster.pair_mutual(edit self, blocks: Blocks<Id>, now: MonotonicTime) -> List
 
     spec middle = self
     pair = @take_turn(id, edit lineup, blocks, now) else continue
-    proof @matches_follow_on(old self, middle, pairs, pair, now)
+    proof @reservations_follow_on(old self, middle, pairs, pair, now)
     prove every other, party in old @waiting {
       places(other, pairs) > 0 or free.get(other) == party
     }
@@ -399,7 +406,7 @@ fn Roster.take_turn(
     }
   }
 
-  claim if result is some(pair) { @keeps_matches(old self, [pair], now) }
+  claim if result is some(pair) { @keeps_reservations(old self, [pair], now) }
   claim if result is not none { @matched == old @matched + 2 }
   claim @arrived == old @arrived and @departed == old @departed and @hard_limit == old @hard_limit
 
@@ -457,8 +464,8 @@ fn Roster.remove_pair(edit self, id: Id, partner_id: Id, now: MonotonicTime) -> 
 
   @waiting.swap_remove(id)
   @waiting.swap_remove(partner_id)
-  @matches[id] = Match { party, partner_id, made_at: now }
-  @matches[partner_id] = Match { party: partner, partner_id: id, made_at: now }
+  @reservations[id] = Reservation { party, partner_id, paired_at: now }
+  @reservations[partner_id] = Reservation { party: partner, partner_id: id, paired_at: now }
   @matched += 2
   pair
 }
@@ -595,7 +602,7 @@ fn Roster.pair_overdue(
   }
 
   claim every pair in result { is_overdue_pair(pair, old @waiting, long_wait, now) }
-  claim @keeps_matches(old self, result, now)
+  claim @keeps_reservations(old self, result, now)
   claim every pair in result { not blocks.has(pair.first.id, pair.second.id, now) }
   claim every id: Id {
     Int(@waiting.has(id)) + places(id, result) == Int((old @waiting).has(id))
@@ -620,7 +627,7 @@ fn Roster.pair_overdue(
   for at, bid in bids {
     invariant every id, party in @waiting { (old @waiting).get(id) == party }
 
-    invariant @keeps_matches(old self, pairs, now)
+    invariant @keeps_reservations(old self, pairs, now)
 
     // Each earlier bid has lost a party, so this one is the best of those that could be served.
     invariant every served in bids[..at] {
@@ -652,7 +659,7 @@ fn Roster.pair_overdue(
     spec middle = self
     @waiting[bid.partner_id].tolerance = bid.rank.1
     pair = @remove_pair(bid.id, bid.partner_id, now)
-    proof @matches_follow_on(old self, middle, pairs, pair, now)
+    proof @reservations_follow_on(old self, middle, pairs, pair, now)
     prove is_overdue_pair(pair, old @waiting, long_wait, now)
     prove is_next_overdue_pair(pair, pairs, old @waiting, blocks, long_wait, now)
     pairs.push(pair)
@@ -770,13 +777,13 @@ pub spec fn gap_between(a: Party, b: Party) -> Int { (a.position - b.position).a
 
 // The other party of an id's pair, if that can be declined at this time.
 pub spec fn Roster.partner_of(self, id: Id, long_wait: Duration, time: MonotonicTime) -> Id? {
-  own = try @matches.get(id)
-  is_open = @matches.get(own.partner_id)?.partner_id == id and time - own.made_at < long_wait
+  own = try @reservations.get(id)
+  is_open = @reservations.get(own.partner_id)?.partner_id == id and time - own.paired_at < long_wait
   if is_open { own.partner_id } else { none }
 }
 
 // Whether both parties of each pair are kept as the pair reports them, and all others as before.
-pub spec fn Roster.keeps_matches(
+pub spec fn Roster.keeps_reservations(
   self,
   before: Roster<Id>,
   pairs: [Pair<Id>],
@@ -788,9 +795,9 @@ pub spec fn Roster.keeps_matches(
     @keeps(before, pair.first, pair.second.id, now)
       and @keeps(before, pair.second, pair.first.id, now)
   })
-    and (every id, kept in before.matches { @matches.get(id) == kept })
-    and every id, kept in @matches {
-      before.matches.has(id)
+    and (every id, kept in before.reservations { @reservations.get(id) == kept })
+    and every id, kept in @reservations {
+      before.reservations.has(id)
         or (before.waiting.has(kept.partner_id)
           and before.waiting.get(id) is some(party)
           and kept.party.number == party.number
@@ -805,12 +812,12 @@ pub spec fn Roster.keeps(
   partner_id: Id,
   now: MonotonicTime,
 ) -> Bool {
-  @matches.get(member.id) is some(kept)
+  @reservations.get(member.id) is some(kept)
     and before.waiting.get(member.id) is some(party)
     and kept.party == Party { ..party, tolerance: kept.party.tolerance }
     and kept.party.tolerance == member.tolerance
     and kept.partner_id == partner_id
-    and kept.made_at == now
+    and kept.paired_at == now
 }
 
 // Whether two parties accept each other.

@@ -92,7 +92,7 @@ pub type Pool<Id: Key + Copy + Owned> {
   put_back_at: Map<Id, MonotonicTime>,
   plans: List<Plan>,        // By region.
   considered: Int = 0,      // How many parties had arrived by the last `advance`.
-  swept_at: MonotonicTime,  // When the roster last forgot its old matches.
+  swept_at: MonotonicTime,  // When the roster last forgot its old reservations.
   now: MonotonicTime,
 }
   where regions.size == scale.region_count()
@@ -118,7 +118,7 @@ pub type Pool<Id: Key + Copy + Owned> {
     }
   }
   // Those two also hold of the parties that may be put back.
-  claim are_matches_in_order(@roster, @now)
+  claim are_reservations_in_order(@roster, @now)
   claim every pub method {
     identical(@settings, old @settings) and @now >= old @now and @has_set_nobody_back(old self)
   }
@@ -129,7 +129,7 @@ pub type Pool<Id: Key + Copy + Owned> {
   // A block lasts through its ids' leaving, being matched and arriving again.
   claim every pub method except [block, unblock, decline] { identical(@blocks, old @blocks) }
   claim every pub method except [arrive, advance, decline] {
-    identical(@roster.matches, old @roster.matches)
+    identical(@roster.reservations, old @roster.reservations)
   }
 
 pub fn Pool.new(settings: Settings, now: MonotonicTime) -> Pool<Id> fails BadSetting {
@@ -151,7 +151,7 @@ pub fn Pool.new(settings: Settings, now: MonotonicTime) -> Pool<Id> fails BadSet
   }
 
   claim if succeeds {
-    result.roster.matches.is_empty() and every time: MonotonicTime {
+    result.roster.reservations.is_empty() and every time: MonotonicTime {
       every a: Id {
         every b: Id { not result.blocks.has(a, b, time) }
       }
@@ -496,7 +496,7 @@ pub fn Pool.advance(edit self, now: MonotonicTime) -> Round<Id> {
   claim @has_counted(before, 0, 2 * result.pairs.size, 0)
 
   @now = max(@now, now)
-  @forget_old_matches()
+  @forget_old_reservations()
   revised: List<Region> = if @arrivals.is_revision_due(@now) { @revise() } else { [] }
   @widen()
   spec widened = @roster.waiting
@@ -543,7 +543,8 @@ pub fn Pool.advance(edit self, now: MonotonicTime) -> Round<Id> {
 // Raises each waiting party's tolerance to what its region's schedule now gives.
 fn Pool.widen(edit self) {
   claim identical(self, Pool { ..old self, roster: @roster })
-  claim identical(@roster.matches, old @roster.matches) and @has_counted(old self, 0, 0, 0)
+  claim identical(@roster.reservations, old @roster.reservations)
+    and @has_counted(old self, 0, 0, 0)
   claim every id: Id { @is_waiting(id) == (old self).is_waiting(id) }
   claim every id, party in old @roster.waiting {
     @party(id) == Party { ..party, tolerance: @present_tolerance(old self, id) }
@@ -554,13 +555,13 @@ fn Pool.widen(edit self) {
 }
 
 // Does so only once in a long wait, so that each pair is looked at no more than twice.
-fn Pool.forget_old_matches(edit self) {
+fn Pool.forget_old_reservations(edit self) {
   claim identical(@roster.waiting, old @roster.waiting) and @has_counted(old self, 0, 0, 0)
   claim identical(self, Pool { ..old self, roster: @roster, swept_at: @swept_at })
   claim every id: Id { @has_same_pair(old self, id) }
 
   if @now - @swept_at < @settings.long_wait { return }
-  @roster.forget_old_matches(@settings.long_wait, @now)
+  @roster.forget_old_reservations(@settings.long_wait, @now)
   @swept_at = @now
 }
 
@@ -764,7 +765,7 @@ pub spec fn Pool.partner_of(self, id: Id, time: MonotonicTime) -> Id? {
   @roster.partner_of(id, @settings.long_wait, time)
 }
 
-spec fn Pool.party_when_paired(self, id: Id) -> Party? { @roster.matches.get(id)?.party }
+spec fn Pool.party_when_paired(self, id: Id) -> Party? { @roster.reservations.get(id)?.party }
 
 // Whether a decline by this id would put a member back for just the next long wait, as it was
 // before but with the tolerance that the pair reports.
@@ -807,16 +808,16 @@ spec fn Pool.has_closed_pair_of(self, before: Pool<Id>, id: Id) -> Bool {
 }
 
 // Whether each party that may be put back arrived by now, and in the order of its number.
-spec fn are_matches_in_order<Id: Key + Copy + Owned>(
-  lobby: Roster<Id>,
+spec fn are_reservations_in_order<Id: Key + Copy + Owned>(
+  roster: Roster<Id>,
   now: MonotonicTime,
 ) -> Bool {
   opaque
 
-  every _, kept in lobby.matches {
+  every _, kept in roster.reservations {
     kept.party.arrived_at <= now
-      and (every _, party in lobby.waiting { are_in_order(kept.party, party) })
-      and every _, other in lobby.matches { are_in_order(kept.party, other.party) }
+      and (every _, party in roster.waiting { are_in_order(kept.party, party) })
+      and every _, other in roster.reservations { are_in_order(kept.party, other.party) }
   }
 }
 

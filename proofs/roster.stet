@@ -160,8 +160,9 @@ proof fn turns_follow_on<Id: Key + Copy + Owned>(
   }
 }
 
-// The matches of `earlier` pairs, which led from `before` to `middle`, are kept through the next.
-proof fn Roster.matches_follow_on(
+// The reservations of `earlier` pairs, which led from `before` to `middle`, are kept through the
+// next.
+proof fn Roster.reservations_follow_on(
   self,
   before: Roster<Id>,
   middle: Roster<Id>,
@@ -169,8 +170,9 @@ proof fn Roster.matches_follow_on(
   pair: Pair<Id>,
   now: MonotonicTime,
 ) {
-  require middle.keeps_matches(before, earlier, now) and @keeps_matches(middle, [pair], now)
+  require middle.keeps_reservations(before, earlier, now)
+    and @keeps_reservations(middle, [pair], now)
   require every id, party in middle.waiting { before.waiting.get(id) == party }
 
-  claim @keeps_matches(before, earlier + [pair], now)
+  claim @keeps_reservations(before, earlier + [pair], now)
 }

@@ -62,22 +62,22 @@ proof fn Pool.widens_overdue_fully(self, before: Pool<Id>, widened: Map<Id, Part
   }
 }
 
-// A party that's kept in a match has the number and the time of arrival that it had while waiting.
+// A party in a reservation has the number and the time of arrival that it had while waiting.
 proof fn pairing_keeps_order<Id: Key + Copy + Owned>(
   unpaired: Pool<Id>,
   after: Roster<Id>,
   pairs: [Pair<Id>],
 ) {
-  require after.keeps_matches(unpaired.roster, pairs, unpaired.now)
+  require after.keeps_reservations(unpaired.roster, pairs, unpaired.now)
   require every id, party in after.waiting { unpaired.roster.waiting.get(id) == party }
 
-  claim are_matches_in_order(after, unpaired.now)
+  claim are_reservations_in_order(after, unpaired.now)
 }
 
 // `unpaired` is the pool just before it made these pairs.
 proof fn Pool.keeps_pairs_open(self, before: Pool<Id>, unpaired: Pool<Id>, pairs: [Pair<Id>]) {
   require identical(@settings, unpaired.settings) and @now == unpaired.now
-  require @roster.keeps_matches(unpaired.roster, pairs, @now)
+  require @roster.keeps_reservations(unpaired.roster, pairs, @now)
   require every id: Id { unpaired.has_same_pair(before, id) }
   require every id, _ in unpaired.roster.waiting { before.is_waiting(id) }
   require unpaired.has_only_widened(before)
