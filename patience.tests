@@ -2,18 +2,35 @@ import random
 
 const start = MonotonicTime.distant_past()
 
+// Nobody is put back in these tests, so one id serves for every party.
+const id = 0
+
 // Learns from 3,000 parties, each of which is matched after a random wait unless it leaves first.
-fn learned_from(draw_patience: fn(edit random.Rng) -> F64) -> Patience {
-  var patience = Patience.new(Stages.new(1m), start), rng = random.new(1)
+fn learned_from(draw_patience: fn(edit random.Rng) -> F64) -> Patience<Int> {
+  var patience = Patience<Int>.new(Stages.new(1m), start), rng = random.new(1)
   for _ in 0..3000 {
     (lasts, matched_after) = (draw_patience(edit rng), 60.0 * rng.float())
     waited = Duration.from_float_seconds(min(lasts, matched_after)) else panic("it's under 1m")
-    patience.record_wait(waited, start + 1m)
-    if lasts < matched_after { patience.record_walkout(waited) }
+    patience.record_wait(id, waited, start + 1m)
+    if lasts < matched_after { patience.count_walkout(waited) }
   }
 
   patience.revise(start + 1m)
   patience
+}
+
+// Returns the share that lasts 20 s, once some of a crowd have left at 10 s and the rest were
+// matched at once.
+fn lasting_after(walkouts: Int, parties: Int) -> F64 {
+  var patience = Patience<Int>.new(Stages.new(1m), start)
+  for _ in 0..parties { patience.record_arrival() }
+  for _ in 0..walkouts {
+    patience.record_wait(id, 10s, start + 10s)
+    patience.count_walkout(10s)
+  }
+
+  patience.revise(start + 10s)
+  patience.share_lasting(20s)
 }
 
 test "parties who are matched first don't make the rest look impatient" {
@@ -28,16 +45,16 @@ test "a point where everyone gives up is found" {
 }
 
 test "with nothing to go on, parties are taken to last one long wait on average" {
-  patience = Patience.new(Stages.new(1m), start)
+  patience = Patience<Int>.new(Stages.new(1m), start)
   expect patience.share_lasting(each(-1s, 0s)) == 1.0
   expect (patience.share_lasting(5m) - (-5.0).exp()).abs() < 1e-9
 }
 
 test "a wait that spans revisions is counted once" {
-  var patience = Patience.new(Stages.new(625s), start)
-  patience.record_wait(2s, start + 2s)
+  var patience = Patience<Int>.new(Stages.new(625s), start)
+  patience.record_wait(id, 2s, start + 2s)
   patience.revise(start + 2s)
-  patience.record_wait(5s, start + 5s)
+  patience.record_wait(id, 5s, start + 5s)
   expect patience.tallies[..4].map(tally => tally.seconds.round_to(3)) == [1.0, 3.0, 1.0, 0.0]
 }
 
@@ -48,30 +65,16 @@ test "old lessons fade" {
 }
 
 test "a lesson keeps 1/e of its weight after 120 long waits" {
-  var patience = Patience.new(Stages.new(1m), start)
-  patience.record_walkout(0s)
+  var patience = Patience<Int>.new(Stages.new(1m), start)
+  patience.count_walkout(0s)
   patience.revise(start + 2h)
   expect (patience.tallies[0].walkouts - (-1.0).exp()).abs() < 1e-9
 }
 
 test "every second of a wait is counted, however long it is" (seconds: u16) {
-  var patience = Patience.new(Stages.new(1m), start)
-  patience.record_wait(1s * seconds, start + 1s * seconds)
+  var patience = Patience<Int>.new(Stages.new(1m), start)
+  patience.record_wait(id, 1s * seconds, start + 1s * seconds)
   expect (patience.tallies.sum(tally => tally.seconds) - F64(seconds)).abs() < 1e-6
-}
-
-// Returns the share that lasts 20 s, once some of a crowd have left at 10 s and the rest were
-// matched at once.
-fn lasting_after(walkouts: Int, parties: Int) -> F64 {
-  var patience = Patience.new(Stages.new(1m), start)
-  for _ in 0..parties { patience.record_arrival() }
-  for _ in 0..walkouts {
-    patience.record_wait(10s, start + 10s)
-    patience.record_walkout(10s)
-  }
-
-  patience.revise(start + 10s)
-  patience.share_lasting(20s)
 }
 
 test "walkouts are believed unless they're few, both in number and for the crowd" {
@@ -85,7 +88,7 @@ test "walkouts are believed unless they're few, both in number and for the crowd
 }
 
 test "a crowd that has been forgotten doesn't make new walkouts look like strays" {
-  var patience = Patience.new(Stages.new(1m), start)
+  var patience = Patience<Int>.new(Stages.new(1m), start)
   for _ in 0..1000 { patience.record_arrival() }
   patience.revise(start + 2h)
   expect (patience.parties - 1000.0 * (-1.0).exp()).abs() < 1e-9

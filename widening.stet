@@ -87,11 +87,8 @@ pub type Pool<Id: Key + Copy + Owned> {
   roster: Roster<Id>,
   blocks: Blocks<Id>,
   arrivals: Arrivals,
-  patience: Patience,
-  // Who has been put back since the last revision, and when. A wait is learned only from then on.
-  put_back_at: Map<Id, MonotonicTime>,
+  patience: Patience<Id>,
   plans: List<Plan>,        // By region.
-  considered: Int = 0,      // How many parties had arrived by the last `advance`.
   swept_at: MonotonicTime,  // When the roster last forgot its old reservations.
   now: MonotonicTime,
 }
@@ -177,7 +174,6 @@ pub fn Pool.new(settings: Settings, now: MonotonicTime) -> Pool<Id> fails BadSet
     blocks: Blocks.new(),
     arrivals: Arrivals.new(scale.region_count(), settings.long_wait, now),
     patience: Patience.new(stages, now),
-    put_back_at: Map(),
     swept_at: now,
     now,
   }
@@ -253,7 +249,6 @@ pub fn Pool.reposition(edit self, id: Id, position: Int, now: MonotonicTime) fai
 
   // It isn't learned from.
   claim identical(@arrivals, before.arrivals) and identical(@patience, before.patience)
-  claim identical(@put_back_at, before.put_back_at)
 
   if not @is_on_scale(position) { fail :off_scale }
   party = @roster.waiting.get(id) else fail :not_waiting
@@ -270,19 +265,8 @@ pub fn Pool.give_up(edit self, id: Id, now: MonotonicTime) -> Bool {
   claim @is_after_leaving(old self, id, now, result)
 
   party = @depart(id, now) else return false
-  if not @is_leaving_at_once(id, party) { @patience.record_walkout(@now - party.arrived_at) }
+  @patience.record_walkout(id, party, @now)
   true
-}
-
-// Whether a party has hardly waited since it arrived or was put back, or has come and gone between
-// two close calls of `advance`. No wider schedule would have kept it.
-fn Pool.is_leaving_at_once(self, id: Id, party: Party) -> Bool {
-  // However long the long wait is, a few seconds are enough for real impatience.
-  minute = min(@settings.long_wait, 1m)
-  limit = if party.number < @considered { minute / 600 } else { minute / 20 }
-
-  // The id may have been put back on an earlier visit.
-  @now - max(party.arrived_at, @put_back_at.get(id) else party.arrived_at) < limit
 }
 
 // Like `give_up`, for a party that leaves for some other reason, such as a lost connection. It's
@@ -299,7 +283,7 @@ pub fn Pool.withdraw(edit self, id: Id, now: MonotonicTime) -> Bool {
 fn Pool.depart(edit self, id: Id, now: MonotonicTime) -> Party? {
   party = try @roster.depart(id)
   @now = max(@now, now)
-  @patience.record_wait(@now - party.arrived_at, @now, @put_back_at.get(id))
+  @patience.record_wait(id, @now - party.arrived_at, @now)
   party
 }
 
@@ -334,12 +318,12 @@ pub fn Pool.decline(edit self, id: Id, now: MonotonicTime) -> Id? {
   claim if result is some(partner_id) { not @is_waiting(id) and @is_blocked(id, partner_id) }
 
   // It isn't learned from.
-  claim identical(@arrivals, before.arrivals) and identical(@patience, before.patience)
+  claim identical(@arrivals, before.arrivals) and @patience.has_same_lessons(before.patience)
 
   partner_id = try @roster.decline(id, @settings.long_wait, max(@now, now))
   @now = max(@now, now)
   @blocks.add(id, partner_id, @settings.long_wait, @now)
-  @put_back_at[partner_id] = @now
+  @patience.record_put_back(partner_id, @now)
   partner_id
 }
 
@@ -509,10 +493,10 @@ pub fn Pool.advance(edit self, now: MonotonicTime) -> Round<Id> {
   spec unpaired = self
   pairs = @roster.make_pairs(@blocks, @settings.long_wait, @now)
   proof pairing_keeps_order(unpaired, @roster, pairs)
-  @considered = @roster.arrived
+  @patience.record_advance(@roster.arrived)
   for pair in pairs {
-    @patience.record_wait(pair.first.waited, @now, @put_back_at.get(pair.first.id))
-    @patience.record_wait(pair.second.waited, @now, @put_back_at.get(pair.second.id))
+    @patience.record_wait(pair.first.id, pair.first.waited, @now)
+    @patience.record_wait(pair.second.id, pair.second.waited, @now)
   }
 
   prove every at, pair in pairs { @is_in_turn(before, pair, pairs[..at]) } by {
@@ -571,11 +555,8 @@ fn Pool.revise(edit self) -> List<Region> {
   claim identical(@blocks, old @blocks)
   claim lists_changes(result, old @regions, @regions)
 
-  for id, party in @roster.waiting {
-    @patience.record_wait(@now - party.arrived_at, @now, @put_back_at.get(id))
-  }
+  for id, party in @roster.waiting { @patience.record_wait(id, @now - party.arrived_at, @now) }
 
-  @put_back_at = Map()
   @patience.revise(@now)
   @arrivals.revise(@now)
   @plans = planner.plan(@conditions())

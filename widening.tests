@@ -182,9 +182,9 @@ test "a lobby that runs on keeps only its recent pairs and declines" {
     if second < 9 { continue }
     late = 4 * (second - 9)
     expect pool.decline(late, now + 999ms) == late + 1 and pool.withdraw(late + 1, now)
-    expect pool.roster.reservations.size <= 4 * 20 and pool.put_back_at.size == 1
+    expect pool.roster.reservations.size <= 4 * 20 and pool.patience.put_back_at.size == 1
   }
 
   _ = pool.advance(start + 1h)
-  expect pool.roster.reservations.is_empty() and pool.put_back_at.is_empty()
+  expect pool.roster.reservations.is_empty() and pool.patience.put_back_at.is_empty()
 }
