@@ -32,6 +32,7 @@ pub type Arrivals {
   memories: List<Memory>,
   long_wait: F64,  // In seconds.
   revised_at: MonotonicTime,
+  counted: F64 = 0.0,         // Arrivals before then.
   since_revision: F64 = 0.0,  // Arrivals since then.
 } where memories.size == rates.size
   claim every pub method { @rates.size == old @rates.size }
@@ -77,24 +78,25 @@ pub fn Arrivals.revise(edit self, now: MonotonicTime) {
   }
 
   @revised_at = now
+  @counted += @since_revision
   @since_revision = 0.0
 }
 
-// Returns the rates without one arrival, which `later` others have followed. It takes off all that
-// they can still owe to that one. That may be a little too much where memory has been cut back or a
-// rush has replaced it, but those leave plenty of other arrivals.
+// Returns the rates without one arrival, whose `number` is how many came before it. It takes off
+// all that they can still owe to that one. That may be a little too much where memory has been cut
+// back or a rush has replaced it, but those leave plenty of other arrivals.
 pub fn Arrivals.rates_without(
   self,
   region: Int,
   arrived_at: MonotonicTime,
-  later: Int,
+  number: Int,
 ) -> List<F64> {
   require 0 <= region < @rates.size
 
   claim result.size == @rates.size
 
   var rates = copy @rates
-  if F64(later) < @since_revision { return rates }  // No revision has counted it yet.
+  if F64(number) >= @counted { return rates }  // No revision has counted it yet.
 
   memory = @memories[region]
   var count = (-(@revised_at - arrived_at).float_seconds() / (fading_time * @long_wait)).exp()

@@ -135,19 +135,19 @@ test "leaving out an arrival gives the rates that the others alone would" {
     others.revise(now)
   }
 
-  rates = all.rates_without(1, start + 1m * own, 2 * (12 - own))
+  rates = all.rates_without(1, start + 1m * own, 2 * own - 1)
   expect rates[0] == others.rates[0] and (rates[1] / others.rates[1] - 1.0).abs() < 1e-9
 
   // One that no revision has counted takes nothing off.
   all.record(1, start + 12m)
-  expect all.rates_without(1, start + 12m, 0) == all.rates
+  expect all.rates_without(1, start + 12m, 24) == all.rates
 }
 
 test "leaving out one of a crowd keeps the rest, even once the crowd has gone" {
   var arrivals = Arrivals.new(1, 1m, start), now = start
   arrivals.watch(edit now, 1s, 10m)
   arrivals.revise(now + each(0s, 1m, 1h))
-  expect 0.94 < arrivals.rates_without(0, now, 0)[0] / arrivals.rates[0] < 0.98
+  expect 0.94 < arrivals.rates_without(0, now, 599)[0] / arrivals.rates[0] < 0.98
 }
 
 test "two who came before a silence each make half of what's left" {
@@ -155,6 +155,6 @@ test "two who came before a silence each make half of what's left" {
   for _ in 0..2 { arrivals.record(0, start) }
   for minutes in 1..=3 {
     arrivals.revise(start + 1m * minutes)
-    expect (arrivals.rates_without(0, start, 0)[0] / arrivals.rates[0] - 0.5).abs() < 1e-9
+    expect (arrivals.rates_without(0, start, 1)[0] / arrivals.rates[0] - 0.5).abs() < 1e-9
   }
 }

@@ -642,8 +642,7 @@ pub fn Pool.forecast(self, id: Id) -> Forecast? {
   if @has_partner_at_hand(id, party) { return forecast.at_once }
 
   // A party can't be its own partner.
-  later = @roster.arrived - 1 - party.number
-  rates = @arrivals.rates_without(@scale.region_of(party.origin), party.arrived_at, later)
+  rates = @arrivals.rates_without(@scale.region_of(party.origin), party.arrived_at, party.number)
   @predict(rates, party.position, @now - party.arrived_at, @tolerance_now(party), has_looked: true)
 }
 

@@ -131,9 +131,9 @@ test "plans and forecasts rest on the latest lessons and each party's own wait" 
       // The model in tests/pool_model.tests checks who is told this.
       if pool.forecast(name) == forecast.at_once { continue }
       visit = visits[name]
-      (waited, later) = (now - visit.since, pool.counts().arrived - 1 - visit.number)
+      waited = now - visit.since
       origin = pool.regions.count(region => region.highest < visit.origin)
-      rates = pool.arrivals.rates_without(origin, visit.since, later)
+      rates = pool.arrivals.rates_without(origin, visit.since, visit.number)
       others = Conditions { ..conditions, arrival_rates: rates }
       home = pool.regions.count(region => region.highest < position)
       held = pool.tolerance(name) else panic("it's waiting")
