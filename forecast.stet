@@ -1,7 +1,9 @@
 // Predicts a party's wait, by following it through its region's plan and the offers at its
 // position.
 
-import ./planner { Conditions, Offers, Plan, chance_of_any }
+import ./ladder { Ladder }
+import ./planner { Conditions, Offers, Plan, chance_of_any, covers }
+import ./roster { Position }
 import ./stages { last_stage, long_stage }
 
 // In long waits. A longer mean only shows how far the pool has forgotten its last arrivals.
@@ -20,30 +22,53 @@ pub data Forecast {
 pub const too_soon = Forecast { mean_wait: none, nine_in_ten: none, match_chance: none }
 pub const at_once = Forecast { mean_wait: 0s, nine_in_ten: 0s, match_chance: 1.0 }
 
-// The offers are `by_rung` until the long wait, and `overdue` from then on. `has_looked` says
-// whether the party has already found nobody within its tolerance of this position.
+// Whom a forecast is for. A newcomer has yet to look for a partner. A party that's waiting has
+// looked, and found nobody within its tolerance.
+pub type Subject = newcomer | waiting(Progress)
+pub data Progress { waited: Duration, tolerance: Int }
+
+// A party follows its region's plan, but who is in reach depends on just where it is.
 pub fn predict(
+  subject: Subject,
+  position: Position,
+  conditions: Conditions,
+  plans: [Plan],
+) -> Forecast {
+  proved require covers(plans, conditions) and subject.fits(conditions.ladder)
+
+  claim result.match_chance is not none and result.is_within(conditions.stages.start(long_stage))
+
+  overlaps = conditions.ladder.overlaps_at(position)
+  by_rung = planner.offers_through(overlaps, conditions, plans)
+  overdue = planner.overdue_offers(overlaps, conditions, plans)
+  follow(subject, conditions, plans[conditions.ladder.scale.region_of(position)], by_rung, overdue)
+}
+
+// Follows a party through a plan. The offers are `by_rung` until the long wait, and `overdue` from
+// then on.
+pub fn follow(
+  subject: Subject,
   conditions: Conditions,
   plan: Plan,
   by_rung: [Offers],
   overdue: Offers,
-  waited: Duration,
-  tolerance: Int,
-  has_looked: Bool,
 ) -> Forecast {
-  proved require plan.fits(conditions.ladder)
+  proved require plan.fits(conditions.ladder) and subject.fits(conditions.ladder)
   require by_rung.size == conditions.ladder.tolerances.size
-  require tolerance <= conditions.ladder.tolerances[conditions.ladder.top()]
 
   claim result.match_chance is not none and result.is_within(conditions.stages.start(long_stage))
 
   stages = conditions.stages
+  (waited, tolerance) = match subject {
+    :newcomer => (0s, 0)
+    :waiting(progress) => (progress.waited, progress.tolerance)
+  }
 
   // The party may be ahead of the plan, if that has tightened or the party has been moved.
   held = conditions.ladder.tolerances.partition_point(allowed => allowed < tolerance)
   has_tried_all = waited >= stages.start(long_stage) and held == conditions.ladder.top()
   looked_at = if has_tried_all { overdue } else { by_rung[held] }
-  var seen = if has_looked { looked_at.waiting } else { 0.0 }
+  var seen = if subject is :newcomer { 0.0 } else { looked_at.waiting }
   var course = Course {}
   for stage in stages.after(waited)..=last_stage {
     offers = if stage >= long_stage { overdue } else { by_rung[max(plan.rungs[stage], held)] }
@@ -65,6 +90,15 @@ pub fn predict(
     Forecast { mean_wait, nine_in_ten: course.nine_in_ten(), match_chance }
   } else {
     Forecast { mean_wait: none, nine_in_ten: none, match_chance }
+  }
+}
+
+// Whether a party's tolerance is on a ladder.
+pub spec fn Subject.fits(self, ladder: Ladder) -> Bool {
+  if self is :waiting(progress) {
+    progress.tolerance <= ladder.tolerances[ladder.top()]
+  } else {
+    true
   }
 }
 

@@ -11,8 +11,8 @@ pub type Ladder {
   pub readonly tolerances: List<Int>,          // By rung, from 0 up to the hard limit.
   pub readonly mean_gaps: List<F64>,           // By rung, the middle of its band.
   pub readonly overlaps: List<List<Overlap>>,  // From the middle of each region.
+  pub readonly scale: Scale,
   bands: List<(Gap, Gap)>,
-  scale: Scale,
 }
   where tolerances.size >= 1
     and mean_gaps.size == tolerances.size

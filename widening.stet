@@ -13,7 +13,7 @@ part proofs/widening
 
 import ./arrivals { Arrivals }
 import ./blocks { Blocks }
-import ./forecast
+import ./forecast { Progress }
 import ./ladder { Ladder }
 import ./patience { Patience }
 import ./planner { Conditions, Plan }
@@ -643,7 +643,9 @@ pub fn Pool.forecast(self, id: Id) -> Forecast? {
 
   // A party can't be its own partner.
   rates = @arrivals.rates_without(@scale.region_of(party.origin), party.arrived_at, party.number)
-  @predict(rates, party.position, @now - party.arrived_at, @tolerance_now(party), has_looked: true)
+  conditions = Conditions { ..@conditions(), arrival_rates: rates }
+  progress = Progress { waited: @now - party.arrived_at, tolerance: @tolerance_now(party) }
+  forecast.predict(:waiting(progress), party.position, conditions, @plans)
 }
 
 fn Pool.has_partner_at_hand(self, id: Id, party: Party) -> Bool {
@@ -675,26 +677,7 @@ pub fn Pool.forecast_at(self, position: Int) -> Forecast? {
 
   if not @is_on_scale(position) { return none }
   if @roster.arrived < arrivals_for_forecast { return forecast.too_soon }
-  @predict(@arrivals.rates, position, 0s, tolerance: 0, has_looked: false)
-}
-
-// A party follows its region's plan, but who is in reach depends on just where it is.
-fn Pool.predict(
-  self,
-  arrival_rates: [F64],
-  position: Position,
-  waited: Duration,
-  tolerance: Int,
-  has_looked: Bool,
-) -> Forecast {
-  require arrival_rates.size == @regions.size and tolerance <= @settings.hard_limit
-
-  conditions = Conditions { ..@conditions(), arrival_rates }
-  overlaps = @ladder.overlaps_at(position)
-  offers = planner.offers_through(overlaps, conditions, @plans)
-  overdue = planner.overdue_offers(overlaps, conditions, @plans)
-  plan = @plans[@scale.region_of(position)]
-  forecast.predict(conditions, plan, offers, overdue, waited, tolerance, has_looked)
+  forecast.predict(:newcomer, position, @conditions(), @plans)
 }
 
 pub fn Pool.counts(self) -> Counts {

@@ -141,8 +141,8 @@ test "plans and forecasts rest on the latest lessons and each party's own wait" 
       overlaps = pool.ladder.overlaps_at(position)
       offers = planner.offers_through(overlaps, others, plans)
       overdue = planner.overdue_offers(overlaps, others, plans)
-      expect pool.forecast(name)
-        == forecast.predict(others, plans[home], offers, overdue, waited, tolerance, true)
+      subject = forecast.Subject.waiting(Progress { waited, tolerance })
+      expect pool.forecast(name) == forecast.follow(subject, others, plans[home], offers, overdue)
     }
   }
 }
