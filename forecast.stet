@@ -2,8 +2,8 @@
 // position.
 
 import ./ladder { Ladder }
+import ./party { Position }
 import ./planner { Conditions, Offers, Plan, chance_of_any, covers }
-import ./roster { Position }
 import ./stages { last_stage, long_stage }
 
 // In long waits. A longer mean only shows how far the pool has forgotten its last arrivals.

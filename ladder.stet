@@ -1,6 +1,6 @@
 // The tolerances that a schedule can choose from, and whom each of them brings into reach.
 
-import ./roster { Gap, Position }
+import ./party { Gap, Position }
 import ./scale { Scale }
 
 // A rung's band is the gaps that it allows and the rung below doesn't. From some position, the

@@ -1,4 +1,4 @@
-import ./roster { farthest }
+import ./party { farthest }
 
 test "rungs rise from 0 to the hard limit" {
   hard_limit = each(0, 1, 300, 2 * farthest)

@@ -6,7 +6,7 @@
 //
 // Two kinds of walkout aren't taken for impatience: those who leave at once, and a few strays.
 
-import ./roster { Party }
+import ./party { Party }
 import ./stages { Stages, last_stage, long_stage }
 
 // In long waits. Patience changes more slowly than the crowd does, and there's less to go on.

@@ -7,25 +7,7 @@ part proofs/roster
 
 import sorted { Entry, Iter, SortedMap }
 import ./blocks { Blocks }
-
-// The bounds only keep sums and differences of positions from overflowing.
-pub const farthest = 1_000_000_000_000_000_000
-pub type Position = Int where -farthest <= it <= farthest
-pub type Gap = Int where 0 <= it <= 2 * farthest
-
-pub data Party {
-  number: Int,  // How many parties arrived before this one.
-  position: Position,
-  origin: Position,  // Its position when it arrived, before any correction.
-  arrived_at: MonotonicTime,
-  tolerance: Gap,
-}
-
-// One party of a pair, as it was when the pair was made.
-pub data Member<Id> { id: Id, position: Int, tolerance: Int, waited: Duration }
-
-// `first` is the party that arrived first. An overdue one may have raised `second`'s tolerance.
-pub data Pair<Id> { first: Member<Id>, second: Member<Id>, gap: Int }
+import ./party { Gap, Member, Pair, Party, Position }
 
 // The place that's kept for a party that has been paired, in case its partner declines.
 pub data Reservation<Id> { party: Party, partner_id: Id, paired_at: MonotonicTime }
@@ -755,20 +737,6 @@ fn bids_from<Id: Key + Copy + Owned>(
   }
 
   bids
-}
-
-fn Party.is_overdue(self, long_wait: Duration, now: MonotonicTime) -> Bool {
-  now - @arrived_at >= long_wait
-}
-
-fn Party.gap_to(self, other: Party) -> Gap { (@position - other.position).abs() }
-
-fn Party.can_pair_with(self, other: Party) -> Bool {
-  @gap_to(other) <= min(@tolerance, other.tolerance)
-}
-
-fn Party.as_member<Id: Copy + Owned>(self, id: Id, now: MonotonicTime) -> Member<Id> {
-  Member { id, position: @position, tolerance: @tolerance, waited: now - @arrived_at }
 }
 
 // The claims above are written in these terms, which share no code with the search.

@@ -1,3 +1,5 @@
+import ./party { farthest }
+
 const start = MonotonicTime.distant_past()
 
 test "an id can't wait twice, but can come back after it leaves" {

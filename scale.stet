@@ -1,6 +1,6 @@
 // The range of positions, cut into regions of nearly equal width.
 
-import ./roster { Position, farthest }
+import ./party { Position, farthest }
 
 type Edge = Int where -farthest <= it <= farthest + 1
 

@@ -1,4 +1,4 @@
-import ./roster { farthest }
+import ./party { farthest }
 
 test "regions cover the scale, with no gap or overlap" (lowest: i8, extra: u8, regions: u8) {
   highest = Int(lowest) + extra

@@ -1,6 +1,6 @@
 // What the user chooses. Everything else is learned.
 
-import ./roster { farthest }
+import ./party { farthest }
 import ./stages { longest_wait }
 
 pub data Settings {

@@ -15,9 +15,10 @@ import ./arrivals { Arrivals }
 import ./blocks { Blocks }
 import ./forecast { Progress }
 import ./ladder { Ladder }
+import ./party { Party, farthest }
 import ./patience { Patience }
 import ./planner { Conditions, Plan }
-import ./roster { Party, Position, Roster }
+import ./roster { Roster }
 import ./scale { Scale }
 import ./schedule
 import ./settings as setup
@@ -25,8 +26,8 @@ import ./stages { Stages, long_stage }
 
 pub type Settings = setup.Settings
 pub type BadSetting = setup.BadSetting
-pub type Pair<Id> = roster.Pair<Id>
-pub type Member<Id> = roster.Member<Id>
+pub type Pair<Id> = party.Pair<Id>
+pub type Member<Id> = party.Member<Id>
 pub type Forecast = forecast.Forecast
 pub type Schedule = schedule.Schedule
 pub type Step = schedule.Step
@@ -980,7 +981,7 @@ spec fn Pool.is_next_overdue_pair(
 pub spec fn Pool.present_tolerance(self, before: Pool<Id>, id: Id) -> Int {
   opaque
 
-  claim 0 <= result <= 2 * roster.farthest
+  claim 0 <= result <= 2 * farthest
 
   party = before.party(id) else return 0
   scheduled =
