@@ -254,8 +254,7 @@ pub fn Pool.reposition(edit self, id: Id, position: Int, now: MonotonicTime) fai
   if not @is_on_scale(position) { fail :off_scale }
   party = @roster.waiting.get(id) else fail :not_waiting
   @now = max(@now, now)
-  timetable = Timetable { scale: @scale, regions: @regions }
-  @roster.reposition(id, position, timetable.tolerance(Party { ..party, position }, @now))
+  @roster.reposition(id, position, @tolerance_now(Party { ..party, position }))
 }
 
 // Reports that a party got tired of waiting. Returns false, and changes nothing, if it isn't
@@ -535,8 +534,19 @@ fn Pool.widen(edit self) {
     @party(id) == Party { ..party, tolerance: @present_tolerance(old self, id) }
   }
 
-  timetable = Timetable { scale: @scale, regions: @regions }
-  @roster.widen(party => timetable.tolerance(party, @now))
+  @roster.widen(party => scheduled_tolerance(party, @scale, @regions, @now))
+}
+
+// What `widen` would now raise a party's tolerance to.
+fn Pool.tolerance_now(self, party: Party) -> Int {
+  max(party.tolerance, scheduled_tolerance(party, @scale, @regions, @now))
+}
+
+// This isn't a method, since `widen` calls it while the pool's roster is being edited.
+fn scheduled_tolerance(party: Party, scale: Scale, regions: [Region], now: MonotonicTime) -> Int {
+  proved require regions.size == scale.region_count()
+
+  regions[scale.region_of(party.position)].schedule.tolerance_after(now - party.arrived_at)
 }
 
 // Does so only once in a long wait, so that each pair is looked at no more than twice.
@@ -594,13 +604,6 @@ fn Pool.conditions(self) -> Conditions {
   }
 }
 
-// The schedule that applies at each position.
-data Timetable { scale: read Scale, regions: [Region] } where regions.size == scale.region_count()
-
-fn Timetable.tolerance(self, party: Party, now: MonotonicTime) -> Int {
-  @regions[@scale.region_of(party.position)].schedule.tolerance_after(now - party.arrived_at)
-}
-
 // Returns the widest gap that a party accepts, or none if it isn't waiting. That's 0 when it
 // arrives, and only `advance` and `reposition` change it.
 pub fn Pool.tolerance(self, id: Id) -> Int? {
@@ -651,19 +654,16 @@ pub fn Pool.forecast(self, id: Id) -> Forecast? {
 
 fn Pool.has_partner_at_hand(self, id: Id, party: Party) -> Bool {
   tolerance = @tolerance_now(party)
+  is_overdue = party.is_overdue(@settings.long_wait, @now)
   @roster.waiting.any((other_id, other) => {
-    gap = (party.position - other.position).abs()
+    gap = party.gap_to(other)
     gap <= @settings.hard_limit
       and other_id != id
-      and (@now - min(party.arrived_at, other.arrived_at) >= @settings.long_wait
+      and (is_overdue
+        or other.is_overdue(@settings.long_wait, @now)
         or (gap <= tolerance and gap <= @tolerance_now(other)))
       and not @blocks.has(id, other_id, @now)
   })
-}
-
-// What `advance` would now raise a party's tolerance to, if it revised no schedule.
-fn Pool.tolerance_now(self, party: Party) -> Int {
-  max(party.tolerance, Timetable { scale: @scale, regions: @regions }.tolerance(party, @now))
 }
 
 // Predicts the wait of a typical party that arrived now, from the learned rates alone. Returns none
