@@ -1,4 +1,4 @@
-// The terms in which the steps of pairing are proved.
+// Lemmas that carry the claims of pairing from one pair, or one search, to the next.
 
 part of roster
 
