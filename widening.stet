@@ -9,7 +9,7 @@ pub module
 
 must only panic explicitly
 
-part pool/visits, pool/blocks
+part pool/visits, pool/blocks, pool/ready_checks, pool/forecasts
 part proofs/widening
 
 import ./arrivals { Arrivals }
@@ -32,9 +32,6 @@ pub type Member<Id> = party.Member<Id>
 pub type Forecast = forecast.Forecast
 pub type Schedule = schedule.Schedule
 pub type Step = schedule.Step
-
-// With fewer arrivals than this, a forecast would have too little to rest on.
-const arrivals_for_forecast = 20
 
 // A part of the scale, including both ends, and the schedule for the parties in it.
 pub data Region { lowest: Int, highest: Int, schedule: Schedule }
@@ -146,46 +143,6 @@ pub fn Pool.new(settings: Settings, now: MonotonicTime) -> Pool<Id> fails BadSet
     swept_at: now,
     now,
   }
-}
-
-// Reports that a matched party turned its match down, or never showed up, and returns its partner's
-// id. The partner waits again with the wait, place and tolerance that it had, and the two are
-// blocked for one long wait.
-//
-// Returns none, and changes nothing, unless the pair is less than a long wait old, hasn't been
-// declined yet, and neither of its ids has arrived again.
-pub fn Pool.decline(edit self, id: Id, now: MonotonicTime) -> Id? {
-  claim never panics
-  claim terminates
-  spec before = old self
-
-  claim result == before.partner_of(id, max(before.time(), now))
-  claim if result is none { identical(self, before) }
-  claim if result is some(partner_id) {
-    @has_counted(before, 0, -2, 1)
-      and @time() == max(before.time(), now)
-      and @has_closed_pair_of(before, id)
-      and @blocks.has_added(before.blocks, id, partner_id, @settings.long_wait, @time())
-  }
-
-  // The partner loses nothing, and nobody else starts or stops waiting.
-  claim if result is some(partner_id) {
-    @is_waiting(partner_id) and @party(partner_id) == before.party_when_paired(partner_id)
-  }
-
-  claim every other: Id { result == other or @party(other) == before.party(other) }
-
-  // Whoever declined is gone, and the two can't get each other again at once.
-  claim if result is some(partner_id) { not @is_waiting(id) and @is_blocked(id, partner_id) }
-
-  // It isn't learned from.
-  claim identical(@arrivals, before.arrivals) and @patience.has_same_lessons(before.patience)
-
-  partner_id = try @roster.decline(id, @settings.long_wait, max(@now, now))
-  @now = max(@now, now)
-  @blocks.add(id, partner_id, @settings.long_wait, @now)
-  @patience.record_put_back(partner_id, @now)
-  partner_id
 }
 
 // Revises the schedules if that's due, widens tolerances, and makes every pair that they allow.
@@ -352,17 +309,6 @@ fn scheduled_tolerance(party: Party, scale: Scale, regions: [Region], now: Monot
   regions[scale.region_of(party.position)].schedule.tolerance_after(now - party.arrived_at)
 }
 
-// Does so only once in a long wait, so that each pair is looked at no more than twice.
-fn Pool.forget_old_reservations(edit self) {
-  claim identical(@roster.waiting, old @roster.waiting) and @has_counted(old self, 0, 0, 0)
-  claim identical(self, Pool { ..old self, roster: @roster, swept_at: @swept_at })
-  claim every id: Id { @has_same_pair(old self, id) }
-
-  if @now - @swept_at < @settings.long_wait { return }
-  @roster.forget_old_reservations(@settings.long_wait, @now)
-  @swept_at = @now
-}
-
 // Plans again from all that has been seen, and returns the regions whose schedules changed.
 fn Pool.revise(edit self) -> List<Region> {
   claim identical(@roster, old @roster) and identical(@settings, old @settings) and @now == old @now
@@ -427,63 +373,6 @@ pub fn Pool.position(self, id: Id) -> Int? {
   @roster.waiting.get(id)?.position
 }
 
-// Predicts the rest of a party's wait, or returns none if it isn't waiting. It looks through
-// everyone who's waiting, for a partner that the party could be paired with now.
-pub fn Pool.forecast(self, id: Id) -> Forecast? {
-  claim never panics
-  claim terminates
-  claim (result is not none) == @is_waiting(id)
-  claim if result is some(told) {
-    @has_grounds_for(told) and told.is_within(@settings.long_wait)
-  }
-
-  claim if @counts().arrived >= 20 and any other: Id { @are_at_hand(id, other) } {
-    result is some(told)
-      and told.mean_wait == 0s
-      and told.nine_in_ten == 0s
-      and told.match_chance == 1.0
-  }
-
-  party = try @roster.waiting.get(id)
-  if @roster.arrived < arrivals_for_forecast { return forecast.too_soon }
-  if @has_partner_at_hand(id, party) { return forecast.at_once }
-
-  // A party can't be its own partner.
-  rates = @arrivals.rates_without(@scale.region_of(party.origin), party.arrived_at, party.number)
-  conditions = Conditions { ..@conditions(), arrival_rates: rates }
-  progress = Progress { waited: @now - party.arrived_at, tolerance: @tolerance_now(party) }
-  forecast.predict(:waiting(progress), party.position, conditions, @plans)
-}
-
-fn Pool.has_partner_at_hand(self, id: Id, party: Party) -> Bool {
-  tolerance = @tolerance_now(party)
-  is_overdue = party.is_overdue(@settings.long_wait, @now)
-  @roster.waiting.any((other_id, other) => {
-    gap = party.gap_to(other)
-    gap <= @settings.hard_limit
-      and other_id != id
-      and (is_overdue
-        or other.is_overdue(@settings.long_wait, @now)
-        or (gap <= tolerance and gap <= @tolerance_now(other)))
-      and not @blocks.has(id, other_id, @now)
-  })
-}
-
-// Predicts the wait of a typical party that arrived now, from the learned rates alone. Returns none
-// if the position is off the scale.
-pub fn Pool.forecast_at(self, position: Int) -> Forecast? {
-  claim never panics
-  claim terminates
-  claim (result is not none) == (@settings.lowest <= position <= @settings.highest)
-  claim if result is some(told) {
-    @has_grounds_for(told) and told.is_within(@settings.long_wait)
-  }
-
-  if not @is_on_scale(position) { return none }
-  if @roster.arrived < arrivals_for_forecast { return forecast.too_soon }
-  forecast.predict(:newcomer, position, @conditions(), @plans)
-}
-
 pub fn Pool.counts(self) -> Counts {
   claim never panics
   claim terminates
@@ -527,105 +416,12 @@ spec fn Pool.party(self, id: Id) -> Party? { @roster.waiting.get(id) }
 
 pub spec fn Pool.is_waiting(self, id: Id) -> Bool { @party(id) is not none }
 
-// Whom `decline` would put back at a time, if no other call came first.
-pub spec fn Pool.partner_of(self, id: Id, time: MonotonicTime) -> Id? {
-  @roster.partner_of(id, @settings.long_wait, time)
-}
-
-spec fn Pool.party_when_paired(self, id: Id) -> Party? { @roster.reservations.get(id)?.party }
-
-// Whether a decline by this id would put a member back for just the next long wait, as it was
-// before but with the tolerance that the pair reports.
-spec fn Pool.can_put_back(self, before: Pool<Id>, member: Member<Id>, decliner: Id) -> Bool {
-  opaque
-
-  before.party(member.id) is some(party)
-    and @party_when_paired(member.id) is some(kept)
-    and kept == Party { ..party, tolerance: kept.tolerance }
-    and kept.tolerance == member.tolerance
-    and every time: MonotonicTime {
-      @partner_of(decliner, time)
-        == if time - @time() < @settings.long_wait { member.id } else { none }
-    }
-}
-
-// Whether a decline by this id would do just what it would have before, at any time from now on.
-spec fn Pool.has_same_pair(self, before: Pool<Id>, id: Id) -> Bool {
-  opaque
-
-  every time: MonotonicTime {
-    if time >= @time() {
-      @partner_of(id, time) == before.partner_of(id, time)
-        and if @partner_of(id, time) is some(partner_id) {
-          @party_when_paired(partner_id) == before.party_when_paired(partner_id)
-        }
-    }
-  }
-}
-
-// Whether neither party of an id's pair can decline it any more, and all other pairs are as before.
-spec fn Pool.has_closed_pair_of(self, before: Pool<Id>, id: Id) -> Bool {
-  every other: Id {
-    if other == id or before.partner_of(other, @time()) == id {
-      every time: MonotonicTime { @partner_of(other, time) is none }
-    } else {
-      @has_same_pair(before, other)
-    }
-  }
-}
-
-// Whether each party that may be put back arrived by now, and in the order of its number.
-spec fn are_reservations_in_order<Id: Key + Copy + Owned>(
-  roster: Roster<Id>,
-  now: MonotonicTime,
-) -> Bool {
-  opaque
-
-  every _, kept in roster.reservations {
-    kept.party.arrived_at <= now
-      and (every _, party in roster.waiting { are_in_order(kept.party, party) })
-      and every _, other in roster.reservations { are_in_order(kept.party, other.party) }
-  }
-}
-
-// Whether the one with the lower number arrived no later.
-spec fn are_in_order(a: Party, b: Party) -> Bool {
-  if a.number < b.number {
-    a.arrived_at <= b.arrived_at
-  } else if b.number < a.number {
-    b.arrived_at <= a.arrived_at
-  } else {
-    true
-  }
-}
-
 // Whether both are waiting, and their gap is within the first one's tolerance.
 pub spec fn Pool.accepts(self, id: Id, other: Id) -> Bool {
   @position(id) is some(here)
     and @position(other) is some(there)
     and @tolerance(id) is some(tolerance)
     and (here - there).abs() <= tolerance
-}
-
-// Whether two waiting parties could be paired now, by the schedules as they stand.
-pub spec fn Pool.are_at_hand(self, a: Id, b: Id) -> Bool {
-  one = @party(a) else return false
-  other = @party(b) else return false
-  is_either_overdue = @time() - min(one.arrived_at, other.arrived_at) >= @settings.long_wait
-  gap = roster.gap_between(one, other)
-  a != b
-    and not @is_blocked(a, b)
-    and (gap <= min(@present_tolerance(self, a), @present_tolerance(self, b))
-      or (is_either_overdue and gap <= @settings.hard_limit))
-}
-
-// Whether a forecast says nothing before the 20th arrival, and gives a chance from then on.
-pub spec fn Pool.has_grounds_for(self, told: Forecast) -> Bool {
-  if @counts().arrived < 20 {
-    told.mean_wait is none and told.nine_in_ten is none and told.match_chance is none
-  } else {
-    told.match_chance is not none
-  }
 }
 
 // Whether each party that's still waiting has its origin, and all of its wait, its place and its
