@@ -6,7 +6,7 @@
 //
 // Two kinds of walkout aren't taken for impatience: those who leave at once, and a few strays.
 
-import ./party { Party }
+import ./party { Pair, Party }
 import ./stages { Stages, last_stage, long_stage }
 
 // In long waits. Patience changes more slowly than the crowd does, and there's less to go on.
@@ -49,14 +49,11 @@ pub fn Patience.new(stages: Stages, now: MonotonicTime) -> Patience<Id> {
 
 pub fn Patience.record_arrival(edit self) { @parties += 1.0 }
 
-// Notes that an `advance` has considered all of the parties who have arrived so far.
-pub fn Patience.record_advance(edit self, arrived: Int) { @considered = arrived }
-
 // Notes that a party waits again after a ready check, during which it couldn't have given up.
 pub fn Patience.record_put_back(edit self, id: Id, now: MonotonicTime) { @put_back_at[id] = now }
 
 // Counts the part of a party's wait that has passed since the last revision, or since it was put
-// back if that was later. Call it when a party leaves for any reason, and for each waiting party
+// back if that was later. Call it when a party leaves without a match, and for each waiting party
 // just before a revision.
 pub fn Patience.record_wait(edit self, id: Id, waited: Duration, now: MonotonicTime) {
   counted_until = @put_back_at.get(id) else @revised_at
@@ -65,6 +62,16 @@ pub fn Patience.record_wait(edit self, id: Id, waited: Duration, now: MonotonicT
     to = if stage == last_stage { waited } else { min(waited, @stages.start(stage + 1)) }
     @tallies[stage].seconds += (to - from).float_seconds()
     from = to
+  }
+}
+
+// Counts the waits that an `advance` has ended, and notes that it has considered all of the parties
+// who have `arrived`.
+pub fn Patience.record_advance(edit self, pairs: [Pair<Id>], arrived: Int, now: MonotonicTime) {
+  @considered = arrived
+  for pair in pairs {
+    @record_wait(pair.first.id, pair.first.waited, now)
+    @record_wait(pair.second.id, pair.second.waited, now)
   }
 }
 

@@ -100,44 +100,15 @@ pub fn Pool.advance(edit self, now: MonotonicTime) -> Round<Id> {
   @forget_old_reservations()
   revised: List<Region> = if @arrivals.is_revision_due(@now) { @revise() } else { [] }
   @widen()
-  spec widened = @roster.waiting
-  prove every id, party in before.roster.waiting {
-    widened.get(id) == Party { ..party, tolerance: @present_tolerance(before, id) }
-  }
-
-  proof @widens_overdue_fully(before, widened)
-
   spec unpaired = self
   pairs = @roster.make_pairs(@blocks, @settings.long_wait, @now)
+  @patience.record_advance(pairs, @roster.arrived, @now)
+
   proof pairing_keeps_order(unpaired, @roster, pairs)
-  @patience.record_advance(@roster.arrived)
-  for pair in pairs {
-    @patience.record_wait(pair.first.id, pair.first.waited, @now)
-    @patience.record_wait(pair.second.id, pair.second.waited, @now)
-  }
-
-  prove every at, pair in pairs { @is_in_turn(before, pair, pairs[..at]) } by {
-    @pairs_as_roster_does(before, widened, pair, pairs[..at])
-  }
-
+  proof @widens_overdue_fully(before, unpaired.roster.waiting)
+  proof @pairs_all_in_turn(before, unpaired.roster.waiting, pairs)
   proof @keeps_pairs_open(before, unpaired, pairs)
   proof @follows_own_region(before)
-
-  // These restate facts from above for the pool as it ends, which is what the claims are about.
-  prove every a, one in @roster.waiting {
-    every b, other in @roster.waiting {
-      a == b or @blocks.has(a, b, @now) or not roster.suit(one, other)
-    }
-  }
-
-  prove every id: Id {
-    @tolerance(id) == @party(id)?.tolerance and @position(id) == @party(id)?.position
-  }
-
-  prove every id, party in before.roster.waiting {
-    widened.get(id) == Party { ..party, tolerance: @present_tolerance(before, id) }
-  }
-
   Round { pairs, revised }
 }
 

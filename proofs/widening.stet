@@ -2,6 +2,29 @@
 
 part of widening
 
+// Whether `widened` holds just the parties who were waiting before, each at its present tolerance.
+spec fn Pool.is_widening_of(self, before: Pool<Id>, widened: Map<Id, Party>) -> Bool {
+  (every id, _ in widened { before.is_waiting(id) }) and every id, party in before.roster.waiting {
+    widened.get(id) == Party { ..party, tolerance: @present_tolerance(before, id) }
+  }
+}
+
+proof fn Pool.pairs_all_in_turn(
+  self,
+  before: Pool<Id>,
+  widened: Map<Id, Party>,
+  pairs: [Pair<Id>],
+) {
+  require identical(@settings, before.settings) and @is_widening_of(before, widened)
+  require every at, pair in pairs {
+    roster.is_in_turn(pair, pairs[..at], widened, @blocks, @settings.long_wait, @now)
+  }
+
+  claim every at, pair in pairs { @is_in_turn(before, pair, pairs[..at]) } by {
+    @pairs_as_roster_does(before, widened, pair, pairs[..at])
+  }
+}
+
 // The roster orders its pairs by the tolerances in `widened`, and those are the present ones.
 proof fn Pool.pairs_as_roster_does(
   self,
@@ -12,10 +35,7 @@ proof fn Pool.pairs_as_roster_does(
 ) {
   require identical(@settings, before.settings)
   require roster.is_in_turn(pair, earlier, widened, @blocks, @settings.long_wait, @now)
-  require every id, _ in widened { before.is_waiting(id) }
-  require every id, party in before.roster.waiting {
-    widened.get(id) == Party { ..party, tolerance: @present_tolerance(before, id) }
-  }
+  require @is_widening_of(before, widened)
 
   claim @is_in_turn(before, pair, earlier)
 
@@ -47,10 +67,7 @@ proof fn Pool.pairs_as_roster_does(
 // Every schedule reaches the hard limit by the long wait, so an overdue party's reach is just that.
 proof fn Pool.widens_overdue_fully(self, before: Pool<Id>, widened: Map<Id, Party>) {
   require identical(@settings, before.settings)
-  require every id, _ in widened { before.is_waiting(id) }
-  require every id, party in before.roster.waiting {
-    widened.get(id) == Party { ..party, tolerance: @present_tolerance(before, id) }
-  }
+  require @is_widening_of(before, widened)
 
   claim every _, party in widened {
     @now - party.arrived_at < @settings.long_wait or party.tolerance == @settings.hard_limit
