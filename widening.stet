@@ -212,8 +212,8 @@ spec fn Pool.party(self, id: Id) -> Party? { @roster.waiting.get(id) }
 pub spec fn Pool.is_waiting(self, id: Id) -> Bool { @party(id) is not none }
 
 // Whether each party that's still waiting has its origin, and all of its wait, its place and its
-// tolerance.
-spec fn Pool.has_set_nobody_back(self, before: Pool<Id>) -> Bool {
+// tolerance. If this were private, `stet check` would miss that the parts rely on it, and warn.
+internal spec fn Pool.has_set_nobody_back(self, before: Pool<Id>) -> Bool {
   every id: Id {
     if before.party(id) is some(earlier) and @party(id) is some(later) {
       later.arrived_at == earlier.arrived_at

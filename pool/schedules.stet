@@ -64,10 +64,14 @@ fn Pool.tolerance_now(self, party: Party) -> Int {
   max(party.tolerance, scheduled_tolerance(party, @scale, @regions, @now))
 }
 
-// This isn't a method, since `widen` calls it while the pool's roster is being edited.
-fn scheduled_tolerance(party: Party, scale: Scale, regions: [Region], now: MonotonicTime) -> Int {
-  proved require regions.size == scale.region_count()
-
+// This isn't a method, since `widen` calls it while the pool's roster is being edited. It's inline
+// so that its index is proved from what each caller knows of the pool.
+inline fn scheduled_tolerance(
+  party: Party,
+  scale: Scale,
+  regions: [Region],
+  now: MonotonicTime,
+) -> Int {
   regions[scale.region_of(party.position)].schedule.tolerance_after(now - party.arrived_at)
 }
 
