@@ -98,7 +98,8 @@ pub fn Pool.reposition(edit self, id: Id, position: Int, now: MonotonicTime) fai
   if not @is_on_scale(position) { fail :off_scale }
   party = @roster.waiting.get(id) else fail :not_waiting
   @now = max(@now, now)
-  @roster.reposition(id, position, @tolerance_now(Party { ..party, position }))
+  scheduled = scheduled_tolerance(Party { ..party, position }, @scale, @regions, @now)
+  @roster.reposition(id, position, scheduled)
 }
 
 // Reports that a party got tired of waiting. Returns false, and changes nothing, if it isn't

@@ -9,6 +9,7 @@ spec fn Pool.is_widening_of(self, before: Pool<Id>, widened: Map<Id, Party>) -> 
   }
 }
 
+// Pairs that are in turn for the roster are so in the pool's own terms.
 proof fn Pool.pairs_all_in_turn(
   self,
   before: Pool<Id>,
