@@ -1,7 +1,10 @@
 # widening
-A Stet package that pairs waiting parties by a position such as skill, for game lobbies, ride pools and practice partners. It learns how often parties arrive along the scale and how long they'll wait, and gives each region its own schedule for widening the acceptable gap. Where the crowd is thick, parties hold out for a close match. Where it's thin, they don't wait for one that won't come. A party that has waited too long takes the nearest partner in reach, even from a crowd that's choosier. Parties can be blocked from each other, one whose match is declined gets its place back, and one whose position is corrected keeps its place.
+This Stet package pairs waiting parties by a position such as skill. It's for game lobbies, ride pools and practice partners, which all have to trade a close match against a short wait.
 
-Add it with `stet add PATH/TO/THIS/FOLDER local/widening`. That checks some of the proofs, which takes about a minute the first time.
+You tell a *pool* who arrives and who gives up. It learns how often parties arrive along the scale and how long they'll wait, and it returns pairs and forecasts. Where the crowd is thick, parties hold out for a close match. Where it's thin, they don't wait for one that won't come.
+
+## Run a lobby
+Add the package with `stet add PATH/TO/THIS/FOLDER local/widening`. That checks some of the proofs, which takes about a minute the first time. Then save this as lobby.stet, and run it with `stet run lobby.stet`.
 
 ```stet
 import local/widening { Pool, Settings }
@@ -11,29 +14,84 @@ fn main() {
   settings = Settings { lowest: 0, highest: 3000, hard_limit: 300, long_wait: 1m }
   var pool = Pool<Text>.new(settings, start)
 
-  pool.arrive("ann", 2900, start)
+  pool.arrive("ann", 1500, start)
+  pool.arrive("bo", 1510, start)
+  pool.arrive("cy", 1900, start)
+  pool.arrive("di", 2150, start)
+  pool.arrive("ed", 2900, start)
 
   // A real lobby passes Clock.monotonic(), and advances on a timer and after each arrival.
-  for second in 1..=30 {
-    now = start + 1s * second
-    pool.arrive("player {second}", 1400 + second * 77 % 200, now)
-    for pair in pool.advance(now).pairs {
-      Console.print("{pair.first.id} plays {pair.second.id}, {pair.gap} apart")
+  for second in 0..=60 {
+    for pair in pool.advance(start + 1s * second).pairs {
+      Console.print("{pair.first.id} plays {pair.second.id}, {pair.gap} apart, after {second}s")
     }
   }
 
-  // A forecast says nothing until 20 parties have arrived.
-  if pool.forecast_at(1500)?.mean_wait is some(wait) {
-    Console.print("At 1500, expect to wait about {wait.seconds()}s")
-  }
-
-  if pool.give_up("ann", start + 30s) { Console.print("ann gave up") }
+  if pool.give_up("ed", start + 1m) { Console.print("ed gave up") }
 }
 ```
-demo/main.stet runs a lobby through an evening, and prints the schedules as its crowd grows and thins.
+It prints:
+```text
+ann plays bo, 10 apart, after 0s
+cy plays di, 250 apart, after 24s
+ed gave up
+```
 
-### A ready check
-When a match falls through, report the party that turned it down or never showed up. Its partner waits again as it was, so don't pass that one to `arrive`.
+The distance between two positions is their *gap*, and the widest gap that a party accepts is its *tolerance*. The scale is cut into *regions*, and each has a *schedule* by which tolerances widen as a wait goes on. So Ann and Bo are paired at once, and Cy and Di only after a wait. No gap may pass the *hard limit*, so Ed finds nobody. A party that has waited the *long wait* or longer is *overdue*, and may take a partner that's choosier.
+
+You can also *block* two parties from each other, *correct* a waiting party's position, and report that a party *declined* its match, which gives its partner's place back. The reference below covers these, and forecasts. For a longer example, `stet run demo/main.stet` plays a lobby through an evening.
+
+## What's proved
+These hold whatever the pool has learned. Two parties are *in reach* if their gap is within the hard limit and they aren't blocked from each other. They *accept each other* if the gap is also within both of their tolerances.
+- **Pairs.** A pair is two different parties who were waiting, and its gap is within both of their tolerances and the hard limit. It reports each one's true position, tolerance and wait. `first` has waited at least as long as `second`.
+- **Who gets whom.** After `advance`, no two waiting parties accept each other. Among those who do, the earliest arrival chooses first. It takes its nearest such partner, and the earliest of any that are equally near.
+- **Overdue parties.** After `advance`, no overdue party is left waiting with another in reach. Overdue parties choose from those that the rule above leaves, in the same way, but can take anyone in reach.
+- **Tolerances.** A tolerance starts at 0, never shrinks, and never passes the hard limit. `advance` and a correction raise it to just what the party's region's schedule then gives, unless it already has more. The one exception is the partner that an overdue party takes, whose tolerance is raised to just the gap. After `advance`, every overdue party is at the hard limit.
+- **Counts.** Arrivals always equal waiting plus matched plus departed, and each call moves the counts by just what it reports. After `advance`, each party that was waiting either still is, or is in exactly one of the pairs returned.
+- **Schedules.** There are at most 1,000 regions, and they cover the scale with no gap or overlap. Each schedule starts at 0s, widens as a wait goes on, and reaches the hard limit by the long wait. Only `advance` replaces a schedule, and the new one may be tighter. `revised` has the regions whose schedules changed, and no others.
+- **Blocks.** Two parties are never paired while a block between them is in force. A block is mutual, and only `block` and `decline` make one. It lasts for just its span, unless another block extends it or `unblock` ends it.
+- **Declines.** Either party can decline a pair, but only once, while it's less than a long wait old and neither id has arrived again. The partner waits again with its old position, time of arrival and place, and the tolerance that the pair reported. The party that declined is gone, and the two are blocked for a long wait. The call changes no other party, and no learned rate or patience.
+- **Corrections.** A corrected party waits at its new position, with its old time of arrival, place and blocks. No other call moves a waiting party. The call changes no count, schedule or other party, and no learned rate or patience.
+- **Forecasts.** There's one for each waiting party and each position on the scale, and for no others. It says nothing until 20 parties have arrived, and always gives a chance from then on. From then on too, a party with a partner at hand is told 0 s, 0 s and a chance of 1. No forecast gives a mean wait of over 100 long waits, or a `nine_in_ten` without a mean.
+- **Time.** The pool's time is the latest that it has been given by a call that it didn't refuse. Every wait and span is measured by it.
+- **Refusals.** An arrival, a correction or a block is refused only for the reasons that the reference gives. A call that fails changes nothing, and nor does a `give_up`, `withdraw`, `unblock` or `decline` that returns false or none.
+- **No panics.** `Pool.new` and every call on a pool come to an end without a panic, for any arguments. The one exception is the step of `arrive` that adds and counts the party, since its count overflows after 2^63 arrivals.
+
+The proofs don't say that a schedule is a good one, or that a forecast's figures are right. Nor do they promise anyone a match, or cover running out of memory or time. They're checked for ids that are an Int, a Text or the sample record in proved.stet, though the code is the same for others. `stet add` mentions two more guards, a call of `panic` and a loop, because it doesn't use the claims that rule those out.
+
+## What's only tested
+- All of the learning and planning is only tested, by examples and simulated crowds, and so are the figures in a forecast. That includes when schedules are revised, and the effect of `walkout_cost`.
+- Tests show that every arrival and wait is learned from, and no stretch of a wait twice. They show that a few walkouts, or any number of instant ones, leave the others' matches as they were, and that real impatience is still learned.
+- Tests show that a forecast uses the party's latest position, wait and tolerance, and leaves out its own arrival. They show that a party with no partner at hand isn't told 0 s, and that waits within 100 long waits are given.
+- Tests show which settings are refused, that regions are nearly equal in width, and that blocks which are over and pairs too old to decline are dropped.
+- The scripts in test/ time the pool with up to a million parties. They fail if an order of arrival, overdue parties or blocks make `advance` many times slower, or if a large crowd does that to a correction. None fails for a small loss of speed.
+
+## Reference
+A pool is a plain value that reads no clock and uses no ports. If several tasks use one, keep it in a shared type. A time that's earlier than one the pool has seen counts as that latest time.
+
+### Settings
+- `lowest` and `highest` are the ends of the scale. Keep them close to the positions that really occur. Positions are whole numbers, so multiply a rating such as 25.37 by 100.
+- `hard_limit` is the widest gap that a pair may ever have.
+- `long_wait` is the wait that's as bad as a match at the hard limit, and half of it is a quarter as bad. Raise it for closer matches, or lower it for quicker ones.
+- `walkout_cost` is how many matches at the hard limit are as bad as one walkout. It's 2 by default.
+- `regions` is how many equal parts of the scale get their own schedule. It's 20 by default, and has to be from 1 to 1,000 whatever the scale.
+
+### Arriving, pairing and leaving
+`arrive(id, position, now)` adds a party. It fails if the position is off the scale, or the id is already waiting.
+
+`advance(now)` revises the schedules, widens tolerances and makes pairs, which no other call does. It returns the `pairs`, and the regions that were `revised`. The pairs of parties who accept each other come first, and then those that overdue parties made, with the overdue party as `first`. A party passes over anyone that it's blocked from. Each call looks at everyone who's waiting, so with many thousands waiting, call it only on a timer.
+
+`give_up(id, now)` reports a walkout, and `withdraw(id, now)` reports a party that leaves for another reason, which isn't taken for impatience. Both return false if the party isn't waiting. A party that leaves at once is learned from as if it had withdrawn.
+
+`reposition(id, position, now)` corrects a waiting party's position. Its tolerance rises at once to what the new position's schedule gives for its whole wait. The call fails with `off_scale`, or else with `not_waiting`.
+
+### Blocks
+`block(a, b, span, now)` keeps two ids apart for a span from the pool's time, or for good if the span is none. They needn't be waiting, and a pair that they're already in stands. If they're already blocked, the later end stands. The call fails with `same_id`, or else with `span_not_positive`.
+
+`unblock(a, b, now)` ends a block, even one that a decline made, and returns false if none is in force by then. `is_blocked(a, b)` says whether one is in force at the pool's time.
+
+### Ready checks
+When a match falls through, call `decline(id, now)` for the party that turned it down or never showed up. It returns the partner's id, or none if the pair can't be declined. The partner waits again as it was, so don't pass it to `arrive`. If neither party answers, `decline` one and then `withdraw` the other, before the next `advance`.
 
 ```stet
 import local/widening { Pool, Settings }
@@ -58,53 +116,51 @@ fn main() {
   }
 }
 ```
-If neither party answers, `decline` one and then `withdraw` the other, before the next `advance`.
 
-## Settings
-| Setting | Meaning |
-|-|-|
-| `lowest`, `highest` | The scale. Keep it close to the positions that really occur, since the pool sees no detail within a region. Positions are whole numbers, so multiply a rating such as 25.37 by 100. |
-| `hard_limit` | The widest gap that a pair may ever have. |
-| `long_wait` | A wait this long is as bad as a match at the hard limit, and half of it is a quarter as bad. Whoever has waited this long or longer is *overdue*, and accepts any gap up to the hard limit. Raise it for closer matches, or lower it for quicker ones. |
-| `walkout_cost` | A walkout is as bad as this many matches at the hard limit. It's 2 by default. |
-| `regions` | How many equal parts of the scale get their own schedule. It's from 1 to 1,000, and 20 by default. |
+### Forecasts
+`forecast(id)` is for a waiting party, and `forecast_at(position)` is for a typical newcomer. Each gives the `mean_wait` and the `nine_in_ten` wait of a party that stays, and the `match_chance` of one with ordinary patience. All three are none until 20 parties have arrived. After that, both waits are none if the pool knows of nobody in reach, or if the mean would be over 100 long waits, so look at the chance too. Beside a crowd that's too choosy to accept the gap, the wait is about the long wait.
 
-## Calls
-| Call | What it does |
-|-|-|
-| `arrive(id, position, now)` | Adds a party. It fails if the position is off the scale or the id is already waiting. |
-| `reposition(id, position, now)` | Corrects a waiting party's position. It keeps its wait, its place and its blocks, and isn't counted or learned from again. Its tolerance rises at once to what the new position's schedule gives for its whole wait. If that's less than it has, it keeps what it has, since a tolerance never shrinks. It fails with `off_scale`, or else with `not_waiting`. |
-| `advance(now)` | Revises schedules, widens tolerances and makes pairs. It returns the `pairs`, and the regions that were `revised`. No other call makes a pair. |
-| `give_up(id, now)` | Reports a walkout. It returns false if the party isn't waiting, as when it has just been paired. A party that leaves at once, as by joining and canceling between two quick calls of `advance`, is learned from as if it had withdrawn. |
-| `withdraw(id, now)` | The same, for a party that leaves for another reason, so it isn't taken for impatience. |
-| `decline(id, now)` | Reports that a matched party turned its match down or never showed up, and returns its partner's id. The party counts as departed. The partner waits again with its original wait and place, and the tolerance that the pair reported, and the two are blocked for one long wait. It returns none unless the pair is less than a long wait old, hasn't been declined, and neither of its ids has arrived again. |
-| `block(a, b, span, now)` | Keeps two ids apart for a span from the pool's time, or for good if that's none, whether or not they're waiting. If they're already blocked, the later end stands. It doesn't undo a pair. It fails with `same_id`, or else with `span_not_positive`. |
-| `unblock(a, b, now)`, `is_blocked(a, b)` | Ends a block, or returns false if none is in force by then. Says whether one is in force at the pool's time. |
-| `forecast(id)`, `forecast_at(position)` | For a waiting party or a newcomer: the `mean_wait` and the `nine_in_ten` wait if it stays, and its `match_chance` with ordinary patience. All three are none until 20 parties have arrived. From then on the chance is always given, and both waits are none if the pool knows of nobody in reach of that position, or if the wait is too long to tell, with a mean of over 100 long waits. Beside a crowd that's too choosy to accept the gap, it's about the long wait. |
-| `regions` | Each region's bounds and present `schedule`, which has `steps` and `tolerance_after(wait)`. |
-| `tolerance(id)`, `position(id)` | A waiting party's present tolerance, and its position. |
-| `arrival_rate(position)`, `share_lasting(wait)` | What it has learned: arrivals a second in that region, and the share of parties that would wait that long. |
-| `counts()` | How many parties have `arrived`, and how many are `waiting`, `matched` and `departed`. |
+`forecast(id)` first looks for a *partner at hand*. That's another waiting party in reach, where either the gap is within both tolerances or one of the two is overdue. Each tolerance is taken as the greater of what the party has and what its schedule now gives. A party with no such partner is forecast as having looked and found nobody, from the learned rates without its own arrival. `forecast_at` uses the learned rates alone.
 
-`advance` first pairs the parties who accept each other. Then each overdue party that's left, earliest arrival first, takes the nearest party that's left within the hard limit, and the earliest of any that are equally near. That partner's tolerance is raised to just the gap, and the pair reports it so. These pairs come last in `pairs`, with the overdue party as `first`. In both kinds of pair, a party passes over anyone that it's blocked from, and takes the next best or waits on.
-
-A pool is a plain value that reads no clock and uses no ports. If several tasks use one, keep it in a shared type.
-
-`forecast(id)` first looks for a *partner at hand*. That's another waiting party that isn't blocked from this one, where either their gap is within both tolerances, or one of them is overdue and it's within the hard limit. Each tolerance is taken as the greater of what the party has and what its schedule now gives. With a partner at hand, both waits are 0 s and the chance is 1. Any other party is forecast as having looked and found nobody, from the learned rates without its own arrival. `forecast_at` speaks of a typical newcomer, from the learned rates alone.
-
-The rates are still rough just after the 20th arrival. Forecasts from them assume that `advance` is called often, and that arrivals come steadily and are spread evenly within a region. When a whole crowd had one rating, it waited 0.5 s on average, where `forecast` said 3 s and `forecast_at` 5 s.
+### Reading the pool
+- `regions` has each region's bounds and its `schedule`, which has `steps` and `tolerance_after(wait)`.
+- `tolerance(id)` and `position(id)` return those of a waiting party.
+- `arrival_rate(position)` returns the learned arrivals a second in that position's region.
+- `share_lasting(wait)` returns the learned share of parties that would wait that long.
+- `counts()` returns how many parties have `arrived`, and how many are `waiting`, `matched` and `departed`.
 
 ## Limits
-- **Regions are equal parts of the scale,** and don't follow the crowd. Arrivals are taken to be even within each. With ratings up to 3,000 on a scale that was set to a million, the mean gap was 141 and not 31, and a wait of 1 s was forecast as 25 s.
-- **Waves aren't learned.** Each is taken for a lasting rush, however regular they are. 300 arrivals at once, every five minutes, read as 17 a second until the silence after them is noticed.
-- **Forecasts allow for blocks only in finding a partner at hand.** A party that's blocked from much of the crowd near it will wait longer than it's told, and may never be matched.
-- **A partner at hand isn't a promise.** Someone else may take that partner first, it may leave, or the next `advance` may tighten a schedule before it widens anyone.
-- **`forecast_at` doesn't see arrivals since the last revision,** or who is waiting. Where a crowd has only just come, it may give no chance at all.
-- **A wait that's none doesn't always mean that nobody will come.** It may only be too long to tell, so look at the chance too.
-- **The whole pool shares one patience.** Up to ten walkouts aren't taken for impatience, so long as they're no more than one party in a hundred. More than that can widen everyone's gaps for hours, even if they all come from one client that keeps retrying, so report a retry with `withdraw`.
+**Settings**
+- Regions don't follow the crowd, and the pool sees no detail within one. So a scale that's much too wide gives poor matches and forecasts.
+- A huge `hard_limit` makes matches nearly random, since it also sets the price of waiting.
+- Many regions, or a very long `long_wait`, make a change in the crowd slow to notice. Many regions with a very short one leave time for little but revising.
 
-## How well it does
-trial/main.stet plays simulated crowds through the pool, and through 40 fixed schedules, of which it picks the best for each crowd with hindsight. It takes a few minutes. These are mean costs of a visit, from its gap, wait and any walkout, where a match at the hard limit costs 100. The planner was tuned on these crowds, and hasn't been tried on real ones.
+**Ready checks**
+- A ready check has to be shorter than `long_wait`.
+- A party that quits during one can be put back, unless it's withdrawn after the decline. One that arrives again before the decline costs its partner its place.
+- A correction during one is refused, so send it again if the party is put back.
+- A decline names an id and not a pair, so a late one undoes that id's newer pair.
+
+**Pairing**
+- An overdue party waits on for as long as those in its reach pair off with each other, as when they always arrive in twos.
+- A mistaken correction can leave a party wide, since a tolerance never shrinks.
+- One time that's far ahead freezes the pool, until the true time catches up.
+
+**Learning**
+- Arriving at a placeholder rating defeats the learning, since an arrival counts where it was made and not where it's corrected to.
+- Waves aren't learned. Each is taken for a lasting rush until the silence after it is noticed.
+- The whole pool shares one patience, which is blurred beyond four long waits.
+- More than a few walkouts can widen everyone's gaps for hours, even if they all come from one client that keeps retrying. So report a retry with `withdraw`.
+
+**Forecasts**
+- They're rough just after the 20th arrival. They assume that `advance` is called often, and that arrivals are steady and evenly spread within a region. So a shared starting rating misleads its neighbors' forecasts.
+- A retrying client's earlier arrivals count as other people's.
+- They allow for blocks only in finding a partner at hand. A party that's blocked from much of the crowd will wait longer than it's told, and may never be matched.
+- A partner at hand isn't a promise. Someone else may take it first, it may leave, or the next `advance` may tighten a schedule.
+- `forecast_at` doesn't see who is waiting, or arrivals since the last revision. Where a crowd has only just come, it may give no chance at all.
+
+## Measurements
+trial/main.stet plays simulated crowds through the pool and through 40 fixed schedules, and picks the best of those for each crowd with hindsight. It takes a few minutes. The table has the mean cost of a visit, from its gap, its wait and any walkout, where a match at the hard limit costs 100. The planner was tuned on these crowds, and hasn't been tried on real ones.
 
 | Crowd | Arrivals a second | This package | Best fixed schedule | Start at 25, add 5 a second |
 |-|-|-:|-:|-:|
@@ -116,41 +172,13 @@ trial/main.stet plays simulated crowds through the pool, and through 40 fixed sc
 | Busy | 30 | 2.9 | 3.1 | 5.1 |
 | Changing | 0.1 to 10 | 11.6 | 12.6 | 13.3 |
 
-In steady crowds, the mean waits that `forecast` gave on arrival were from 2% too short to 18% too long. Of the parties with no partner at hand, 88% to 95% were matched within `nine_in_ten`. For `forecast_at`, those figures were 3% too short to 14% too long, and 89% to 93% of all parties. The chances from both were within 4 points. At a crowd's sharp edge, `forecast` was up to 20% too long, and `forecast_at` up to 50%. Beside a crowd both were within about 10%, but up to 30% too short where only a sliver of it was in reach.
+In steady crowds, forecast mean waits were from 3% too short to 18% too long, and chances were within 4 points. From 88% to 95% of those who were told to wait were matched within `nine_in_ten`. At a crowd's sharp edge, waits were up to 50% too long, and beside a crowd up to 30% too short.
 
-A million arrivals take about a second, a correction about 0.1 microseconds even with a million waiting, and a forecast about 5 microseconds. `forecast(id)` also looks through those who are waiting, which takes about 2 ms for a million. Each `advance` looks at everyone who's waiting, for about half a microsecond each, overdue or not, so with many thousands waiting, call it only on a timer. A revision takes about a millisecond with 20 regions. With 1,000 that are all in reach of each other, it takes up to 0.3 s, and the pool about 80 MB.
+A million arrivals take about a second, a correction about 0.1 microseconds, and a forecast about 5. `forecast(id)` also takes a few milliseconds for each million waiting, and `advance` about half a microsecond for each party. A revision takes about a millisecond with 20 regions. With 1,000 it takes up to 0.3 s, and the pool about 80 MB. A block costs `advance` nothing until a party has to pass over it, and a million take about 100 MB with Int ids. At most twice as many blocks are kept as were ever in force at once, and `advance` drops a pair by the time that it's two long waits old.
 
-A block costs `advance` nothing until a party has to pass over it. With 20,000 waiting and a million blocks, a call took 3 ms, as it does with none, and up to 19 ms when everyone was blocked from their 20 nearest. A million blocks take about 100 MB with Int ids. Those that are over are dropped as new ones come, so at most twice as many are kept as were ever in force at once. `advance` drops a pair by the time that it's two long waits old.
-
-## What's proved
-These hold whatever the pool has learned. Two parties are *in reach* if their gap is within the hard limit and they aren't blocked from each other. They *accept each other* if the gap is also within both of their tolerances.
-- **Time.** The pool's time is the latest that it has been given by a call that it didn't refuse. Every wait and span below is measured by it.
-- **Pairs.** A pair is two different parties who were waiting, and its gap is within both of their tolerances and the hard limit. It reports each one's true position, tolerance and wait. `first` has waited at least as long as `second`.
-- **Who gets whom.** After `advance`, no two waiting parties accept each other. Among those who do, the earliest arrival chooses first. It takes its nearest such partner, and the earliest of any that are equally near.
-- **Overdue parties.** After `advance`, no overdue party is left waiting with another in reach. Overdue parties choose from those that the rule above leaves, in the same way, but can take anyone in reach.
-- **Tolerances.** A tolerance starts at 0, never shrinks, and never passes the hard limit. `advance` and a correction raise it to just what the party's region's schedule then gives, unless it already has more. The one exception is the partner that an overdue party takes, whose tolerance is raised to just the gap. After `advance`, every overdue party is at the hard limit.
-- **Schedules.** There are at most 1,000 regions, and they cover the scale with no gap or overlap. Each schedule starts at 0s, widens as a wait goes on, and reaches the hard limit by the long wait. Only `advance` replaces a schedule, and the new one may be tighter. `revised` has the regions whose schedules changed, and no others.
-- **Blocks.** Two parties are never paired while a block between them is in force. A block is mutual, and only `block` and `decline` make one. It lasts for just its span, unless another block extends it or `unblock` ends it.
-- **Declines.** Either party can decline a pair, but only once, while it's less than a long wait old and neither id has arrived again. The partner waits again with its old position, time of arrival and place, and the tolerance that the pair reported. The party that declined is gone, and the two are blocked for a long wait. The call changes no other party, and no learned rate or patience.
-- **Corrections.** A corrected party waits at its new position, with its old time of arrival, place and blocks. No other call moves a waiting party, so pairs are judged on its latest position, and report that. The call changes no count, schedule or other party, and no learned rate or patience.
-- **Counts.** Arrivals always equal waiting plus matched plus departed, and each call moves the counts by just what it reports. After `advance`, each party that was waiting either still is, or is in exactly one of the pairs returned.
-- **Refusals.** An arrival is refused only if it's off the scale or already waiting. A block is refused only for the same ids, or a span that isn't above zero. A correction is refused only if it's off the scale, or its party isn't waiting. A call that fails changes nothing, and nor does a `give_up`, `withdraw`, `unblock` or `decline` that returns false or none.
-- **Forecasts.** There's one for each waiting party and each position on the scale, and for no others. It says nothing until 20 parties have arrived, and always gives a chance from then on. From then on too, a party with a partner at hand is told 0 s, 0 s and a chance of 1. No forecast gives a mean wait of over 100 long waits, or a `nine_in_ten` without a mean.
-- **No panics.** `Pool.new` and every call on a pool come to an end, for any arguments. Neither they nor the library code that they call can panic, except in the one step of `arrive` that's named below.
-
-### Where the proofs stop
-- They don't say that a schedule is a good one, or that a forecast's figures are right. A pool that always gave the hard limit at once would satisfy them.
-- They don't promise anyone a match. An overdue party waits on for as long as those in its reach pair off with each other, as when they always arrive in twos.
-- They're checked for ids that are an Int, a Text or a sample record, which proved.stet names. The code is the same for other ids, but hasn't been proved for them.
-- The step of `arrive` that adds and counts the party is left out of "No panics", because its count overflows after 2^63 arrivals. `stet add` also mentions two more guards, a call of `panic` and a loop, because it doesn't use the claims that rule those out.
-- They don't cover running out of memory or time.
-
-## What's only tested
-- All of the learning and planning, and the forecasts that come from them, by examples and simulated crowds. That includes when schedules are revised, that `walkout_cost` has its effect, and forecasts at single positions in a crowd and beside it, where they allow for being overdue.
-- That a few walkouts, or any number of instant ones, leave the others' matches as they were, and that real impatience is still learned.
-- That a party with no partner at hand isn't told 0 s, that its own arrival is left out of its forecast, and that waits within 100 long waits are given.
-- That the learners are told of each arrival and wait, and that a forecast uses the party's latest position and its own wait and tolerance. Examples and generated series of calls check those, with late times too.
-- That no stretch of a put-back party's wait is learned twice.
-- That blocks which are over, and pairs too old to decline, are dropped.
-- Which settings are refused, including more than 1,000 regions on a narrow scale, and that regions are nearly equal in width.
-- Speed, which test/large.stet and test/forecasts.stet print for up to a million arrivals. No test fails if it drops a little, but test/orders.stet fails if one of its orders of arrival makes pairing ten times slower, and test/overdue.stet if 20,000 overdue parties make `advance` five times slower. test/blocks.stet fails if a million blocks make it five times slower, or twenty times where each party is blocked from its 20 nearest. test/corrections.stet fails if a correction is five times slower with a million waiting than with a thousand.
+## Finding your way in the code
+- widening.stet has the pool, and pool/ has its calls, by subject.
+- roster.stet records who waits, and roster/ has the two searches for partners.
+- arrivals.stet and patience.stet learn, planner.stet chooses the schedules, and forecast.stet predicts waits.
+- proofs/ has the lemmas. NOTES.md lists the rules that must always hold, and some finer ones.
+- tests/ has the pool's tests by subject, and each module's own are beside it. Check a change with `stet prove --thorough` and `stet test --thorough --scripts`.
